@@ -1,0 +1,36 @@
+// Days, and lengths of time as a grower writes them.
+import time
+
+// Days are counted, so that the planner can compare them and step through them.
+pub type Day = time.DayNumber
+
+// December 31, 9999.
+pub const last_day = 2_932_896
+
+pub fn date(day: Day) -> time.Date { time.Date.from_day_number(day) }
+
+pub fn parse_day(text: Str) -> Day? { (try time.Date.parse(text)).day_number() }
+
+pub type Count = Int where it >= 1
+pub type Period = days(Count) | months(Count)
+
+// Reads a period such as "10 days", "6 weeks", "3 months" or "1 year".
+pub fn Period.parse(text: Str) -> Period? {
+  [digits, unit] = text.words().list() else return none
+  count = try Count.of(try digits.parse_digits(10))
+  match unit.lower_ascii().trim_suffix("s") {
+    "day" => :days(count)
+    "week" => :days(try count.checked_mul(7))
+    "month" => :months(count)
+    "year" => :months(try count.checked_mul(12))
+    else => none
+  }
+}
+
+// Returns none if that's after the year 9999. A month after January 31 is February's last day.
+pub fn Period.after(self, start: Day) -> Day? {
+  match self {
+    :days(count) => if count <= last_day - start { start + count } else { none }
+    :months(count) => (try date(start).plus_months(count)).day_number()
+  }
+}
