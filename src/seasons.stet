@@ -1,0 +1,96 @@
+// The part of each year in which a job is suitable, measured from the frost dates.
+import time
+import ./days { Day, Period }
+
+const common_year = 2001
+
+// A date that comes every year, so February 29 isn't one.
+pub data YearlyDate { month: time.Month, day: time.Day }
+  where day <= time.days_in_month(common_year, month)
+
+// Reads "April 15", "Apr 15" or "15 April". Numbers alone would mean different dates to different
+// people.
+pub fn YearlyDate.parse(text: Str) -> YearlyDate? {
+  [first, second] = text.words().list() else return none
+  (name, digits) = if first.parse_digits(10) is none { (first, second) } else { (second, first) }
+  index = try time.month_names.find_where(month => {
+    name.equals_no_case_ascii(month) or name.equals_no_case_ascii(month.first_bytes(3))
+  })
+
+  date = try time.Date.of(common_year, index + 1, try digits.to_int())
+  YearlyDate { month: date.month, day: date.day }
+}
+
+fn YearlyDate.in_year(self, year: time.Year) -> Day {
+  (time.Date.of(year, @month, @day) else panic("this date comes every year")).day_number()
+}
+
+pub data Frosts { spring: YearlyDate, fall: YearlyDate }
+
+type Offset = Int where -365 <= it <= 365
+
+// A season's first or last day, which is `offset` days after a frost.
+type Edge { frost: YearlyDate, offset: Offset }
+
+pub type Season { first: Edge, last: Edge }
+
+pub table SeasonError | message: Str {
+  malformed           | "should be like \"spring - 4 weeks to spring + 10 days\""
+  too_far             | "has to count from a frost in days or weeks, up to 365 days"
+  backwards           | "ends before it starts"
+}
+
+// Reads "spring", "fall + 10 days" or "spring - 4 weeks".
+fn Edge.parse(text: Str, frosts: Frosts) -> Edge {
+  sign = if text.has('-') { -1 } else { 1 }
+  (name, distance) = text.cut(if sign < 0 { '-' } else { '+' })
+  frost = match name.trim() {
+    "spring" => frosts.spring
+    "fall" | "autumn" => frosts.fall
+    else => fail SeasonError.malformed
+  }
+
+  written = distance else return Edge { frost, offset: 0 }
+  period = Period.parse(written) else fail SeasonError.malformed
+  :days(count) = period else fail SeasonError.too_far
+  Edge { frost, offset: Offset.of(sign * count) else fail SeasonError.too_far }
+}
+
+// Reads a season such as "spring - 4 weeks to spring + 10 days".
+pub fn Season.parse(text: Str, frosts: Frosts) -> Season {
+  lowered = text.lower_ascii()
+  (first, some(last)) = lowered.cut_text(" to ") else fail SeasonError.malformed
+  season = Season { first: Edge.parse(first, frosts), last: Edge.parse(last, frosts) }
+
+  // A leap day can change a season's length, so this tries a whole leap cycle.
+  for year in common_year..common_year + 4 {
+    if season.closes(year) < season.opens(year) { fail SeasonError.backwards }
+  }
+
+  season
+}
+
+// The calendar repeats every 400 years, so seasons are worked out in the cycle that starts at day
+// 0, in 1970. That keeps the years on either side in range, even for a day in the year 0 or 9999.
+const days_in_cycle = 146_097
+type CycleYear = Int where 1969 <= it <= 2370
+
+// Returns the first day of the season that's counted from this year's frost.
+fn Season.opens(self, year: CycleYear) -> Int { @first.frost.in_year(year) + @first.offset }
+
+// Returns that season's last day. It runs on to the next frost of the kind that it names, which may
+// be in the year after.
+fn Season.closes(self, year: CycleYear) -> Int {
+  crosses_new_year = (@last.frost.month, @last.frost.day) < (@first.frost.month, @first.frost.day)
+  @last.frost.in_year(if crosses_new_year { year + 1 } else { year }) + @last.offset
+}
+
+pub fn Season.contains(self, day: Day) -> Bool {
+  shifted = (day - @first.offset).floor_mod(days_in_cycle)
+  day_in_cycle = shifted + @first.offset
+  year = days.date(shifted).year
+
+  // Of the seasons that have opened by this day, the latest is the last to close.
+  latest = if @opens(year) <= day_in_cycle { year } else { year - 1 }
+  day_in_cycle <= @closes(latest)
+}
