@@ -1,4 +1,5 @@
 // Short ways for tests to write values.
+import ./care { Rule }
 import ./days { Day, Period }
 import ./seasons { Frosts, Season, YearlyDate }
 
@@ -13,4 +14,18 @@ pub const north = Frosts {
 
 pub fn season(text: Str, frosts: Frosts = north) -> Season {
   Season.parse(text, frosts) catch _ { panic("not a season") }
+}
+
+pub fn rule(name: Str, interval: Str, windows: [Str], recovery: Str? = none) -> Rule {
+  Rule {
+    name,
+    interval: period(interval),
+    seasons: windows.map(text => season(text)),
+    recovery: recovery.map(text => period(text)),
+  }
+}
+
+// This is in season from March 18 to April 22.
+pub fn repot() -> Rule {
+  rule("repot", "2 years", ["spring - 4 weeks to spring + 1 week"], "6 weeks")
 }
