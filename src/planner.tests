@@ -1,0 +1,181 @@
+import ./days { Period }
+import ./helpers { day, repot, rule, season }
+
+// This is in season from February 4 (5 in a leap year), and its recovery covers repot's season.
+fn prune() -> Rule {
+  rule("prune", "1 year", ["spring - 10 weeks to spring - 6 weeks"], "12 weeks")
+}
+
+fn tree_with(rules: [Rule], history: [(Size, Str)] = []) -> Tree {
+  Tree { name: "Maple", rules, history: history.map(((job, on)) => Work { job, day: day(on) }) }
+}
+
+fn planned(tree: Tree, last: Str) -> Text {
+  entries = plan(tree, day("2027-01-06"), day(last))
+  entries.map(entry => "{tree.rules[entry.job].name} {days.date(entry.day)}").join(", ")
+}
+
+test "a job is due an interval after its latest date, however the history is ordered" {
+  tree = tree_with([repot()], [(0, "2025-04-01"), (0, "2021-04-10")])
+  expect planned(tree, "2027-03-31") == ""
+  expect planned(tree, "2027-04-01") == "repot 2027-04-01"
+  expect planned(tree, "2031-03-31") == "repot 2027-04-01, repot 2029-04-01"
+}
+
+test "an overdue job is planned once, and not in the past" {
+  feed = rule("feed", "2 weeks", ["fall to spring"])
+  expect planned(tree_with([feed], [(0, "2020-01-01")]), "2027-01-31")
+    == "feed 2027-01-06, feed 2027-01-20"
+}
+
+test "a job that's never planned still holds others back" {
+  chop = Rule { name: "chop", interval: none, seasons: [], recovery: :months(24) }
+  expect planned(tree_with([repot(), chop], [(1, "2026-06-01")]), "2027-12-31")
+    == "repot 2029-03-18"
+}
+
+test "the job that fell due first goes first" {
+  expect planned(
+    tree_with([repot(), prune()], [(0, "2025-03-20"), (1, "2026-02-10")]),
+    "2027-12-31",
+  ) == "prune 2027-02-10, repot 2028-03-18"
+  expect planned(
+    tree_with([repot(), prune()], [(0, "2024-03-20"), (1, "2026-02-10")]),
+    "2027-12-31",
+  ) == "repot 2027-03-18, prune 2028-02-05"
+}
+
+test "a tie goes to the earlier rule" {
+  expect planned(tree_with([repot(), prune()]), "2027-12-31")
+    == "repot 2027-03-18, prune 2028-02-05"
+  expect planned(tree_with([prune(), repot()]), "2027-12-31")
+    == "prune 2027-02-04, repot 2028-03-18"
+}
+
+test "a yearly job doesn't crowd out one whose season comes just after" {
+  expect planned(tree_with([prune(), repot()]), "2030-12-31")
+    == "prune 2027-02-04, repot 2028-03-18, prune 2029-02-04, prune 2030-02-04, repot 2031-03-18"
+}
+
+test "a job waits for its own recovery" {
+  often = rule("defoliate", "1 week", ["spring to fall"], "100 days")
+  expect planned(tree_with([often]), "2027-08-01")
+    == "defoliate 2027-04-15, defoliate 2027-07-24, defoliate 2028-04-15"
+}
+
+test "a job with no day left is a failure" {
+  endless = rule("chop", "1 year", ["spring to fall"], "9000 years")
+  expect planned(tree_with([endless, repot()]), "2027-12-31") fails NoRoom { job: 1 }
+}
+
+expect planned(tree_with([]), "2030-01-01") == ""
+
+// Generated trees have a few jobs, whose seasons and recoveries often overlap.
+table Window  | text: Str {
+  late_winter | "spring - 10 weeks to spring - 3 weeks"
+  budding     | "spring - 4 weeks to spring + 1 week"
+  growing     | "spring to fall"
+  one_day     | "fall to fall"
+  dormant     | "fall to spring"
+}
+
+table Length | period: Period {
+  day        | :days(1)
+  six_weeks  | :days(42)
+  season     | :months(3)
+  year       | :months(12)
+  long       | :days(500)
+}
+
+data SampleJob { interval: Length?, window: Window, second: Window?, recovery: Length?, done: Done }
+type DaysAgo = Int where 0 <= it <= 900
+type Done = List<DaysAgo> where it.size <= 3
+type SampleJobs = List<SampleJob> where it.size <= 4
+type DaysAhead = Int where 0 <= it <= 800
+
+const sample_today = 20_824  // 2027-01-06
+
+fn sample_tree(jobs: SampleJobs) -> Tree {
+  var rules = List<Rule>(), history = List<Work>()
+  for job, sample in jobs {
+    var windows: List<Window> = [sample.window]
+    if sample.second is some(second) { windows.push(second) }
+    rules.push(Rule {
+      name: "job {job}",
+      interval: sample.interval?.period,
+      seasons: windows.map(window => season(window.text)),
+      recovery: sample.recovery?.period,
+    })
+
+    for ago in sample.done { history.push(Work { job, day: sample_today - ago }) }
+  }
+
+  Tree { name: "Sample", rules, history }
+}
+
+fn as_work(entries: [Entry]) -> List<Work> {
+  entries.map(entry => Work { job: entry.job, day: entry.day })
+}
+
+fn model_after(period: Period, start: Day) -> Day {
+  later = match period {
+    :days(count) => days.date(start).plus_days(count)
+    :months(count) => days.date(start).plus_months(count)
+  }
+
+  (later else panic("samples are far from 9999")).day_number()
+}
+
+// Says whether `second` would be a stressful job on a tree that's recovering from `first`.
+fn model_harms(tree: Tree, first: Work, second: Work) -> Bool {
+  recovery = tree.rules[first.job].recovery else return false
+  tree.rules[second.job].recovery is not none
+    and first.day <= second.day < model_after(recovery, first.day)
+}
+
+// Works everything out again from the whole log, for each job and each day.
+fn model_plan(tree: Tree, last: Day) -> List<Work> {
+  var log = copy tree.history
+  loop {
+    var waiting = List<(Int, Size)>()
+    for job, job_rule in tree.rules {
+      interval = job_rule.interval else continue
+      var due = 0
+      for work in log {
+        if work.job == job { due = max(due, model_after(interval, work.day)) }
+      }
+
+      if due <= last { waiting.push((due, job)) }
+    }
+
+    (due, job) = waiting.min() else return copy log[tree.history.size..]
+    var next = Work { job, day: max(due, sample_today) }
+    while not tree.rules[job].seasons.any(window => window.contains(next.day))
+        or log.any(other => model_harms(tree, other, next) or model_harms(tree, next, other)) {
+      next.day += 1
+    }
+
+    log.push(next)
+  }
+}
+
+test "matches a slow model" (jobs: SampleJobs, ahead: DaysAhead) {
+  tree = sample_tree(jobs)
+  last = sample_today + ahead
+  expect as_work(plan(tree, sample_today, last)) == model_plan(tree, last)
+}
+
+test "planning further ahead moves nothing" (jobs: SampleJobs, ahead: DaysAhead) {
+  tree = sample_tree(jobs)
+  shorter = plan(tree, sample_today, sample_today + ahead)
+  expect plan(tree, sample_today, sample_today + 900).first_items(shorter.size) == shorter
+}
+
+test "following the calendar leaves the rest of it as it was" (jobs: SampleJobs, ahead: DaysAhead) {
+  tree = sample_tree(jobs)
+  later = sample_today + ahead
+  last = sample_today + 900
+  calendar = as_work(plan(tree, sample_today, last))
+  followed = Tree { ..tree, history: tree.history + calendar.filter(work => work.day < later) }
+  expect as_work(plan(followed, later, last)) == calendar.filter(work => work.day >= later)
+}
