@@ -1,0 +1,115 @@
+// Reads the grower's four CSV files. Any row that can't be used is a failure, since skipping one
+// could hide a recovery.
+import csv
+import unicode
+import ./care { Rule, Tree, Work }
+import ./days { Day, Period }
+import ./seasons { Frosts, Season, YearlyDate }
+
+pub data Mistake { file: Text, line: Int, message: Text }
+
+type Place { file: Text, line: Int }
+
+fn Place.mistake(self, message: Str) -> Mistake { Mistake { file: @file, line: @line, message } }
+
+// Returns each row's place and its trimmed cells, in the order of `columns`. Other columns are the
+// grower's own notes.
+fn rows(file: Str, text: Str, columns: [Str]) -> List<(Place, List<Text>)> {
+  {
+    var reader = csv.named_reader(text, ',')
+    reader.rename_columns(name => unicode.name_key(name))
+    positions = columns.map(column => {
+      reader.names.find_where(name => name == column)
+        else fail Mistake { file, line: 1, message: "there's no \"{column}\" column" }
+    })
+
+    var found = List<(Place, List<Text>)>()
+    while reader.next() {
+      if reader.row.all(cell => cell.is_blank()) { continue }
+      cells = positions.map(position => Text(unicode.trim(reader.row[position])))
+      found.push((Place { file, line: reader.line }, cells))
+    }
+
+    found
+  } catch csv.ParseError(e) {
+    fail Mistake { file, line: e.line, message: "{e.kind.message()}" }
+  }
+}
+
+fn frost_date(place: Place, text: Str) -> YearlyDate {
+  YearlyDate.parse(text)
+    else fail place.mistake("\"{text}\" isn't a date that comes every year, such as April 15")
+}
+
+fn read_frosts(text: Str) -> Frosts {
+  found = rows("frost.csv", text, ["spring", "fall"])
+  [(place, cells)] = found else {
+    line = found.get(1)?.0.line else 1
+    fail Mistake { file: "frost.csv", line, message: "there has to be exactly one row of dates" }
+  }
+
+  frosts = Frosts { spring: frost_date(place, cells[0]), fall: frost_date(place, cells[1]) }
+  if frosts.spring == frosts.fall { fail place.mistake("the two frosts are on the same date") }
+  frosts
+}
+
+// Reads a period, or the word that means there's none. A blank cell is likelier to be an oversight.
+fn period_or(word: Str, place: Place, column: Str, text: Str) -> Period? {
+  if text.equals_no_case_ascii(word) { return none }
+  period = Period.parse(text)
+    else fail place.mistake("{column} is \"{text}\", and should be like \"6 weeks\", or \"{word}\"")
+  period
+}
+
+fn read_seasons(place: Place, text: Str, frosts: Frosts) -> List<Season> {
+  if text.is_empty() { return [] }
+  text.lower_ascii().split_text(" or ").map(part => {
+    Season.parse(part, frosts) catch e { fail place.mistake("the season \"{part}\" {e.message}") }
+  })
+}
+
+// Recognizes repotting and heavy pruning, however they're spaced, hyphenated or capitalized.
+fn always_weakens(job: Str) -> Bool {
+  letters = job.lower_ascii().bytes.filter(byte => byte.is_letter())
+  letters.starts_with("repot") or (letters.contains("heavy") and letters.contains("prun"))
+}
+
+fn find_job(rules: [Rule], name: Str) -> Size? {
+  key = unicode.name_key(name)
+  rules.find_where(rule => unicode.name_key(rule.name) == key)
+}
+
+// Returns the rules of each species, by the key of its name.
+fn read_rules(text: Str, frosts: Frosts) -> Map<Text, List<Rule>> {
+  var by_species = Map<Text, List<Rule>>()
+  for (place, cells) in rows("rules.csv", text, ["species", "job", "every", "season", "recovery"]) {
+    [species, name, interval, season, recovery] = cells else panic("there's a cell per column")
+    if species.is_empty() or name.is_empty() {
+      fail place.mistake("a rule needs a species and a job")
+    }
+
+    rule = Rule {
+      name,
+      interval: period_or("as needed", place, "every", interval),
+      seasons: read_seasons(place, season, frosts),
+      recovery: period_or("none", place, "recovery", recovery),
+    }
+
+    if rule.interval is not none and rule.seasons.is_empty() {
+      fail place.mistake("\"{name}\" needs a season")
+    }
+
+    if always_weakens(name) and rule.recovery is none {
+      fail place.mistake("\"{name}\" weakens a tree, so it needs a recovery time")
+    }
+
+    edit rules = by_species.get_or_insert(unicode.name_key(species), [])
+    if find_job(rules, name) is not none {
+      fail place.mistake("\"{species}\" already has a rule for \"{name}\"")
+    }
+
+    rules.push(rule)
+  }
+
+  by_species
+}
