@@ -113,3 +113,53 @@ fn read_rules(text: Str, frosts: Frosts) -> Map<Text, List<Rule>> {
 
   by_species
 }
+
+// A tree whose history is still being read.
+type Listed { name: Text, rules: List<Rule>, history: List<Work> = [] }
+
+// Returns the trees by the keys of their names.
+fn read_trees(text: Str, by_species: Map<Text, List<Rule>>) -> Map<Text, Listed> {
+  var trees = Map<Text, Listed>()
+  for (place, cells) in rows("trees.csv", text, ["tree", "species"]) {
+    [name, species] = cells else panic("there's a cell per column")
+    if name.is_empty() { fail place.mistake("a tree needs a name") }
+    key = unicode.name_key(name)
+    if trees.has(key) {
+      fail place.mistake("there's already a tree called \"{name}\"")
+    }
+
+    rules = by_species.get(unicode.name_key(species))
+      else fail place.mistake("rules.csv has no rules for \"{species}\"")
+    trees[key] = Listed { name, rules }
+  }
+
+  trees
+}
+
+fn read_history(text: Str, edit trees: Map<Text, Listed>, today: Day) {
+  for (place, cells) in rows("history.csv", text, ["date", "tree", "job"]) {
+    [date, name, job_name] = cells else panic("there's a cell per column")
+    day = days.parse_day(date) else fail place.mistake("\"{date}\" isn't a date like 2026-03-28")
+
+    // A mistyped year would otherwise put the job off, and hide the recovery that's under way.
+    if day > today {
+      fail place.mistake("{date} is after today, {days.date(today)}")
+    }
+
+    edit tree = trees.get(unicode.name_key(name))
+      else fail place.mistake("trees.csv has no tree called \"{name}\"")
+    job = find_job(tree.rules, job_name)
+      else fail place.mistake("rules.csv has no \"{job_name}\" rule for the species of \"{name}\"")
+    tree.history.push(Work { job, day })
+  }
+}
+
+// The text of each file.
+pub data Contents { frost: Text, rules: Text, trees: Text, history: Text }
+
+// Returns the trees in the order that they're listed, each with its rules and history.
+pub fn read_collection(contents: Contents, today: Day) -> List<Tree> {
+  var trees = read_trees(contents.trees, read_rules(contents.rules, read_frosts(contents.frost)))
+  read_history(contents.history, edit trees, today)
+  trees.map((_, tree) => Tree { name: tree.name, rules: tree.rules, history: tree.history })
+}

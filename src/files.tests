@@ -1,4 +1,4 @@
-import ./helpers { north, period, repot, season }
+import ./helpers { day, north, period, repot, season }
 
 const rules_header = "species,job,every,season,recovery\n"
 
@@ -81,3 +81,62 @@ test "repotting and heavy pruning have to have a recovery time" {
 }
 
 expect not always_weakens("light prune")
+
+fn collection(trees: Str, history: Str) -> List<Tree> {
+  contents = Contents {
+    frost: "spring,fall\nApril 15,October 20",
+    rules: rules_header + """
+      maple,wire,as needed,,none
+      maple,repot,2 years,spring - 4 weeks to spring + 1 week,6 weeks
+      pine,repot,2 years,spring - 4 weeks to spring + 1 week,6 weeks
+      """,
+    trees: "tree,species\n{trees}",
+    history: "date,tree,job\n{history}",
+  }
+
+  read_collection(contents, day("2027-01-06"))
+}
+
+test "each tree gets its species' rules and its own history" {
+  trees = collection(
+    "Érable,Maple\n\"Pine, old\",pine\nNew,pine",
+    "2027-01-06,ÉRABLE,Repot\n2025-04-01,\"pine, old\",repot\n2020-06-01,érable,wire",
+  )
+
+  expect trees.map(tree => tree.name) == ["Érable", "Pine, old", "New"]
+  expect trees[0].history
+    == [Work { job: 1, day: day("2027-01-06") }, Work { job: 0, day: day("2020-06-01") }]
+  expect trees[1].history == [Work { job: 0, day: day("2025-04-01") }]
+  expect trees[2] == Tree { name: "New", rules: [repot()], history: [] }
+}
+
+table BadTree | row: Str    | message: Str {
+  no_name     | ",pine"     | "a tree needs a name"
+  twice       | "KEN,maple" | "there's already a tree called \"KEN\""
+  no_rules    | "Mori,elm"  | "rules.csv has no rules for \"elm\""
+}
+
+test "a mistake in a tree is reported with its line" {
+  bad = each(BadTree.all)
+  expect collection("Ken,pine\n{bad.row}", "") fails Mistake {
+    file: "trees.csv",
+    line: 3,
+    message: bad.message,
+  }
+}
+
+table BadWork | row: Str                | message: Str {
+  no_date     | "2026-02-30,Ken,repot"  | "\"2026-02-30\" isn't a date like 2026-03-28"
+  future      | "2027-01-07,Ken,repot"  | "2027-01-07 is after today, 2027-01-06"
+  no_tree     | "2026-04-01,Kenn,repot" | "trees.csv has no tree called \"Kenn\""
+  no_rule     | "2026-04-01,Ken,wire"   | "rules.csv has no \"wire\" rule for the species of \"Ken\""
+}
+
+test "history that can't be used is reported, and not skipped" {
+  bad = each(BadWork.all)
+  expect collection("Ken,pine", bad.row) fails Mistake {
+    file: "history.csv",
+    line: 2,
+    message: bad.message,
+  }
+}
