@@ -1,0 +1,70 @@
+import ./care { Rule, Work }
+import ./helpers { day, repot, rule }
+
+fn tree_with(name: Str, rules: [Rule], history: [(Size, Str)] = []) -> Tree {
+  Tree { name, rules, history: history.map(((job, on)) => Work { job, day: day(on) }) }
+}
+
+fn printed(trees: [Tree], today: Str, last: Str) -> Text {
+  plans = trees.map(tree => TreePlan { tree, entries: planner.plan(tree, day(today), day(last)) })
+  calendar(plans, day(today), day(last))
+}
+
+expect printed([], "2027-01-06", "2027-02-05")
+  == "Bonsai calendar, 2027-01-06 to 2027-02-05\n\nNothing to do.\n"
+
+test "jobs are in date order, with a note unless they're on the day that they're due" {
+  trees = [
+    tree_with("Next", [repot()], [(0, "2025-04-22")]),
+    tree_with("Late", [repot()], [(0, "2025-03-19")]),
+    tree_with("Fresh", [repot()]),
+    tree_with("Fed", [rule("feed", "1 year", ["spring to fall"])], [(0, "2026-04-01")]),
+  ]
+
+  expect printed(trees, "2027-03-20", "2027-04-22") == """
+    Bonsai calendar, 2027-03-20 to 2027-04-22
+
+    Date        Tree   Job    Recovering through  Note
+    2027-03-20  Late   repot  2027-04-30          overdue since 2027-03-19
+    2027-03-20  Fresh  repot  2027-04-30          not done before
+    2027-04-15  Fed    feed                       due 2027-04-01, waits for its season
+    2027-04-22  Next   repot  2027-06-02
+
+    """
+}
+
+test "a job that moves past the calendar's end is still listed, and explained" {
+  prune = rule("heavy prune", "2 years", ["spring to spring + 1 week"], "3 months")
+  tree = tree_with("Ken", [prune, repot()], [(0, "2026-12-19")])
+  other = tree_with("Mori", [prune, repot()])
+  expect printed([tree, other], "2027-01-06", "2027-12-31") == """
+    Bonsai calendar, 2027-01-06 to 2027-12-31
+
+    Date        Tree  Job          Recovering through  Note
+    2027-03-19  Ken   repot        2027-04-29          postponed, see below
+    2027-04-15  Mori  heavy prune  2027-07-14          not done before, waits for its season
+
+    Due by 2027-12-31, but has to wait until later
+
+    Date        Tree  Job    Recovering through  Note
+    2028-03-18  Mori  repot  2028-04-28          postponed, see below
+
+    Postponed for recovery
+
+    Ken: repot, not done before, moves to 2027-03-19
+      2027-01-06 to 2027-03-17: out of season
+      2027-03-18: recovering through 2027-03-18 from the heavy prune done on 2026-12-19
+
+    Mori: repot, not done before, moves to 2028-03-18
+      2027-01-06 to 2027-03-17: out of season
+      2027-03-18 to 2027-04-14: wouldn't recover in time for the heavy prune planned for 2027-04-15
+      2027-04-15 to 2027-04-22: recovering through 2027-07-14 from the heavy prune planned for 2027-04-15
+      2027-04-23 to 2028-03-17: out of season
+
+    """
+}
+
+test "a name can't send control characters to the terminal" {
+  text = printed([tree_with("a\u{1b}[2J\nb", [repot(), repot()])], "2027-01-06", "2027-12-31")
+  expect text.count("a\u{fffd}[2J\u{fffd}b") == 3
+}
