@@ -1,0 +1,2 @@
+spring,fall
+April 15,October 20

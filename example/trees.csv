@@ -1,0 +1,3 @@
+tree,species
+Old Red,Japanese maple
+Cascade,Juniper

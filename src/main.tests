@@ -1,0 +1,100 @@
+// These tests run the real main on a simulated machine.
+import server/scenarios { CommandResult, move_clock, run_command, write_file }
+
+const frost: [u8] = embed "../example/frost.csv"
+const rules: [u8] = embed "../example/rules.csv"
+const trees: [u8] = embed "../example/trees.csv"
+const history: [u8] = embed "../example/history.csv"
+const calendar: [u8] = embed "../example/calendar.txt"
+
+fn with_example(scene: fn(), time_zone: Str = "UTC0") {
+  scenarios.run(
+    main,
+    autostart: false,
+    settings: ["TZ={time_zone}"],
+    files: [
+      ("example/frost.csv", frost),
+      ("example/rules.csv", rules),
+      ("example/trees.csv", trees),
+      ("example/history.csv", history),
+    ],
+    scene,
+  )
+}
+
+fn refusal(exit_code: u8, message: Str) -> CommandResult {
+  CommandResult { exit_code, stderr: "bonsai: {message}\n" }
+}
+
+test "the example's calendar" with scenarios {
+  with_example(() => {
+    expect run_command("example --today 2027-01-06")
+      == CommandResult { stdout: calendar.utf8_lossy() }
+  })
+}
+
+test "--months sets the calendar's last day" with scenarios {
+  with_example(() => {
+    expect run_command("example --today 2027-01-06 --months 1").stdout
+      .starts_with("Bonsai calendar, 2027-01-06 to 2027-02-05\n")
+  })
+}
+
+test "today is the local date" with scenarios {
+  (time_zone, today) = each(("UTC0", "2090-01-06"), ("JST-9", "2090-01-07"))
+  with_example(time_zone: time_zone, scene: () => {
+    evening = time.parse("2090-01-06T20:00:00Z") else panic("that's a time")
+    move_clock(evening - Clock.now())
+    expect run_command("example").stdout.starts_with("Bonsai calendar, {today} to")
+  })
+}
+
+test "a mistake in the files prints no calendar" with scenarios {
+  with_example(() => {
+    write_file("example/history.csv", "date,tree,job\n2026-04-01,Old Rde,repot\n")
+    expect run_command("example --today 2027-01-06")
+      == refusal(1, "history.csv, line 2: trees.csv has no tree called \"Old Rde\"")
+  })
+}
+
+test "a job that can't be given a day is reported" with scenarios {
+  with_example(() => {
+    expect run_command("example --today 9999-06-01 --months 1")
+      == refusal(1, "\"Old Red\" has no clear day for \"repot\" before the year 10000")
+  })
+}
+
+test "a missing file or a wrong option exits with 2" with scenarios {
+  with_example(() => {
+    expect run_command("other") == refusal(2, "other/frost.csv: no such file or folder")
+    expect run_command("example --months 0")
+      == refusal(2, "--months must be at least 1 (see --help)")
+    expect run_command("example --months 999999")
+      == refusal(2, "the calendar would reach the year 10000")
+  })
+}
+
+table Part | original: [u8] {
+  frost    | frost
+  rules    | rules
+  trees    | trees
+  history  | history
+}
+
+test "a damaged file is planned from or refused" (part: Part, position: u16, byte: u8?)
+    with scenarios {
+  var damaged = copy part.original
+  index = Int(position) % damaged.size
+  if byte is some(replacement) { damaged[index] = replacement } else { damaged.truncate(index) }
+  with_example(() => {
+    write_file("example/{part.name}.csv", damaged)
+    ran = run_command("example --today 2027-01-06")
+    if damaged.utf8() is none {
+      expect ran.exit_code == 2 and ran.stdout == ""
+    } else if ran.exit_code == 0 {
+      expect ran.stdout.starts_with("Bonsai calendar") and ran.stderr == ""
+    } else {
+      expect ran.exit_code == 1 and ran.stdout == "" and ran.stderr.contains(".csv, line ")
+    }
+  })
+}
