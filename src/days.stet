@@ -29,6 +29,11 @@ pub fn Period.parse(text: Str) -> Period? {
 
 // Returns none if that's after the year 9999. A month after January 31 is February's last day.
 pub fn Period.after(self, start: Day) -> Day? {
+  claim if result is some(later) { later > start }
+  claim if self is :days(count) {
+    if result is some(later) { later == start + count } else { start + count > last_day }
+  }
+
   match self {
     :days(count) => if count <= last_day - start { start + count } else { none }
     :months(count) => (try date(start).plus_months(count)).day_number()
