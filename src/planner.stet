@@ -2,7 +2,7 @@
 //
 // Jobs get their days in the order that they fall due, and a job is never moved once it has one. So
 // a job that had to wait goes ahead of those that fall due meanwhile, and can't be crowded out.
-import ./care { Delay, Recovery, Rule, Tree, Work }
+import ./care { Delay, Obstacle, Recovery, Rule, Tree, Work }
 import ./days { Day }
 
 // When a job is next due. One that has never been done is due before all the others.
@@ -130,6 +130,32 @@ spec fn lists_recoveries(tree: Tree, planned: [Entry], recoveries: [Recovery]) -
     and every recovery in recoveries { is_real(tree, planned, recovery) }
 }
 
+spec fn is_true_obstacle(
+  tree: Tree,
+  planned: [Entry],
+  job: Size,
+  obstacle: Obstacle,
+  day: Day,
+) -> Bool {
+  match obstacle {
+    :out_of_season => tree.rules.get(job) is some(rule) and not rule.is_in_season(day)
+    :recovering(other) =>
+      is_real(tree, planned, other) and is_stressful(tree, job) and other.first <= day <= other.last
+    :too_close_before(other) =>
+      is_real(tree, planned, other) and is_weak(tree, job, day, other.first)
+  }
+}
+
+// Says whether the entry gives a true reason for each day that it waited.
+spec fn is_explained(tree: Tree, planned: [Entry], entry: Entry, today: Day) -> Bool {
+  wanted_from = if entry.due is :on(due) { max(due, today) } else { today }
+  care.covers(entry.delays, wanted_from, entry.day) and every delay in entry.delays {
+    every day in delay.first..=delay.last {
+      is_true_obstacle(tree, planned, entry.job, delay.obstacle, day)
+    }
+  }
+}
+
 proof fn allowed_is_free(
   tree: Tree,
   planned: [Entry],
@@ -165,6 +191,11 @@ pub fn plan(tree: Tree, today: Day, last: Day) -> List<Entry> {
     }
   }
 
+  // Every wait is explained.
+  claim if succeeds {
+    every i in 0..result.size { is_explained(tree, result[..i], result[i], today) }
+  }
+
   // No job that's due is left out.
   claim if succeeds {
     every job in 0..tree.rules.size { not is_due_by(due_after(tree, result, job), last) }
@@ -184,6 +215,8 @@ pub fn plan(tree: Tree, today: Day, last: Day) -> List<Entry> {
         and is_earliest(tree, entries[..i], entries[i], today)
     }
 
+    invariant every i in 0..entries.size { is_explained(tree, entries[..i], entries[i], today) }
+
     job = dues.find_min_by(due => due.rank()) else break
     start = dues[job].start(today, last) else break
     slot = rules[job].earliest_slot(start, recoveries) else fail NoRoom { job }
@@ -195,6 +228,7 @@ pub fn plan(tree: Tree, today: Day, last: Day) -> List<Entry> {
     }
 
     prove is_earliest(tree, entries, entry, today)
+    prove is_explained(tree, entries, entry, today)
 
     if recovery_from(rules, job, slot.day) is some(recovery) { recoveries.push(recovery) }
     spec before = entries
