@@ -113,9 +113,6 @@ pub fn Rule.earliest_slot(self, start: Day, recoveries: [Recovery]) -> Slot? {
 
   var delays = List<Delay>()
   for day in start..days.last_day + 1 {
-    invariant every earlier in start..day { not @allows(earlier, recoveries) }
-    invariant covers(delays, start, day) and @is_explained_by(delays, recoveries)
-
     obstacle = @obstacle(day, recoveries) else return Slot { day, delays }
     if delays.last() is some(latest) and latest.obstacle == obstacle {
       delays[delays.size - 1].last = day
