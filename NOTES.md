@@ -18,3 +18,22 @@
    no job can crowd another out for good.
 5. Every postponement is explained, and the explanation is true.
 6. A mistake in my files is reported, and never skipped, since a skipped line could hide a recovery.
+
+## Other rules
+- A recovery starts on the day of the job. After one week's recovery from a Monday, the next Monday
+  is clear.
+- A month after January 31 is February's last day, and a year after February 29 is February 28.
+- An overdue job is planned once, however many times it was missed. One that has never been done is
+  wanted from today.
+- A job that would follow one that's dated after the calendar's end isn't listed.
+- History is taken as it happened, even if it was out of season or during a recovery.
+- History that's dated after today is refused, and so is a tree, species or job that isn't known. The
+  first mistake is reported with its file and line, and no calendar is printed.
+- Two trees can't share a name, and a species can't have two rules for one job.
+- A job has to have a recovery time if the letters of its name start with "repot", or include both
+  "heavy" and "prun".
+- The frost dates are the same every year. They have to differ, and neither can be February 29.
+  Spring may be later in the year than fall, as it is south of the equator.
+- A season's ends are at most 365 days from their frosts, and it has to have a day in every year.
+  "autumn" can be written for "fall".
+- Today is the date in the computer's time zone.
