@@ -4,6 +4,9 @@
 - **Are only repotting and heavy pruning stressful?** The spec gives every rule a recovery time, but
   names just those two. We chose the safer reading: any job that has a recovery time is stressful,
   and those two have to have one.
+- **Which names mean repotting or heavy pruning?** We take any name that mentions one. So gentle work
+  called "check after repotting" is refused until it's renamed, while "hard cutback" is only
+  stressful if it's given a recovery time.
 - **May a job be done a little before it's due?** We chose no. A repot that falls due just after its
   season has closed waits for the next season, even if that's most of a year away.
 - **Does gentle work, such as feeding, wait for a recovery?** The spec only holds back stressful
@@ -30,8 +33,9 @@
 - History that's dated after today is refused, and so is a tree, species or job that isn't known. The
   first mistake is reported with its file and line, and no calendar is printed.
 - Two trees can't share a name, and a species can't have two rules for one job.
-- A job has to have a recovery time if the letters of its name start with "repot", or include both
-  "heavy" and "prun".
+- A job has to have a recovery time if its name has "repot" anywhere, or has "prun" with "heavy" or
+  "heavi". Only letters count, but a "repot" that's split has to begin a word: "spring re-pot" is
+  one, and "prepare pots" isn't.
 - The frost dates are the same every year. They have to differ, and neither can be February 29.
   Spring may be later in the year than fall, as it is south of the equator.
 - A season's ends are at most 365 days from their frosts, and it has to have a day in every year.

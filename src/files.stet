@@ -68,10 +68,17 @@ fn read_seasons(place: Place, text: Str, frosts: Frosts) -> List<Season> {
   })
 }
 
-// Recognizes repotting and heavy pruning, however they're spaced, hyphenated or capitalized.
+// Recognizes repotting and heavy pruning anywhere in a name, however they're spaced, hyphenated or
+// capitalized. A "repot" that's split has to begin a word, so that "prepare pots" isn't one.
 fn always_weakens(job: Str) -> Bool {
-  letters = job.lower_ascii().bytes.filter(byte => byte.is_letter())
-  letters.starts_with("repot") or (letters.contains("heavy") and letters.contains("prun"))
+  lowered = job.lower_ascii()
+  words = lowered.bytes.split_where(byte => not byte.is_letter())
+  for i, word in words {
+    if word.contains("repot") or words[i..].join("").starts_with("repot") { return true }
+  }
+
+  letters = words.join("")
+  (letters.contains("heavy") or letters.contains("heavi")) and letters.contains("prun")
 }
 
 fn find_job(rules: [Rule], name: Str) -> Size? {

@@ -71,7 +71,8 @@ test "a mistake in a rule is reported with its line" {
 }
 
 test "repotting and heavy pruning have to have a recovery time" {
-  job = each("repot", "Repotting", "re-pot", "heavy prune", "Heavy_Pruning", "prune (heavy)")
+  name = each("repot", "Repotting", "re-pot", "heavy prune", "Heavy_Pruning", "prune (heavy)")
+  job = each("", "spring ", "full ", "2nd-") + name + each("", " in fall")
   message = "\"{job}\" weakens a tree, so it needs a recovery time"
   expect read_rules("{rules_header}elm,{job},1 year,spring to fall,none", north) fails Mistake {
     file: "rules.csv",
@@ -80,7 +81,16 @@ test "repotting and heavy pruning have to have a recovery time" {
   }
 }
 
-expect not always_weakens("light prune")
+test always_weakens {
+  "SpringRepot"           => true
+  "spring re pot"         => true
+  "prune heavily"         => true
+  "light prune"           => false
+  "heavy feed"            => false
+  "prune heavenly bamboo" => false
+  "prepare pots"          => false
+  "report"                => false
+}
 
 fn collection(trees: Str, history: Str) -> List<Tree> {
   contents = Contents {
