@@ -32,6 +32,8 @@
 - History is taken as it happened, even if it was out of season or during a recovery.
 - History that's dated after today is refused, and so is a tree, species or job that isn't known. The
   first mistake is reported with its file and line, and no calendar is printed.
+- A quoted cell can have several lines, but it's refused if the lines that it starts and ends on each
+  have the commas of a whole row. Otherwise two ditto marks (") would hide the rows between them.
 - Two trees can't share a name, and a species can't have two rules for one job.
 - A job has to have a recovery time if its name has "repot" anywhere, or has "prun" with "heavy" or
   "heavi". Only letters count, but a "repot" that's split has to begin a word: "spring re-pot" is

@@ -12,6 +12,16 @@ type Place { file: Text, line: Int }
 
 fn Place.mistake(self, message: Str) -> Mistake { Mistake { file: @file, line: @line, message } }
 
+// Says whether a cell starts on one line and ends on another, and each has the commas of a whole
+// row. To CSV, two stray quotes such as ditto marks make one cell of all the rows between them.
+fn swallows_rows(row: [Text]) -> Bool {
+  any column, cell in row {
+    cell.has('\n')
+      and cell.cut('\n').0.count(",") == row.size - 1 - column
+      and cell.cut_last('\n').1?.count(",") == column
+  }
+}
+
 // Returns each row's place and its trimmed cells, in the order of `columns`. Other columns are the
 // grower's own notes.
 fn rows(file: Str, text: Str, columns: [Str]) -> List<(Place, List<Text>)> {
@@ -26,8 +36,9 @@ fn rows(file: Str, text: Str, columns: [Str]) -> List<(Place, List<Text>)> {
     var found = List<(Place, List<Text>)>()
     while reader.next() {
       if reader.row.all(cell => cell.is_blank()) { continue }
-      cells = positions.map(position => Text(unicode.trim(reader.row[position])))
-      found.push((Place { file, line: reader.line }, cells))
+      place = Place { file, line: reader.line }
+      if swallows_rows(reader.row) { fail place.mistake("a quote isn't closed until a later row") }
+      found.push((place, positions.map(position => Text(unicode.trim(reader.row[position])))))
     }
 
     found

@@ -28,6 +28,26 @@ test "a row with a missing cell is reported" {
   expect read_frosts("spring,fall\nApril 15") fails Mistake { line: 2, .. }
 }
 
+test "rows between two stray quotes aren't lost" {
+  (opening, closing) = each((`"`, `"`), (`"big`, `12"`))
+  between = each("\n", "\r\n", "\n\n", "\nwire,wire\n")
+  text = each(
+    "job,notes\nfeed,{opening}{between}repot,{closing}\n",
+    "notes,job\n{opening},feed{between}{closing},repot\n",
+  )
+
+  expect rows("history.csv", text, ["job"]) fails Mistake {
+    file: "history.csv",
+    line: 2,
+    message: "a quote isn't closed until a later row",
+  }
+}
+
+test "a note can have several lines" {
+  found = rows("history.csv", "job,notes\nfeed,\"pale, dry\nso fed, well\"\nrepot,\n", ["job"])
+  expect found.map(((place, cells)) => "{place.line} {cells[0]}") == ["2 feed", "4 repot"]
+}
+
 test "rules are grouped by species" {
   by_species = read_rules(
     rules_header + """
