@@ -27,11 +27,30 @@ pub fn Period.parse(text: Str) -> Period? {
   }
 }
 
+// Counts the months since January of the year 0.
+spec fn month_number(day: Day) -> Int { date(day).year * 12 + date(day).month - 1 }
+
 // Returns none if that's after the year 9999. A month after January 31 is February's last day.
 pub fn Period.after(self, start: Day) -> Day? {
   claim if result is some(later) { later > start }
   claim if self is :days(count) {
     if result is some(later) { later == start + count } else { start + count > last_day }
+  }
+
+  // Months lead to the same day of a later month, or to that month's last day.
+  claim if self is :months(count) {
+    if result is some(later) {
+      month_number(later) == month_number(start) + count
+        and date(later).day
+          == min(date(start).day, time.month_length(date(later).year, date(later).month))
+    } else {
+      month_number(start) + count >= 10_000 * 12
+    }
+  }
+
+  // However the months fall, a recovery isn't cut short and a job isn't put off.
+  claim if self is :months(count) and result is some(later) {
+    28 * count <= later - start <= 31 * count
   }
 
   match self {
