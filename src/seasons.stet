@@ -1,4 +1,6 @@
 // The part of each year in which a job is suitable, measured from the frost dates.
+part seasons_terms
+
 import time
 import ./days { Day, Period }
 
@@ -22,6 +24,8 @@ pub fn YearlyDate.parse(text: Str) -> YearlyDate? {
 }
 
 fn YearlyDate.in_year(self, year: time.Year) -> Day {
+  claim result == @day_in(year)
+
   (time.Date.of(year, @month, @day) else panic("this date comes every year")).day_number()
 }
 
@@ -58,6 +62,11 @@ fn Edge.parse(text: Str, frosts: Frosts) -> Edge {
 
 // Reads a season such as "spring - 4 weeks to spring + 10 days".
 pub fn Season.parse(text: Str, frosts: Frosts) -> Season {
+  // A season that's accepted has a day in every year.
+  claim if succeeds {
+    every year: Int { result.first_day(year) <= result.last_day(year) }
+  }
+
   lowered = text.lower_ascii()
   (first, some(last)) = lowered.cut_text(" to ") else fail SeasonError.malformed
   season = Season { first: Edge.parse(first, frosts), last: Edge.parse(last, frosts) }
@@ -65,6 +74,10 @@ pub fn Season.parse(text: Str, frosts: Frosts) -> Season {
   // A leap day can change a season's length, so this tries a whole leap cycle.
   for year in common_year..common_year + 4 {
     if season.closes(year) < season.opens(year) { fail SeasonError.backwards }
+  }
+
+  prove every year: Int { season.first_day(year) <= season.last_day(year) } by {
+    leap_cycle_is_enough(season, year)
   }
 
   season
@@ -76,21 +89,47 @@ const days_in_cycle = 146_097
 type CycleYear = Int where 1969 <= it <= 2370
 
 // Returns the first day of the season that's counted from this year's frost.
-fn Season.opens(self, year: CycleYear) -> Int { @first.frost.in_year(year) + @first.offset }
+fn Season.opens(self, year: CycleYear) -> Int {
+  claim result == @first_day(year)
+
+  @first.frost.in_year(year) + @first.offset
+}
 
 // Returns that season's last day. It runs on to the next frost of the kind that it names, which may
 // be in the year after.
 fn Season.closes(self, year: CycleYear) -> Int {
+  claim result == @last_day(year)
+
   crosses_new_year = (@last.frost.month, @last.frost.day) < (@first.frost.month, @first.frost.day)
   @last.frost.in_year(if crosses_new_year { year + 1 } else { year }) + @last.offset
 }
 
 pub fn Season.contains(self, day: Day) -> Bool {
+  // A day is in season just when some year's season includes it.
+  claim result == any year: Int { @spans(year, day) }
+
   shifted = (day - @first.offset).floor_mod(days_in_cycle)
   day_in_cycle = shifted + @first.offset
   year = days.date(shifted).year
 
   // Of the seasons that have opened by this day, the latest is the last to close.
   latest = if @opens(year) <= day_in_cycle { year } else { year - 1 }
+  spec cycles = (day - @first.offset).floor_div(days_in_cycle)
+  spec real_year = latest + 400 * cycles
+  proof time.date_round_trip_from_day(shifted)
+  prove @first_day(year - 1) <= day_in_cycle
+  prove day_in_cycle < @first_day(year + 1)
+  proof season_repeats(self, latest, cycles)
+  proof season_repeats(self, latest + 1, cycles)
+  prove @first_day(real_year) <= day < @first_day(real_year + 1)
+  prove every other: Int {
+    if @spans(other, day) { @spans(real_year, day) }
+  } by {
+    seasons_are_in_order(self, real_year + 1, other)
+    seasons_are_in_order(self, other, real_year)
+  }
+
+  prove @spans(real_year, day) == (day_in_cycle <= @last_day(latest))
+
   day_in_cycle <= @closes(latest)
 }
