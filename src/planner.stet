@@ -95,6 +95,22 @@ pub fn plan(tree: Tree, today: Day, last: Day) -> List<Entry> {
     every job in 0..tree.rules.size { not is_due_by(due_after(tree, result, job), last) }
   }
 
+  // The job that fell due first is placed first.
+  claim if succeeds {
+    every i in 0..result.size { is_next(tree, result[..i], result[i]) }
+  }
+
+  // No job is crowded out: from the day that it's due, each other job goes ahead of it at most
+  // once.
+  claim if succeeds { takes_turns(result) }
+
+  // It only gives up on a job that's due, and that the jobs placed before it leave no day for.
+  claim if fails NoRoom(e) {
+    any planned: List<Entry> { leaves_no_room(tree, planned, e.job, today, last) }
+  }
+
+  claim terminates
+
   rules = tree.rules
   var recoveries = tree.history.filter_map(work => recovery_from(rules, work.job, work.day))
   var dues = List.filled_by(rules.size, job => next_due(rules[job], last_done(tree.history, job)))
@@ -110,19 +126,39 @@ pub fn plan(tree: Tree, today: Day, last: Day) -> List<Entry> {
     }
 
     invariant every i in 0..entries.size { is_explained(tree, entries[..i], entries[i], today) }
+    invariant every i in 0..entries.size { is_next(tree, entries[..i], entries[i]) }
+    invariant every entry in entries {
+      entry.job < dues.size and not is_due_by(dues[entry.job], entry.day)
+    }
+
+    invariant every i in 0..entries.size {
+      every k in 0..i {
+        if entries[k].job == entries[i].job {
+          every due in dues { not is_due_by(due, entries[k].day) }
+        }
+      }
+    }
+
+    invariant takes_turns(entries)
+    decreases dues.sum(due => days_left(due))
 
     job = dues.find_min_by(due => due.rank()) else break
     start = dues[job].start(today, last) else break
-    slot = rules[job].earliest_slot(start, recoveries) else fail NoRoom { job }
-    entry = Entry { job, due: dues[job], day: slot.day, delays: slot.delays }
     prove every day: Day {
       rules[job].allows(day, recoveries) == is_free(tree, entries, job, day)
     } by {
       allowed_is_free(tree, entries, recoveries, job, day)
     }
 
+    slot = rules[job].earliest_slot(start, recoveries) else {
+      prove leaves_no_room(tree, entries, job, today, last)
+      fail NoRoom { job }
+    }
+
+    entry = Entry { job, due: dues[job], day: slot.day, delays: slot.delays }
     prove is_earliest(tree, entries, entry, today)
     prove is_explained(tree, entries, entry, today)
+    prove is_next(tree, entries, entry)
 
     if recovery_from(rules, job, slot.day) is some(recovery) { recoveries.push(recovery) }
     spec before = entries

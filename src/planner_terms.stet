@@ -48,6 +48,61 @@ spec fn is_earliest(tree: Tree, planned: [Entry], entry: Entry, today: Day) -> B
     }
 }
 
+spec fn is_sooner(due: Due, other: Due) -> Bool {
+  match due {
+    :first_time => other is not :first_time
+    :on(day) => not is_due_by(other, day)
+    :not_again => false
+  }
+}
+
+// Says whether no job fell due before the entry's, and none that's higher in the rules ties with
+// it.
+spec fn is_next(tree: Tree, planned: [Entry], entry: Entry) -> Bool {
+  every job in 0..tree.rules.size {
+    if job < entry.job {
+      is_sooner(entry.due, due_after(tree, planned, job))
+    } else {
+      not is_sooner(due_after(tree, planned, job), entry.due)
+    }
+  }
+}
+
+// Says whether a job is only placed again after all those that were due by the day that it had.
+spec fn takes_turns(planned: [Entry]) -> Bool {
+  every waiting in 0..planned.size {
+    every again in 0..waiting {
+      every first in 0..again {
+        planned[first].job != planned[again].job
+          or not is_due_by(planned[waiting].due, planned[first].day)
+      }
+    }
+  }
+}
+
+// Says whether what's `planned` follows the rules, and leaves the job due with no day free.
+spec fn leaves_no_room(tree: Tree, planned: [Entry], job: Size, today: Day, last: Day) -> Bool {
+  due = due_after(tree, planned, job)
+  (every i in 0..planned.size {
+    planned[i].due == due_after(tree, planned[..i], planned[i].job)
+      and is_next(tree, planned[..i], planned[i])
+      and is_earliest(tree, planned[..i], planned[i], today)
+  })
+    and is_due_by(due, last)
+    and every day: Day {
+      not (is_wanted(due, today, day) and is_free(tree, planned, job, day))
+    }
+}
+
+// This gets smaller each time that a job is placed.
+spec fn days_left(due: Due) -> Int {
+  match due {
+    :first_time => 10_000 * 366
+    :on(day) => days.last_day - day + 1
+    :not_again => 0
+  }
+}
+
 spec fn is_recovery_of(tree: Tree, recovery: Recovery, job: Size, day: Day) -> Bool {
   recovery.job == job
     and recovery.first == day
