@@ -1,5 +1,7 @@
 // Reads the grower's four CSV files. Any row that can't be used is a failure, since skipping one
 // could hide a recovery.
+part files_terms
+
 import csv
 import unicode
 import ./care { Rule, Tree, Work }
@@ -25,16 +27,38 @@ fn swallows_rows(row: [Text]) -> Bool {
 // Returns each row's place and its trimmed cells, in the order of `columns`. Other columns are the
 // grower's own notes.
 fn rows(file: Str, text: Str, columns: [Str]) -> List<(Place, List<Text>)> {
+  // No row is skipped or made up, and each cell is from the right column.
+  claim if succeeds and csv.rows(text, ',') returns sheet { has_rows(result, sheet, columns) }
+
   {
     var reader = csv.named_reader(text, ',')
+    spec header = reader.names
+    spec whole = csv.table_of(csv.without_bom(text, true), ',')
+    proof csv.table_splits_at_first_record(header, csv.without_bom(text, true), ',')
     reader.rename_columns(name => unicode.name_key(name))
+    prove reader.names.size == header.size
+    prove every i in 0..header.size { reader.names[i] == unicode.name_key(header[i]) }
     positions = columns.map(column => {
       reader.names.find_where(name => name == column)
         else fail Mistake { file, line: 1, message: "there's no \"{column}\" column" }
     })
 
     var found = List<(Place, List<Text>)>()
+    spec var seen = min(whole.size, 1)
     while reader.next() {
+      invariant reader.separator_byte() == ','
+        and not reader.is_exact()
+        and reader.names.size == header.size
+      invariant min(whole.size, 1) <= seen <= whole.size
+      invariant csv.table_of(reader.remaining(), ',') == whole[seen..]
+      invariant if csv.rows(text, ',') returns sheet { has_rows(found, sheet[..seen], columns) }
+
+      prove seen < whole.size
+      prove if csv.rows(text, ',') returns sheet {
+        sheet[0] == header and sheet[seen] == reader.row
+      }
+
+      spec seen += 1
       if reader.row.all(cell => cell.is_blank()) { continue }
       place = Place { file, line: reader.line }
       if swallows_rows(reader.row) { fail place.mistake("a quote isn't closed until a later row") }
