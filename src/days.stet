@@ -9,7 +9,14 @@ pub const last_day = 2_932_896
 
 pub fn date(day: Day) -> time.Date { time.Date.from_day_number(day) }
 
-pub fn parse_day(text: Str) -> Day? { (try time.Date.parse(text)).day_number() }
+pub fn parse_day(text: Str) -> Day? {
+  // Text is read as a day just when that day is printed as that text.
+  claim every day: Day { (result == day) == (text == time.date_text(date(day))) } by {
+    time.date_text_round_trip(date(day), text)
+  }
+
+  (try time.Date.parse(text)).day_number()
+}
 
 pub type Count = Int where it >= 1
 pub type Period = days(Count) | months(Count)

@@ -161,6 +161,10 @@ type Listed { name: Text, rules: List<Rule>, history: List<Work> = [] }
 
 // Returns the trees by the keys of their names.
 fn read_trees(text: Str, by_species: Map<Text, List<Rule>>) -> Map<Text, Listed> {
+  claim if succeeds {
+    is_keyed_by_name(result) and every _, tree in result { tree.history.is_empty() }
+  }
+
   var trees = Map<Text, Listed>()
   for (place, cells) in rows("trees.csv", text, ["tree", "species"]) {
     [name, species] = cells else panic("there's a cell per column")
@@ -179,7 +183,17 @@ fn read_trees(text: Str, by_species: Map<Text, List<Rule>>) -> Map<Text, Listed>
 }
 
 fn read_history(text: Str, edit trees: Map<Text, Listed>, today: Day) {
-  for (place, cells) in rows("history.csv", text, ["date", "tree", "job"]) {
+  proved require is_keyed_by_name(trees), every _, tree in trees { tree.history.is_empty() }
+  claim is_keyed_by_name(trees)
+  claim if succeeds {
+    has_history(trees, rows("history.csv", text, ["date", "tree", "job"]))
+  }
+
+  found = rows("history.csv", text, ["date", "tree", "job"])
+  for _at, (place, cells) in found {
+    invariant is_keyed_by_name(trees)
+    invariant has_history(trees, found[.._at])
+
     [date, name, job_name] = cells else panic("there's a cell per column")
     day = days.parse_day(date) else fail place.mistake("\"{date}\" isn't a date like 2026-03-28")
 
@@ -201,7 +215,43 @@ pub data Contents { frost: Text, rules: Text, trees: Text, history: Text }
 
 // Returns the trees in the order that they're listed, each with its rules and history.
 pub fn read_collection(contents: Contents, today: Day) -> List<Tree> {
+  // Every row of history.csv reaches the tree that it names, with its date and its job.
+  claim if succeeds {
+    every (_, cells) in rows("history.csv", contents.history, ["date", "tree", "job"]) {
+      any tree in result {
+        any work in tree.history { records(cells, tree.name, tree.rules, work) }
+      }
+    }
+  }
+
+  // No tree has any other history.
+  claim if succeeds
+      and rows("history.csv", contents.history, ["date", "tree", "job"]) returns found {
+    every tree in result {
+      every work in tree.history {
+        any (_, cells) in found { records(cells, tree.name, tree.rules, work) }
+      }
+    }
+  }
+
+  // A name means just one tree.
+  claim if succeeds {
+    every i in 0..result.size {
+      every k in 0..i { not is_same_name(result[k].name, result[i].name) }
+    }
+  }
+
   var trees = read_trees(contents.trees, read_rules(contents.rules, read_frosts(contents.frost)))
   read_history(contents.history, edit trees, today)
-  trees.map((_, tree) => Tree { name: tree.name, rules: tree.rules, history: tree.history })
+  all = trees.map((_, tree) => Tree { name: tree.name, rules: tree.rules, history: tree.history })
+  spec listed = trees.entry_list()
+  prove all.size == listed.size
+  prove every i in 0..all.size {
+    all[i].name == listed[i].value.name
+      and all[i].rules == listed[i].value.rules
+      and all[i].history == listed[i].value.history
+  }
+
+  prove every i in 0..all.size { unicode.name_key(all[i].name) == listed[i].key }
+  all
 }

@@ -26,3 +26,29 @@ spec fn has_rows(found: [(Place, List<Text>)], sheet: [List<Text>], columns: [St
       any i in 1..sheet.size { has_columns(cells, sheet[i], sheet[0], columns) }
     }
 }
+
+// Says whether this row of history.csv records `work`, on the tree that has this name and rules.
+spec fn records(cells: [Text], name: Str, rules: [Rule], work: Work) -> Bool {
+  cells is [date, tree, job]
+    and days.parse_day(date) == work.day
+    and is_same_name(name, tree)
+    and rules.get(work.job) is some(rule)
+    and is_same_name(rule.name, job)
+}
+
+spec fn is_keyed_by_name(trees: Map<Text, Listed>) -> Bool {
+  every key, tree in trees { key == unicode.name_key(tree.name) }
+}
+
+spec fn has_history(trees: Map<Text, Listed>, found: [(Place, List<Text>)]) -> Bool {
+  (every (_, cells) in found {
+    cells is [_, name, _]
+      and trees.get(unicode.name_key(name)) is some(tree)
+      and any work in tree.history { records(cells, tree.name, tree.rules, work) }
+  })
+    and every _, tree in trees {
+      every work in tree.history {
+        any (_, cells) in found { records(cells, tree.name, tree.rules, work) }
+      }
+    }
+}
