@@ -123,8 +123,27 @@ fn find_job(rules: [Rule], name: Str) -> Size? {
 
 // Returns the rules of each species, by the key of its name.
 fn read_rules(text: Str, frosts: Frosts) -> Map<Text, List<Rule>> {
+  claim if succeeds
+      and rows("rules.csv", text, [
+        "species", "job", "every", "season", "recovery",
+      ]) returns listed {
+    every key, rules in result { has_rules(rules, key, listed) }
+  }
+
+  claim if succeeds {
+    every _, rules in result { has_needed_recoveries(rules) }
+  }
+
   var by_species = Map<Text, List<Rule>>()
-  for (place, cells) in rows("rules.csv", text, ["species", "job", "every", "season", "recovery"]) {
+  found = rows("rules.csv", text, ["species", "job", "every", "season", "recovery"])
+  for _at, (place, cells) in found {
+    invariant every (_, earlier) in found[.._at] {
+      earlier is [first, ..] and by_species.has(unicode.name_key(first))
+    }
+
+    invariant every key, listed in by_species { has_rules(listed, key, found[.._at]) }
+    invariant every _, listed in by_species { has_needed_recoveries(listed) }
+
     [species, name, interval, season, recovery] = cells else panic("there's a cell per column")
     if species.is_empty() or name.is_empty() {
       fail place.mistake("a rule needs a species and a job")
@@ -165,8 +184,15 @@ fn read_trees(text: Str, by_species: Map<Text, List<Rule>>) -> Map<Text, Listed>
     is_keyed_by_name(result) and every _, tree in result { tree.history.is_empty() }
   }
 
+  claim if succeeds {
+    has_trees(result, rows("trees.csv", text, ["tree", "species"]), by_species)
+  }
+
   var trees = Map<Text, Listed>()
-  for (place, cells) in rows("trees.csv", text, ["tree", "species"]) {
+  found = rows("trees.csv", text, ["tree", "species"])
+  for _at, (place, cells) in found {
+    invariant has_trees(trees, found[.._at], by_species)
+
     [name, species] = cells else panic("there's a cell per column")
     if name.is_empty() { fail place.mistake("a tree needs a name") }
     key = unicode.name_key(name)
@@ -184,14 +210,14 @@ fn read_trees(text: Str, by_species: Map<Text, List<Rule>>) -> Map<Text, Listed>
 
 fn read_history(text: Str, edit trees: Map<Text, Listed>, today: Day) {
   proved require is_keyed_by_name(trees), every _, tree in trees { tree.history.is_empty() }
-  claim is_keyed_by_name(trees)
+  claim is_keyed_by_name(trees), differ_only_in_history(trees, old trees)
   claim if succeeds {
     has_history(trees, rows("history.csv", text, ["date", "tree", "job"]))
   }
 
   found = rows("history.csv", text, ["date", "tree", "job"])
   for _at, (place, cells) in found {
-    invariant is_keyed_by_name(trees)
+    invariant is_keyed_by_name(trees), differ_only_in_history(trees, old trees)
     invariant has_history(trees, found[.._at])
 
     [date, name, job_name] = cells else panic("there's a cell per column")
@@ -232,6 +258,24 @@ pub fn read_collection(contents: Contents, today: Day) -> List<Tree> {
         any (_, cells) in found { records(cells, tree.name, tree.rules, work) }
       }
     }
+  }
+
+  // Each row of trees.csv is a tree, and it has every rule that rules.csv gives its species.
+  claim if succeeds
+      and rows("trees.csv", contents.trees, ["tree", "species"]) returns tree_rows
+      and rows("rules.csv", contents.rules, [
+        "species", "job", "every", "season", "recovery",
+      ]) returns rule_rows {
+    result.size == tree_rows.size and every i, tree in result {
+      tree_rows[i].1 is [name, species]
+        and tree.name == name
+        and has_rules(tree.rules, unicode.name_key(species), rule_rows)
+    }
+  }
+
+  // A job that's recognized as repotting or heavy pruning has a recovery time.
+  claim if succeeds {
+    every tree in result { has_needed_recoveries(tree.rules) }
   }
 
   // A name means just one tree.

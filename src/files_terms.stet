@@ -52,3 +52,54 @@ spec fn has_history(trees: Map<Text, Listed>, found: [(Place, List<Text>)]) -> B
       }
     }
 }
+
+// Says whether a cell gives this period, or has the word that means there's none.
+spec fn gives(cell: Str, period: Period?, word: Str) -> Bool {
+  if period is none { cell.equals_no_case_ascii(word) } else { Period.parse(cell) == period }
+}
+
+// Says whether this row of rules.csv gives the rule's name, interval and recovery.
+spec fn states(cells: [Text], rule: Rule) -> Bool {
+  cells is [_, name, interval, _, recovery]
+    and rule.name == name
+    and gives(interval, rule.interval, "as needed")
+    and gives(recovery, rule.recovery, "none")
+}
+
+spec fn is_for(cells: [Text], species_key: Str) -> Bool {
+  cells is [species, ..] and unicode.name_key(species) == species_key
+}
+
+// Says whether these are the rules that the rows of rules.csv give a species, and no others.
+spec fn has_rules(rules: [Rule], species_key: Str, found: [(Place, List<Text>)]) -> Bool {
+  (every (_, cells) in found {
+    not is_for(cells, species_key) or any rule in rules { states(cells, rule) }
+  })
+    and every rule in rules {
+      any (_, cells) in found { is_for(cells, species_key) and states(cells, rule) }
+    }
+}
+
+spec fn has_needed_recoveries(rules: [Rule]) -> Bool {
+  every rule in rules { not always_weakens(rule.name) or rule.recovery is not none }
+}
+
+// Says whether there's a tree for each row of trees.csv, in order, with its species' rules.
+spec fn has_trees(
+  trees: Map<Text, Listed>,
+  found: [(Place, List<Text>)],
+  by_species: Map<Text, List<Rule>>,
+) -> Bool {
+  trees.size == found.size and every i, entry in trees.entry_list() {
+    found[i].1 is [name, species]
+      and entry.value.name == name
+      and by_species.get(unicode.name_key(species)) == entry.value.rules
+  }
+}
+
+spec fn differ_only_in_history(a: Map<Text, Listed>, b: Map<Text, Listed>) -> Bool {
+  a.size == b.size and every i, entry in a.entry_list() {
+    entry.value.name == b.entry_list()[i].value.name
+      and entry.value.rules == b.entry_list()[i].value.rules
+  }
+}
