@@ -3,6 +3,7 @@ import io
 import system
 import time
 import zone
+import ./care { Tree }
 import ./days { Day, Period }
 import ./files
 import ./planner
@@ -34,12 +35,15 @@ fn read_folder(folder: Path) -> files.Contents {
   }
 }
 
-fn build_calendar(contents: files.Contents, today: Day, last: Day) -> Text {
-  trees = files.read_collection(contents, today) catch e {
-    fail Failure.bad_data("{e.file}, line {e.line}: {e.message}")
+fn plan_trees(trees: [Tree], today: Day, last: Day) -> List<TreePlan> {
+  // Every tree gets its own plan.
+  claim if succeeds {
+    result.size == trees.size and every i, tree in trees {
+      result[i].tree == tree and result[i].entries == planner.plan(tree, today, last)
+    }
   }
 
-  plans = trees.map(tree => {
+  trees.map(tree => {
     entries = planner.plan(tree, today, last) catch e {
       job = tree.rules[e.job].name
       fail Failure.bad_data("\"{tree.name}\" has no clear day for \"{job}\" before the year 10000")
@@ -47,11 +51,31 @@ fn build_calendar(contents: files.Contents, today: Day, last: Day) -> Text {
 
     TreePlan { tree, entries }
   })
+}
 
-  report.calendar(plans, today, last)
+fn build_calendar(contents: files.Contents, today: Day, last: Day) -> Text {
+  // Nothing is lost between reading, planning and reporting, so their claims join up.
+  claim if succeeds {
+    result == report.calendar(
+      plan_trees(files.read_collection(contents, today), today, last),
+      today,
+      last,
+    )
+  }
+
+  trees = files.read_collection(contents, today) catch e {
+    fail Failure.bad_data("{e.file}, line {e.line}: {e.message}")
+  }
+
+  report.calendar(plan_trees(trees, today, last), today, last)
 }
 
 fn run(options: Options) {
+  // It prints the whole calendar once, and nothing else.
+  claim if succeeds {
+    any build_calendar(_, _, _) returned text { io.printed() == text.bytes }
+  }
+
   today = (options.today else local_today()).day_number()
   end = Period.months(options.months).after(today)
     else fail Failure.cannot_run("the calendar would reach the year 10000")

@@ -14,6 +14,9 @@ fn Row.job_name(self) -> Str { @tree.rules[@entry.job].name }
 // Says whether a recovery cost the job a suitable day, so that it did more than wait for its
 // season.
 fn Row.is_postponed(self) -> Bool {
+  claim result
+    == any delay in @entry.delays { delay.obstacle is :recovering(_) | :too_close_before(_) }
+
   @entry.delays.any(delay => delay.obstacle is not :out_of_season)
 }
 
@@ -32,15 +35,33 @@ fn Row.note(self, today: Day) -> Text {
   if @entry.due == :on(@entry.day) { "" } else { @when_due(today) }
 }
 
-fn calendar_table(rows: [Row], today: Day) -> Text {
-  var cells: List<List<Text>> = [["Date", "Tree", "Job", "Recovering through", "Note"]]
-  for row in rows {
-    end = row.tree.rules[row.entry.job].recovery_end(row.entry.day)
-    recovery = if end is some(day) { "{date(day)}" } else { "" }
-    cells.push(["{date(row.entry.day)}", row.tree.name, row.job_name(), recovery, row.note(today)])
-  }
+fn Row.cells(self, today: Day) -> List<Text> {
+  spec rule = @tree.rules[@entry.job]
+  claim result is [day, tree, job, through, _]
+    and days.parse_day(day) == @entry.day
+    and tree == @tree.name
+    and job == rule.name
+    and days.parse_day(through) == rule.recovery_end(@entry.day)
 
-  unicode.format_table(cells, [])
+  end = @tree.rules[@entry.job].recovery_end(@entry.day)
+  recovery = if end is some(day) { "{date(day)}" } else { "" }
+  ["{date(@entry.day)}", @tree.name, @job_name(), recovery, @note(today)]
+}
+
+const headings: List<Text> = ["Date", "Tree", "Job", "Recovering through", "Note"]
+
+fn table_cells(rows: [Row], today: Day) -> List<List<Text>> {
+  claim result.size == 1 + rows.size and every i, row in rows { result[1 + i] == row.cells(today) }
+
+  var cells: List<List<Text>> = [headings]
+  for row in rows { cells.push(row.cells(today)) }
+  cells
+}
+
+fn calendar_table(rows: [Row], today: Day) -> Text {
+  claim result == unicode.format_table(table_cells(rows, today), [])
+
+  unicode.format_table(table_cells(rows, today), [])
 }
 
 fn describe_work(tree: Tree, recovery: Recovery) -> Text {
@@ -69,15 +90,64 @@ fn explanation(row: Row, today: Day) -> Text {
   lines.map(line => "{printf.replace_control_chars(line)}\n").join("")
 }
 
+fn explanations(rows: [Row], today: Day) -> Text {
+  // Each job that a recovery held up is explained, once and in order.
+  claim if every row in rows { not row.is_postponed() or explanation(row, today) returns _ } {
+    result == rows.flat_map(row => if row.is_postponed() {
+      "\n{explanation(row, today)}".bytes
+    } else {
+      []
+    })
+  }
+
+  var text = ""
+  for row in rows {
+    if row.is_postponed() { text += "\n{explanation(row, today)}" }
+  }
+
+  text
+}
+
+spec fn all_rows(plans: [TreePlan]) -> [Row] {
+  plans.flat_map(plan => plan.entries.map(entry => Row { tree: plan.tree, entry }))
+}
+
 // Jobs on the same day are in the order of their trees.
-pub fn calendar(plans: [TreePlan], today: Day, last: Day) -> Text {
+fn rows_by_date(plans: [TreePlan]) -> List<Row> {
+  // Each planned job has exactly one row.
+  claim is_permutation(result, all_rows(plans))
+  claim every i in 0..result.size {
+    every k in 0..i { result[k].entry.day <= result[i].entry.day }
+  }
+
   var rows = List<Row>()
   for plan in plans {
     for entry in plan.entries { rows.push(Row { tree: plan.tree, entry }) }
   }
 
   rows.sort_by_int(row => row.entry.day)
+  rows
+}
+
+pub fn calendar(plans: [TreePlan], today: Day, last: Day) -> Text {
+  // Each row is in just one of the two tables, and the explanations follow them.
+  spec all = rows_by_date(plans)
+  spec count = all.count(row => row.entry.day <= last)
+  claim result
+    == "Bonsai calendar, {date(today)} to {date(last)}\n\n"
+      + (if count == 0 { "Nothing to do.\n" } else { calendar_table(all[..count], today) })
+      + (if count == all.size {
+        ""
+      } else {
+        "\nDue by {date(last)}, but has to wait until later\n\n"
+          + calendar_table(all[count..], today)
+      })
+      + (if all.any(row => row.is_postponed()) { "\nPostponed for recovery\n" } else { "" })
+      + explanations(all, today)
+
+  rows = rows_by_date(plans)
   within = rows.partition_point(row => row.entry.day <= last)
+  prove within == rows.count(row => row.entry.day <= last)
 
   var text = "Bonsai calendar, {date(today)} to {date(last)}\n\n"
   text += if within == 0 { "Nothing to do.\n" } else { calendar_table(rows[..within], today) }
@@ -87,9 +157,6 @@ pub fn calendar(plans: [TreePlan], today: Day, last: Day) -> Text {
   }
 
   if rows.any(row => row.is_postponed()) { text += "\nPostponed for recovery\n" }
-  for row in rows {
-    if row.is_postponed() { text += "\n{explanation(row, today)}" }
-  }
-
+  text += explanations(rows, today)
   text
 }
