@@ -1,36 +1,71 @@
 #!/usr/bin/env python3
-"""Runs the built program on a large nursery, and checks what it prints with Python's own dates."""
+"""Runs the built program on large nurseries, and checks each line with Python's own dates."""
 import os
 import random
 import re
 import subprocess
-from collections import defaultdict
+from calendar import monthrange
+from collections import Counter, defaultdict, namedtuple
 from datetime import date, timedelta
+from functools import lru_cache
 
-TREES = 2000
 TODAY, LAST = date(2027, 1, 6), date(2032, 1, 5)
-FROSTS = {"spring": (4, 15), "fall": (10, 20)}
-JOBS = ["repot", "heavy prune", "defoliate", "feed"]
+DAY = timedelta(1)
+JOBS = ["repot", "heavy prune", "defoliate", "feed", "trunk chop"]
+UNITS = {"days": 1, "weeks": 7, "months": 30, "years": 365}  # roughly, for drawing a period
 rng = random.Random(1)
+seen = Counter()
+
+Rule = namedtuple("Rule", "every recovery season suitable")
+Row = namedtuple("Row", "day tree job through note")
 
 
-def random_rule(job):
+def random_period(shortest, longest):
+    unit = rng.choice([unit for unit in UNITS if UNITS[unit] <= longest])
+    return max(rng.randint(shortest, longest) // UNITS[unit], 1), unit
+
+
+@lru_cache(maxsize=None)
+def after(day, period):
+    count, unit = period
+    if unit in ("days", "weeks"):
+        return day + timedelta(**{unit: count})
+    years, month = divmod(day.month - 1 + count * (12 if unit == "years" else 1), 12)
+    year, month = day.year + years, month + 1
+    return date(year, month, min(day.day, monthrange(year, month)[1]))
+
+
+def days_from(first, last):
+    return list(map(date.fromordinal, range(first.toordinal(), last.toordinal() + 1)))
+
+
+def edge_text(frost, offset):
+    if offset % 7:
+        return f"{frost} {offset:+} days"
+    return f"{frost} {offset // 7:+} weeks" if offset else frost
+
+
+def random_season(frosts):
+    """Returns a season's text, and its days."""
+    opening, closing = rng.choice(list(frosts)), rng.choice(list(frosts))
     first = rng.randint(-120, 90)
-    return {
-        "every": rng.randint(20, 90) if job == "feed" else rng.randint(200, 1100),
-        "frost": rng.choice(list(FROSTS)),
-        "first": first,
-        "last": first + rng.randint(0, 80),
-        "recovery": 0 if job == "feed" else rng.randint(1, 400),
-    }
+    last = first + rng.randint(0 if opening == closing else -120, 80)
+    days = set()
+    for year in range(TODAY.year - 2, LAST.year + 20):
+        start, end = date(year, *frosts[opening]), date(year, *frosts[closing])
+        if end < start:
+            end = end.replace(year=year + 1)
+        days.update(days_from(start + DAY * first, end + DAY * last))
+    return f"{edge_text(opening, first)} to {edge_text(closing, last)}", days
 
 
-species = [{job: random_rule(job) for job in JOBS} for _ in range(50)]
-rules = {f"tree {n}": species[n % len(species)] for n in range(TREES)}
-history = {
-    tree: [(TODAY - timedelta(rng.randint(0, 1500)), rng.choice(JOBS)) for _ in range(6)]
-    for tree in rules
-}
+def random_rule(job, frosts):
+    if job == "trunk chop":
+        return Rule(None, random_period(1, 800), "", set())
+    texts, days = zip(*(random_season(frosts) for _ in range(rng.choice([1, 1, 1, 2, 3]))))
+    every = random_period(20, 90) if job == "feed" else random_period(200, 1100)
+    recovery = None if job == "feed" else random_period(1, 400)
+    return Rule(every, recovery, " or ".join(texts), set().union(*days))
 
 
 def write(name, lines):
@@ -39,68 +74,142 @@ def write(name, lines):
 
 
 def rule_line(number, job, rule):
-    edges = [
-        f"{rule['frost']} {offset:+} days" if offset else rule["frost"]
-        for offset in (rule["first"], rule["last"])
-    ]
-    recovery = f"{rule['recovery']} days" if rule["recovery"] else "none"
-    return f"species {number},{job},{rule['every']} days,{' to '.join(edges)},{recovery}"
+    every = "%d %s" % rule.every if rule.every else "as needed"
+    recovery = "%d %s" % rule.recovery if rule.recovery else "none"
+    return f"species {number},{job},{every},{rule.season},{recovery}"
 
 
-write("frost.csv", ["spring,fall", "April 15,October 20"])
-write("rules.csv", ["species,job,every,season,recovery"]
-      + [rule_line(n, job, jobs[job]) for n, jobs in enumerate(species) for job in JOBS])
-write("trees.csv", ["tree,species"] + [f"tree {n},species {n % len(species)}" for n in range(TREES)])
-write("history.csv", ["date,tree,job"]
-      + [f"{day},{tree},{job}" for tree in history for day, job in history[tree]])
-
-output = subprocess.run(
-    [os.environ["PROGRAM"], ".", "--today", str(TODAY), "--months", "60"],
-    check=True, stdout=subprocess.PIPE, text=True,
-).stdout
-
-planned = defaultdict(list)
-for day, tree, job in re.findall(rf"^(\S{{10}})  (tree \d+) +({'|'.join(JOBS)})", output, re.M):
-    planned[tree].append((date.fromisoformat(day), job))
-explained = set(re.findall(r"^(tree \d+): ([a-z ]+), .*, moves to (\S+)$", output, re.M))
-
-
-def suitable_days(rule, start, end):
-    """Lists the days of the rule's seasons from start to end, including both."""
-    for year in range(start.year - 1, end.year + 2):
-        frost = date(year, *FROSTS[rule["frost"]])
-        for offset in range(rule["first"], rule["last"] + 1):
-            if start <= frost + timedelta(offset) <= end:
-                yield frost + timedelta(offset)
+def write_nursery(size, frosts):
+    """Returns each tree's rules, and each tree's history."""
+    species = [{job: random_rule(job, frosts) for job in JOBS} for _ in range(50)]
+    rules = {f"tree {n}": species[n % len(species)] for n in range(size)}
+    history = {
+        tree: [(TODAY - DAY * rng.randint(0, 1500), rng.choice(JOBS)) for _ in range(8)]
+        for tree in rules
+    }
+    write("frost.csv", [",".join(frosts), ",".join(f"{date(2001, *on):%B %d}" for on in frosts.values())])
+    write("rules.csv", ["species,job,every,season,recovery"]
+          + [rule_line(n, job, jobs[job]) for n, jobs in enumerate(species) for job in JOBS])
+    write("trees.csv", ["tree,species"] + [f"tree {n},species {n % len(species)}" for n in range(size)])
+    write("history.csv", ["date,tree,job"]
+          + [f"{day},{tree},{job}" for tree in history for day, job in history[tree]])
+    return rules, history
 
 
-def clashes(jobs, day, job, others):
-    recovery = jobs[job]["recovery"]
-    return recovery and any(
-        jobs[other]["recovery"] and -recovery < (day - other_day).days < jobs[other]["recovery"]
-        for other_day, other in others
-    )
+def read_table(text):
+    header, *lines = text.splitlines()
+    starts = [header.index(name) for name in ("Date", "Tree", "Job", "Recovering through", "Note")]
+    cells = [[line[a:b].strip() for a, b in zip(starts, starts[1:] + [None])] for line in lines]
+    return [Row(date.fromisoformat(day), *rest) for day, *rest in cells]
 
 
-postponed = set()
-for tree, jobs in rules.items():
-    for job, rule in jobs.items():
-        done = [day for day, name in history[tree] if name == job]
-        due = max(done) + timedelta(rule["every"]) if done else TODAY
-        for day in [day for day, name in planned[tree] if name == job]:
-            what = f"{tree}: {job} on {day}"
-            others = history[tree] + planned[tree]
-            others.reverse()
-            others.remove((day, job))
-            suitable = list(suitable_days(rule, max(due, TODAY), day))
-            assert due <= LAST, f"{what} isn't due yet"
-            assert suitable[-1:] == [day], f"{what} is early or out of season"
-            assert not clashes(jobs, day, job, others), f"{what} overlaps a recovery"
-            assert all(clashes(jobs, d, job, others) for d in suitable[:-1]), f"{what} is too late"
-            if len(suitable) > 1:
-                postponed.add((tree, job, str(day)))
-            due = day + timedelta(rule["every"])
-        assert due > LAST, f"{tree}: the {job} that's due {due} has disappeared"
+def read_calendar(output):
+    """Returns the rows of both tables, and the lines that explain each postponed row."""
+    title, within, later_title, later, postponed_title, *blocks = output.split("\n\n")
+    assert title == f"Bonsai calendar, {TODAY} to {LAST}"
+    assert later_title == f"Due by {LAST}, but has to wait until later"
+    assert postponed_title == "Postponed for recovery"
+    within, later = read_table(within), read_table(later)
+    rows = within + later
+    assert rows == sorted(rows, key=lambda row: (row.day, int(row.tree.split()[1])))
+    assert within[-1].day <= LAST < later[0].day
+    postponed = [row for row in rows if row.note == "postponed, see below"]
+    assert len(blocks) == len(postponed), "exactly the postponed jobs have to be explained"
+    return rows, {row: block.splitlines() for row, block in zip(postponed, blocks)}
 
-assert postponed and explained == postponed, "exactly the postponed jobs have to be explained"
-print(f"{sum(map(len, planned.values()))} jobs, of which {len(postponed)} were postponed")
+
+def clashes(rule, day, recoveries):
+    if not rule.recovery:
+        return False
+    ready = after(day, rule.recovery)
+    return any(day < other_ready and other_day < ready for other_day, other_ready in recoveries)
+
+
+def check_reason(reason, days, row, jobs, work):
+    rule = jobs[row.job]
+    if reason == "out of season":
+        assert rule.suitable.isdisjoint(days), (row, reason)
+        seen[reason] += 1
+        return
+
+    cause, other, status, other_day = re.fullmatch(
+        r"(.+) the (.+) (done on|planned for) (\S+)", reason).groups()
+    other_day = date.fromisoformat(other_day)
+    assert (other_day, other) in work[status] and (other_day, other) != (row.day, row.job), (row, reason)
+    assert rule.recovery and jobs[other].recovery and rule.suitable.issuperset(days), (row, reason)
+    if cause == "wouldn't recover in time for":
+        assert all(day <= other_day < after(day, rule.recovery) for day in days), (row, reason)
+        seen["too close"] += 1
+    else:
+        through = after(other_day, jobs[other].recovery) - DAY
+        assert cause == f"recovering through {through} from", (row, reason)
+        assert other_day <= days[0] and days[-1] <= through, (row, reason)
+        seen[status] += 1
+
+
+def check_delays(lines, start, row, jobs, work):
+    """Checks that the lines give a true reason for each day from `start` up to the row's."""
+    for line in lines:
+        first, last, reason = re.fullmatch(r"  (\S+)(?: to (\S+))?: (.+)", line).groups()
+        days = days_from(date.fromisoformat(first), date.fromisoformat(last or first))
+        assert days[:1] == [start], f"{row} has a gap or an overlap at {line}"
+        check_reason(reason, days, row, jobs, work)
+        seen["several days" if last else "one day"] += 1
+        start = days[-1] + DAY
+    assert start == row.day, f"{row} isn't explained up to its day"
+
+
+def check_job(job, jobs, history, rows, explanations):
+    """Checks each date that one tree is given for one job."""
+    rule = jobs[job]
+    work = {"done on": history, "planned for": [(row.day, row.job) for row in rows]}
+    done = [day for day, name in history if name == job]
+    due = date.max if not rule.every else after(max(done), rule.every) if done else date.min
+    for row in [row for row in rows if row.job == job]:
+        others = history + work["planned for"]
+        others.remove((row.day, job))
+        recoveries = [(day, after(day, jobs[other].recovery))
+                      for day, other in others if jobs[other].recovery]
+        start = max(due, TODAY)
+        suitable = [day for day in days_from(start, row.day) if day in rule.suitable]
+        assert due <= LAST, f"{row} isn't due yet"
+        assert suitable[-1:] == [row.day], f"{row} is early or out of season"
+        assert not clashes(rule, row.day, recoveries), f"{row} overlaps a recovery"
+        assert all(clashes(rule, day, recoveries) for day in suitable[:-1]), f"{row} is too late"
+        assert row.through == (str(after(row.day, rule.recovery) - DAY) if rule.recovery else ""), row
+
+        when = ("not done before" if due == date.min
+                else f"overdue since {due}" if due < TODAY else f"due {due}")
+        if len(suitable) > 1:
+            assert row in explanations, f"{row} was postponed, and doesn't say so"
+            heading, *lines = explanations[row]
+            assert heading == f"{row.tree}: {job}, {when}, moves to {row.day}", (row, heading)
+            check_delays(lines, start, row, jobs, work)
+        elif row.day > start:
+            assert row.note == f"{when}, waits for its season", row
+        else:
+            assert row.note == ("" if row.day == due else when), row
+        due = after(row.day, rule.every)
+    assert due > LAST, f"the {job} that's due {due} has disappeared from {rows}"
+
+
+def check_nursery(size, frosts):
+    rules, history = write_nursery(size, frosts)
+    rows, explanations = read_calendar(subprocess.run(
+        [os.environ["PROGRAM"], ".", "--today", str(TODAY), "--months", "60"],
+        check=True, stdout=subprocess.PIPE, text=True,
+    ).stdout)
+    by_tree = defaultdict(list)
+    for row in rows:
+        assert row.job in rules[row.tree], row
+        by_tree[row.tree].append(row)
+    for tree, jobs in rules.items():
+        for job in jobs:
+            check_job(job, jobs, history[tree], by_tree[tree], explanations)
+    print(f"{len(rows)} jobs, of which {len(explanations)} were postponed")
+
+
+check_nursery(300, {"spring": (9, 25), "fall": (2, 28)})  # in the south, and beside the leap day
+check_nursery(2000, {"spring": (4, 15), "fall": (10, 20)})
+for kind in ["out of season", "too close", "done on", "planned for", "one day", "several days"]:
+    assert seen[kind], f"no explanation had a line of this kind: {kind}"
