@@ -1,5 +1,7 @@
 // These tests run the real main on a simulated machine.
 import server/scenarios { CommandResult, move_clock, run_command, write_file }
+import ./helpers { day }
+import ./plain_reader
 
 const frost: [u8] = embed "../example/frost.csv"
 const rules: [u8] = embed "../example/rules.csv"
@@ -81,20 +83,47 @@ table Part | original: [u8] {
   history  | history
 }
 
-test "a damaged file is planned from or refused" (part: Part, position: u16, byte: u8?)
+// Replaces one byte, or with none, cuts the file off there.
+fn Part.damaged(self, index: Int, byte: u8?) -> List<u8> {
+  var bytes = copy @original
+  if byte is some(replacement) { bytes[index] = replacement } else { bytes.truncate(index) }
+  bytes
+}
+
+fn example_with(part: Part, text: Str) -> files.Contents {
+  texts =
+    Part.all.map(other => if other == part { Text(text) } else { other.original.utf8_lossy() })
+  files.Contents { frost: texts[0], rules: texts[1], trees: texts[2], history: texts[3] }
+}
+
+test "a damaged file is planned from in full, or refused" (part: Part, position: u16, byte: u8?)
     with scenarios {
-  var damaged = copy part.original
-  index = Int(position) % damaged.size
-  if byte is some(replacement) { damaged[index] = replacement } else { damaged.truncate(index) }
+  damaged = part.damaged(Int(position) % part.original.size, byte)
+  (today, last) = (day("2027-01-06"), day("2028-01-05"))
   with_example(() => {
     write_file("example/{part.name}.csv", damaged)
     ran = run_command("example --today 2027-01-06")
     if damaged.utf8() is none {
       expect ran.exit_code == 2 and ran.stdout == ""
-    } else if ran.exit_code == 0 {
-      expect ran.stdout.starts_with("Bonsai calendar") and ran.stderr == ""
+    } else if plain_reader.read(example_with(part, damaged.utf8_lossy()), today) is some(all) {
+      expect ran
+        == CommandResult { stdout: report.calendar(plan_trees(all, today, last), today, last) }
     } else {
       expect ran.exit_code == 1 and ran.stdout == "" and ran.stderr.contains(".csv, line ")
     }
   })
+}
+
+test "damage at any byte of any file is read as the plain reader reads it" {
+  part = each(Part.all)
+  byte: u8? = each(none, ',', '\n', '\r', '"', ' ', '-', '1', '7', 'X')
+  today = day("2027-01-06")
+  for index in 0..part.original.size {
+    contents = example_with(part, part.damaged(index, byte).utf8_lossy())
+    if plain_reader.read(contents, today) is some(all) {
+      expect files.read_collection(contents, today) == all
+    } else {
+      expect files.read_collection(contents, today) fails files.Mistake { .. }
+    }
+  }
 }
