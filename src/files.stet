@@ -36,7 +36,6 @@ fn rows(file: Str, text: Str, columns: [Str]) -> List<(Place, List<Text>)> {
     spec whole = csv.table_of(csv.without_bom(text, true), ',')
     proof csv.table_splits_at_first_record(header, csv.without_bom(text, true), ',')
     reader.rename_columns(name => unicode.name_key(name))
-    prove reader.names.size == header.size
     prove every i in 0..header.size { reader.names[i] == unicode.name_key(header[i]) }
     positions = columns.map(column => {
       reader.names.find_where(name => name == column)
@@ -53,7 +52,6 @@ fn rows(file: Str, text: Str, columns: [Str]) -> List<(Place, List<Text>)> {
       invariant csv.table_of(reader.remaining(), ',') == whole[seen..]
       invariant if csv.rows(text, ',') returns sheet { has_rows(found, sheet[..seen], columns) }
 
-      prove seen < whole.size
       prove if csv.rows(text, ',') returns sheet {
         sheet[0] == header and sheet[seen] == reader.row
       }
@@ -296,6 +294,5 @@ pub fn read_collection(contents: Contents, today: Day) -> List<Tree> {
       and all[i].history == listed[i].value.history
   }
 
-  prove every i in 0..all.size { unicode.name_key(all[i].name) == listed[i].key }
   all
 }

@@ -114,9 +114,10 @@ pub fn Season.contains(self, day: Day) -> Bool {
 
   // Of the seasons that have opened by this day, the latest is the last to close.
   latest = if @opens(year) <= day_in_cycle { year } else { year - 1 }
+
+  // The proof moves that season back to the day's own cycle, and shows that no other matters.
   spec cycles = (day - @first.offset).floor_div(days_in_cycle)
   spec real_year = latest + 400 * cycles
-  proof time.date_round_trip_from_day(shifted)
   prove @first_day(year - 1) <= day_in_cycle
   prove day_in_cycle < @first_day(year + 1)
   proof season_repeats(self, latest, cycles)
@@ -128,8 +129,6 @@ pub fn Season.contains(self, day: Day) -> Bool {
     seasons_are_in_order(self, real_year + 1, other)
     seasons_are_in_order(self, other, real_year)
   }
-
-  prove @spans(real_year, day) == (day_in_cycle <= @last_day(latest))
 
   day_in_cycle <= @closes(latest)
 }

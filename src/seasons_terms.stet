@@ -54,10 +54,13 @@ proof fn same_distance(a: YearlyDate, b: YearlyDate, year: Int, other: Int) {
   claim b.day_in(year) - a.day_in(year) == b.day_in(other) - a.day_in(other)
   claim b.day_in(year + 1) - a.day_in(year) == b.day_in(other + 1) - a.day_in(other)
 
-  one_more_year(year)
-  one_more_year(year + 1)
-  one_more_year(other)
-  one_more_year(other + 1)
+  // These are the leap days that can fall between the dates.
+  proof {
+    one_more_year(year)
+    one_more_year(year + 1)
+    one_more_year(other)
+    one_more_year(other + 1)
+  }
 }
 
 proof fn one_more_year(year: Int) {
@@ -80,6 +83,5 @@ proof fn leap_cycle_is_enough(season: Season, year: Int) {
     2001
   }
 
-  prove season.first_day(alike) <= season.last_day(alike)
   same_distance(season.first.frost, season.last.frost, year, alike)
 }
