@@ -170,3 +170,24 @@ test "history that can't be used is reported, and not skipped" {
     message: bad.message,
   }
 }
+
+test "stray quotes don't hide a heavy prune, in a note with a comma or in a heading" {
+  (heading, note, line) = each(("notes", `"pale, dry`, 2), (`"notes`, "", 1))
+  contents = Contents {
+    frost: "spring,fall\nApril 15,October 20",
+    rules: "{rules_header}elm,heavy prune,as needed,,6 months\nelm,wire,as needed,,none",
+    trees: "tree,species\nKen,elm",
+    history: """
+      date,tree,job,{heading}
+      2026-09-10,Ken,wire,{note}
+      2026-11-08,Ken,heavy prune,
+      2026-11-15,Ken,wire,trunk is now 2"
+      """,
+  }
+
+  expect read_collection(contents, day("2027-01-06")) fails Mistake {
+    file: "history.csv",
+    line,
+    message: "a quote isn't closed until a later row",
+  }
+}
