@@ -127,3 +127,58 @@ test "damage at any byte of any file is read as the plain reader reads it" {
     }
   }
 }
+
+// Adds a column at `position`, which has these cells on these lines, and is blank on the others.
+fn Part.with_column(self, position: Size, notes: [(Int, Str)], comma: Str = ",") -> Text {
+  var text = ""
+  for i, line in @original.utf8_lossy().lines() {
+    var cells = line.split(',').map(cell => Text(cell))
+    note = notes.first_where(((at, _)) => at == i)?.1 else ""
+    cells.insert(position, note)
+
+    // A quote only opens a cell if there's no space before it.
+    text += "{cells.join(comma).replace(", \"", ",\"")}\n"
+  }
+
+  text
+}
+
+fn Part.line_count(self) -> Size { @original.utf8_lossy().lines().size }
+
+fn Part.column_count(self) -> Size { @original.utf8_lossy().lines()[0].count(",") + 1 }
+
+test "stray quotes on any two lines of a file are refused, whatever the notes say" {
+  part = each(Part.all)
+  opening = each(`"`, `"big`, `"pale, dry`, `"a,b,c,d,e,f`)
+  closing = each(`"`, `12"`, `trunk, 12"`, `a,b,c,d,e,f"`)
+  comma = each(",", ", ")
+  for position in 0..=part.column_count() {
+    for last in 1..part.line_count() {
+      for first in 0..last {
+        text = part.with_column(position, [(first, opening), (last, closing)], comma)
+        expect files.read_collection(
+          example_with(part, text),
+          day("2027-01-06"),
+        ) fails files.Mistake { file: "{part.name}.csv", .. }
+      }
+    }
+  }
+}
+
+test "a note of several lines changes nothing, in any column of any file" {
+  part = each(Part.all)
+  note = each(
+    "pale\ndry",
+    "Mix:\r\nakadama, pumice, lava, bark, grit, moss\r\nwatered",
+    "Juniper, from Kew\n2026-04-01, fine\n2 years",
+  )
+
+  today = day("2027-01-06")
+  plain = files.read_collection(example_with(part, part.original.utf8_lossy()), today)
+  for position in 0..=part.column_count() {
+    for line in 0..part.line_count() {
+      text = part.with_column(position, [(line, "\"{note}\"")])
+      expect files.read_collection(example_with(part, text), today) == plain
+    }
+  }
+}
