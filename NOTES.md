@@ -32,8 +32,11 @@
 - History is taken as it happened, even if it was out of season or during a recovery.
 - History that's dated after today is refused, and so is a tree, species or job that isn't known. The
   first mistake is reported with its file and line, and no calendar is printed.
-- A quoted cell can have several lines, but it's refused if the lines that it starts and ends on each
-  have the commas of a whole row. Otherwise two ditto marks (") would hide the rows between them.
+- A quoted cell can have several lines, but not lines that look like rows, since two stray quotes (")
+  would hide the rows between them. So a row is refused if two of its lines have a known tree
+  (history.csv), a known species (trees.csv), a recovery (rules.csv) or a date (frost.csv), in that
+  column or further right. So is a header that runs on into such a line, and a cell whose first and
+  last lines each have exactly the commas of a whole row.
 - Two trees can't share a name, and a species can't have two rules for one job.
 - A job has to have a recovery time if its name has "repot" anywhere, or has "prun" with "heavy" or
   "heavi". Only letters count, but a "repot" that's split has to begin a word: "spring re-pot" is

@@ -6,6 +6,7 @@ import csv
 import unicode
 import ./care { Rule, Tree, Work }
 import ./days { Day, Period }
+import ./quotes
 import ./seasons { Frosts, Season, YearlyDate }
 
 pub data Mistake { file: Text, line: Int, message: Text }
@@ -13,16 +14,6 @@ pub data Mistake { file: Text, line: Int, message: Text }
 type Place { file: Text, line: Int }
 
 fn Place.mistake(self, message: Str) -> Mistake { Mistake { file: @file, line: @line, message } }
-
-// Says whether a cell starts on one line and ends on another, and each has the commas of a whole
-// row. To CSV, two stray quotes such as ditto marks make one cell of all the rows between them.
-fn swallows_rows(row: [Text]) -> Bool {
-  any column, cell in row {
-    cell.has('\n')
-      and cell.cut('\n').0.count(",") == row.size - 1 - column
-      and cell.cut_last('\n').1?.count(",") == column
-  }
-}
 
 // Returns each row's place and its trimmed cells, in the order of `columns`. Other columns are the
 // grower's own notes.
@@ -59,13 +50,21 @@ fn rows(file: Str, text: Str, columns: [Str]) -> List<(Place, List<Text>)> {
       spec seen += 1
       if reader.row.all(cell => cell.is_blank()) { continue }
       place = Place { file, line: reader.line }
-      if swallows_rows(reader.row) { fail place.mistake("a quote isn't closed until a later row") }
       found.push((place, positions.map(position => Text(unicode.trim(reader.row[position])))))
     }
 
     found
   } catch csv.ParseError(e) {
     fail Mistake { file, line: e.line, message: "{e.kind.message()}" }
+  }
+}
+
+// Refuses a file if its quotes hide a row. It's for a file that `rows` has accepted. `is_value`
+// recognizes what a good row has in `column`.
+fn check_quotes(file: Str, text: Str, column: Str, is_value: fn(Str) -> Bool) {
+  stray = quotes.find_stray(text, column, is_value) catch _ { panic("the file is valid CSV") }
+  if stray is some(line) {
+    fail Mistake { file, line, message: "a quote isn't closed until a later row" }
   }
 }
 
@@ -76,6 +75,7 @@ fn frost_date(place: Place, text: Str) -> YearlyDate {
 
 fn read_frosts(text: Str) -> Frosts {
   found = rows("frost.csv", text, ["spring", "fall"])
+  check_quotes("frost.csv", text, "fall", cell => YearlyDate.parse(cell) is not none)
   [(place, cells)] = found else {
     line = found.get(1)?.0.line else 1
     fail Mistake { file: "frost.csv", line, message: "there has to be exactly one row of dates" }
@@ -134,6 +134,10 @@ fn read_rules(text: Str, frosts: Frosts) -> Map<Text, List<Rule>> {
 
   var by_species = Map<Text, List<Rule>>()
   found = rows("rules.csv", text, ["species", "job", "every", "season", "recovery"])
+  check_quotes("rules.csv", text, "recovery", cell => {
+    cell.equals_no_case_ascii("none") or Period.parse(cell) is not none
+  })
+
   for _at, (place, cells) in found {
     invariant every (_, earlier) in found[.._at] {
       earlier is [first, ..] and by_species.has(unicode.name_key(first))
@@ -188,6 +192,7 @@ fn read_trees(text: Str, by_species: Map<Text, List<Rule>>) -> Map<Text, Listed>
 
   var trees = Map<Text, Listed>()
   found = rows("trees.csv", text, ["tree", "species"])
+  check_quotes("trees.csv", text, "species", cell => by_species.has(unicode.name_key(cell)))
   for _at, (place, cells) in found {
     invariant has_trees(trees, found[.._at], by_species)
 
@@ -214,6 +219,7 @@ fn read_history(text: Str, edit trees: Map<Text, Listed>, today: Day) {
   }
 
   found = rows("history.csv", text, ["date", "tree", "job"])
+  check_quotes("history.csv", text, "tree", cell => trees.has(unicode.name_key(cell)))
   for _at, (place, cells) in found {
     invariant is_keyed_by_name(trees), differ_only_in_history(trees, old trees)
     invariant has_history(trees, found[.._at])

@@ -36,7 +36,8 @@ test "rows between two stray quotes aren't lost" {
     "notes,job\n{opening},feed{between}{closing},repot\n",
   )
 
-  expect rows("history.csv", text, ["job"]) fails Mistake {
+  // The commas are enough, even if no job is recognized.
+  expect check_quotes("history.csv", text, "job", _ => false) fails Mistake {
     file: "history.csv",
     line: 2,
     message: "a quote isn't closed until a later row",
@@ -44,7 +45,9 @@ test "rows between two stray quotes aren't lost" {
 }
 
 test "a note can have several lines" {
-  found = rows("history.csv", "job,notes\nfeed,\"pale, dry\nso fed, well\"\nrepot,\n", ["job"])
+  text = "job,notes\nfeed,\"pale, dry\nso fed, well\"\nrepot,\n"
+  check_quotes("history.csv", text, "job", cell => cell is "feed" | "repot")
+  found = rows("history.csv", text, ["job"])
   expect found.map(((place, cells)) => "{place.line} {cells[0]}") == ["2 feed", "4 repot"]
 }
 
