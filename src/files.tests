@@ -194,3 +194,12 @@ test "stray quotes don't hide a heavy prune, in a note with a comma or in a head
     message: "a quote isn't closed until a later row",
   }
 }
+
+test "other columns are ignored, even if they share a name" {
+  text = "notes,job,{each("notes", "Notes ")}\npale,feed,dry\n"
+  expect rows("history.csv", text, ["job"]).map(((_, cells)) => cells[0]) == ["feed"]
+}
+
+test "a mistake in the header is reported on the header's line" {
+  expect rows("history.csv", "\n\ndate,tree\n", ["job"]) fails Mistake { line: 3, .. }
+}
