@@ -182,3 +182,44 @@ test "a note of several lines changes nothing, in any column of any file" {
     }
   }
 }
+
+// Adds a column on each side, and some blank lines above the header.
+fn Part.between_columns(self, left: Str, right: Str, blank_lines: Size) -> Text {
+  lines = @original.utf8_lossy().lines()
+  "\n".repeat(blank_lines)
+    + "{left},{lines[0]},{right}\n"
+    + lines[1..].map(line => "x,{line},y\n").join("")
+}
+
+test "other columns change nothing, whatever they're called" {
+  part = each(Part.all)
+  left = each("", " ", "notes", "NOTES", "pot", "Juniper", "Cascade", "none")
+  right = each("", " ", "notes", "Notes ", "Juniper", "Cascade", "none", "May 1")
+  today = day("2027-01-06")
+  expect files.read_collection(
+    example_with(part, part.between_columns(left, right, each(0, 2))),
+    today,
+  ) == files.read_collection(example_with(part, part.original.utf8_lossy()), today)
+}
+
+test "a needed column that's missing or repeated is refused on the header's line" {
+  part = each(Part.all)
+  blank_lines = each(0..3)
+  for column in part.original.utf8_lossy().lines()[0].split(',') {
+    for (text, message) in [
+      (
+        part.between_columns("", column.upper_ascii(), blank_lines),
+        "two columns have the same name",
+      ),
+      (
+        part.between_columns("", "", blank_lines).replace(",{column},", ",other,"),
+        "there's no \"{column}\" column",
+      ),
+    ] {
+      expect files.read_collection(
+        example_with(part, text),
+        day("2027-01-06"),
+      ) fails files.Mistake { file: "{part.name}.csv", line: blank_lines + 1, message }
+    }
+  }
+}
