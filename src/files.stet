@@ -15,6 +15,22 @@ type Place { file: Text, line: Int }
 
 fn Place.mistake(self, message: Str) -> Mistake { Mistake { file: @file, line: @line, message } }
 
+// Only a column that's needed has to have a name of its own.
+fn find_column(place: Place, header: [Text], column: Str) -> Size {
+  claim if succeeds {
+    result < header.size
+      and every i, name in header { (unicode.name_key(name) == column) == (i == result) }
+  }
+
+  position = header.find_where(name => unicode.name_key(name) == column)
+    else fail place.mistake("there's no \"{column}\" column")
+  if header[position + 1..].any(name => unicode.name_key(name) == column) {
+    fail place.mistake("two columns have the same name")
+  }
+
+  position
+}
+
 // Returns each row's place and its trimmed cells, in the order of `columns`. Other columns are the
 // grower's own notes.
 fn rows(file: Str, text: Str, columns: [Str]) -> List<(Place, List<Text>)> {
@@ -22,23 +38,16 @@ fn rows(file: Str, text: Str, columns: [Str]) -> List<(Place, List<Text>)> {
   claim if succeeds and csv.rows(text, ',') returns sheet { has_rows(result, sheet, columns) }
 
   {
-    var reader = csv.named_reader(text, ',')
-    spec header = reader.names
+    var reader = csv.reader(text, ',')
     spec whole = csv.table_of(csv.without_bom(text, true), ',')
-    proof csv.table_splits_at_first_record(header, csv.without_bom(text, true), ',')
-    reader.rename_columns(name => unicode.name_key(name))
-    prove every i in 0..header.size { reader.names[i] == unicode.name_key(header[i]) }
-    positions = columns.map(column => {
-      reader.names.find_where(name => name == column)
-        else fail Mistake { file, line: 1, message: "there's no \"{column}\" column" }
-    })
+    header: List<Text> = if reader.next() { reader.row } else { [] }
+    top = Place { file, line: reader.line }
+    positions = columns.map(column => find_column(top, header, column))
 
     var found = List<(Place, List<Text>)>()
     spec var seen = min(whole.size, 1)
     while reader.next() {
-      invariant reader.separator_byte() == ','
-        and not reader.is_exact()
-        and reader.names.size == header.size
+      invariant reader.separator_byte() == ',' and not reader.is_exact()
       invariant min(whole.size, 1) <= seen <= whole.size
       invariant csv.table_of(reader.remaining(), ',') == whole[seen..]
       invariant if csv.rows(text, ',') returns sheet { has_rows(found, sheet[..seen], columns) }
@@ -48,8 +57,12 @@ fn rows(file: Str, text: Str, columns: [Str]) -> List<(Place, List<Text>)> {
       }
 
       spec seen += 1
-      if reader.row.all(cell => cell.is_blank()) { continue }
       place = Place { file, line: reader.line }
+      if reader.row.size != header.size {
+        fail place.mistake("a row has a different number of cells than the header")
+      }
+
+      if reader.row.all(cell => cell.is_blank()) { continue }
       found.push((place, positions.map(position => Text(unicode.trim(reader.row[position])))))
     }
 
