@@ -77,7 +77,11 @@ fn rows(file: Str, text: Str, columns: [Str]) -> List<(Place, List<Text>)> {
 fn check_quotes(file: Str, text: Str, column: Str, is_value: fn(Str) -> Bool) {
   stray = quotes.find_stray(text, column, is_value) catch _ { panic("the file is valid CSV") }
   if stray is some(line) {
-    fail Mistake { file, line, message: "a quote isn't closed until a later row" }
+    fail Mistake {
+      file,
+      line,
+      message: "a quoted cell seems to hold other rows: close its quote, or put it on one line",
+    }
   }
 }
 

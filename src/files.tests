@@ -1,6 +1,7 @@
 import ./helpers { day, north, period, repot, season }
 
 const rules_header = "species,job,every,season,recovery\n"
+const hidden_rows = "a quoted cell seems to hold other rows: close its quote, or put it on one line"
 
 test "frost dates are read, as a spreadsheet might save them" {
   expect read_frosts("\u{feff}Town, Fall ,Spring\r\nHome,20 Oct, April 15\r\n,,\r\n") == north
@@ -40,8 +41,19 @@ test "rows between two stray quotes aren't lost" {
   expect check_quotes("history.csv", text, "job", _ => false) fails Mistake {
     file: "history.csv",
     line: 2,
-    message: "a quote isn't closed until a later row",
+    message: hidden_rows,
   }
+}
+
+test "a real note that has the commas of two rows is refused, with a way out" {
+  text = "date,tree,job,notes\n2026-04-01,Ken,repot,\"New pot\nakadama, pumice, lava, bark\"\n"
+  expect check_quotes("history.csv", text, "tree", cell => cell == "Ken") fails Mistake {
+    line: 2,
+    message: hidden_rows,
+    ..,
+  }
+
+  check_quotes("history.csv", text.replace("pot\n", "pot: "), "tree", cell => cell == "Ken")
 }
 
 test "a note can have several lines" {
@@ -191,7 +203,7 @@ test "stray quotes don't hide a heavy prune, in a note with a comma or in a head
   expect read_collection(contents, day("2027-01-06")) fails Mistake {
     file: "history.csv",
     line,
-    message: "a quote isn't closed until a later row",
+    message: hidden_rows,
   }
 }
 
