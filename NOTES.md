@@ -5,12 +5,22 @@
   names just those two. We chose the safer reading: any job that has a recovery time is stressful,
   and those two have to have one.
 - **Which names mean repotting or heavy pruning?** We take any name that mentions one. So gentle work
-  called "check after repotting" is refused until it's renamed, while "hard cutback" is only
-  stressful if it's given a recovery time.
+  called "check after repotting" is refused until it's renamed, while "hard cutback", "hard prune" and
+  "root prune" are only stressful if they're given a recovery time. With "none", they can be planned
+  during a recovery.
 - **May a job be done a little before it's due?** We chose no. A repot that falls due just after its
   season has closed waits for the next season, even if that's most of a year away.
 - **Does gentle work, such as feeding, wait for a recovery?** The spec only holds back stressful
   jobs, so it doesn't.
+- **Should a real note ever be refused for looking like rows?** We chose yes, since a hidden row could
+  hide a recovery. So a note in history.csv that has "New pot" on one line and "akadama, pumice, lava,
+  bark" on the next has to be put on one. Accepting it would let more mistyped rows be hidden.
+- **Is "spring to spring" one day or the whole year?** We chose one day, so a monthly job with that
+  season is planned once a year. The whole year is "spring to fall or fall to spring".
+- **Should very old history be refused?** It isn't, so 0226 for 2026 hides a recovery with no warning.
+  A limit would catch that, though not 2016 for 2026.
+- **May a file be a link to one outside the folder,** such as a rules.csv that two collections share?
+  It's refused, since the command may only read the folder that it's given.
 
 ## Rules that must always hold
 1. No tree is given a stressful job while it's recovering from another, whether that one was done or
@@ -30,13 +40,14 @@
   wanted from today.
 - A job that would follow one that's dated after the calendar's end isn't listed.
 - History is taken as it happened, even if it was out of season or during a recovery.
-- History that's dated after today is refused, and so is a tree, species or job that isn't known. The
-  first mistake is reported with its file and line, and no calendar is printed.
+- History that's dated after today is refused, and so is a tree, species or job that isn't known. One
+  mistake is reported with its file and line, and no calendar is printed.
 - A quoted cell can have several lines, but not lines that look like rows, since two stray quotes (")
   would hide the rows between them. So a row is refused if two of its lines have a known tree
   (history.csv), a known species (trees.csv), a recovery (rules.csv) or a date (frost.csv), in that
   column or further right. So is a header that runs on into such a line, and a cell whose first and
   last lines each have exactly the commas of a whole row.
+- A column that's needed can't be repeated. Other columns can share a name.
 - Two trees can't share a name, and a species can't have two rules for one job.
 - A job has to have a recovery time if its name has "repot" anywhere, or has "prun" with "heavy" or
   "heavi". Only letters count, but a "repot" that's split has to begin a word: "spring re-pot" is
