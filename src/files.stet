@@ -211,6 +211,7 @@ fn read_trees(text: Str, by_species: Map<Text, List<Rule>>) -> Map<Text, Listed>
   found = rows("trees.csv", text, ["tree", "species"])
   check_quotes("trees.csv", text, "species", cell => by_species.has(unicode.name_key(cell)))
   for _at, (place, cells) in found {
+    // Each row so far is a tree, in order.
     invariant has_trees(trees, found[.._at], by_species)
 
     [name, species] = cells else panic("there's a cell per column")
