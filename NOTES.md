@@ -1,26 +1,10 @@
 # Notes
 
 ## Open questions
-- **Are only repotting and heavy pruning stressful?** The spec gives every rule a recovery time, but
-  names just those two. We chose the safer reading: any job that has a recovery time is stressful,
-  and those two have to have one.
-- **Which names mean repotting or heavy pruning?** We take any name that mentions one. So gentle work
-  called "check after repotting" is refused until it's renamed, while "hard cutback", "hard prune" and
-  "root prune" are only stressful if they're given a recovery time. With "none", they can be planned
-  during a recovery.
 - **May a job be done a little before it's due?** We chose no. A repot that falls due just after its
   season has closed waits for the next season, even if that's most of a year away.
-- **Does gentle work, such as feeding, wait for a recovery?** The spec only holds back stressful
-  jobs, so it doesn't.
-- **Should a real note ever be refused for looking like rows?** We chose yes, since a hidden row could
-  hide a recovery. So a note in history.csv that has "New pot" on one line and "akadama, pumice, lava,
-  bark" on the next has to be put on one. Accepting it would let more mistyped rows be hidden.
-- **Is "spring to spring" one day or the whole year?** We chose one day, so a monthly job with that
-  season is planned once a year. The whole year is "spring to fall or fall to spring".
 - **Should very old history be refused?** It isn't, so 0226 for 2026 hides a recovery with no warning.
   A limit would catch that, though not 2016 for 2026.
-- **May a file be a link to one outside the folder,** such as a rules.csv that two collections share?
-  It's refused, since the command may only read the folder that it's given.
 
 ## Rules that must always hold
 1. No tree is given a stressful job while it's recovering from another, whether that one was done or
@@ -35,6 +19,7 @@
 ## Other rules
 - A recovery starts on the day of the job. After one week's recovery from a Monday, the next Monday
   is clear.
+- Gentle work, such as feeding, doesn't wait for a recovery.
 - A month after January 31 is February's last day, and a year after February 29 is February 28.
 - An overdue job is planned once, however many times it was missed. One that has never been done is
   wanted from today.
@@ -47,6 +32,7 @@
   (history.csv), a known species (trees.csv), a recovery (rules.csv) or a date (frost.csv), in that
   column or further right. So is a header that runs on into such a line, and a cell whose first and
   last lines each have exactly the commas of a whole row.
+- A file that links to one outside the folder is refused.
 - A column that's needed can't be repeated. Other columns can share a name.
 - Two trees can't share a name, and a species can't have two rules for one job.
 - A job has to have a recovery time if its name has "repot" anywhere, or has "prun" with "heavy" or
@@ -56,4 +42,5 @@
   Spring may be later in the year than fall, as it is south of the equator.
 - A season's ends are at most 365 days from their frosts, and it has to have a day in every year.
   "autumn" can be written for "fall".
+- "all year" can be written wherever a season can, so it may be joined to others with "or".
 - Today is the date in the computer's time zone.
