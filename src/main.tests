@@ -76,6 +76,187 @@ test "a missing file or a wrong option exits with 2" with scenarios {
   })
 }
 
+// The rows of a grower's files, whose frosts are April 15 and October 20.
+data Garden {
+  rule_rows: Text,
+  tree_rows: Text,
+  history_rows: Text,
+  options: Text = "--today 2027-01-06",
+}
+
+fn Garden.expect_result(self, expected: CommandResult) {
+  with_example(() => {
+    write_file("example/frost.csv", "spring,fall\nApril 15,October 20\n")
+    write_file("example/rules.csv", "species,job,every,season,recovery\n{@rule_rows}\n")
+    write_file("example/trees.csv", "tree,species\n{@tree_rows}\n")
+    write_file("example/history.csv", "date,tree,job\n{@history_rows}\n")
+    expect run_command("example {@options}") == expected
+  })
+}
+
+fn Garden.expect_calendar(self, stdout: Str) { @expect_result(CommandResult { stdout }) }
+
+test "a yearly job that was done two days late is planned for the next year" with scenarios {
+  garden = Garden {
+    rule_rows: "Maple,shelter,1 year,fall - 1 week to fall + 1 week,none",
+    tree_rows: "Old Red,Maple",
+    history_rows: "2026-10-29,Old Red,shelter",
+  }
+
+  garden.expect_calendar("""
+    Bonsai calendar, 2027-01-06 to 2028-01-05
+
+    Date        Tree     Job      Recovering through  Note
+    2027-10-13  Old Red  shelter
+
+    """)
+}
+
+test "a repot falls due early if its season is in the 28 days before" with scenarios {
+  garden = Garden {
+    rule_rows: "Maple,repot,2 years,spring - 4 weeks to spring + 1 week,8 weeks",
+    tree_rows: """
+      A,Maple
+      B,Maple
+      C,Maple
+      D,Maple
+      E,Maple
+      """,
+    history_rows: """
+      2025-04-22,A,repot
+      2025-04-23,B,repot
+      2025-05-20,C,repot
+      2025-05-21,D,repot
+      2025-03-17,E,repot
+      """,
+  }
+
+  garden.expect_calendar("""
+    Bonsai calendar, 2027-01-06 to 2028-01-05
+
+    Date        Tree  Job    Recovering through  Note
+    2027-03-18  E     repot  2027-05-12          due 2027-03-17, waits for its season
+    2027-03-26  B     repot  2027-05-20
+    2027-04-22  A     repot  2027-06-16
+    2027-04-22  C     repot  2027-06-16
+
+    Due by 2028-01-05, but has to wait until later
+
+    Date        Tree  Job    Recovering through  Note
+    2028-03-18  D     repot  2028-05-12          due 2027-05-21, waits for its season
+
+    """)
+}
+
+test "an interval of 364 days or more can fall due early, whatever its unit" with scenarios {
+  garden = Garden {
+    rule_rows: """
+      Maple,mulch,363 days,fall - 1 week to fall + 1 week,none
+      Maple,shelter,52 weeks,fall - 1 week to fall + 1 week,none
+      Maple,spray,12 months,fall - 1 week to fall + 1 week,none
+      Maple,wire,13 months,spring - 4 weeks to spring + 1 week,none
+      """,
+    tree_rows: "A,Maple",
+    history_rows: """
+      2026-10-31,A,mulch
+      2026-10-31,A,shelter
+      2026-10-31,A,spray
+      2026-03-10,A,wire
+      """,
+    options: "--today 2027-01-06 --months 16",
+  }
+
+  garden.expect_calendar("""
+    Bonsai calendar, 2027-01-06 to 2028-05-05
+
+    Date        Tree  Job      Recovering through  Note
+    2027-04-10  A     wire
+    2027-10-13  A     shelter
+    2027-10-13  A     spray
+    2028-04-12  A     wire
+
+    Due by 2028-05-05, but has to wait until later
+
+    Date        Tree  Job    Recovering through  Note
+    2028-10-13  A     mulch                      due 2027-10-29, waits for its season
+
+    """)
+}
+
+test "a job that falls due early goes first, and still waits for a recovery" with scenarios {
+  garden = Garden {
+    rule_rows: """
+      Maple,repot,2 years,spring - 4 weeks to spring + 1 week,8 weeks
+      Maple,heavy prune,3 years,spring - 4 weeks to spring + 1 week or fall + 1 week to fall + 5 weeks,6 months
+      """,
+    tree_rows: """
+      A,Maple
+      B,Maple
+      C,Maple
+      """,
+    history_rows: """
+      2025-04-23,A,repot
+      2026-10-05,A,heavy prune
+      2025-04-23,B,repot
+      2026-11-08,B,heavy prune
+      2025-04-23,C,repot
+      2024-04-01,C,heavy prune
+      """,
+  }
+
+  garden.expect_calendar("""
+    Bonsai calendar, 2027-01-06 to 2028-01-05
+
+    Date        Tree  Job          Recovering through  Note
+    2027-03-26  C     repot        2027-05-20
+    2027-04-05  A     repot        2027-05-30          postponed, see below
+    2027-10-27  C     heavy prune  2028-04-26          postponed, see below
+
+    Due by 2028-01-05, but has to wait until later
+
+    Date        Tree  Job    Recovering through  Note
+    2028-03-18  B     repot  2028-05-12          postponed, see below
+
+    Postponed for recovery
+
+    A: repot, due 2027-03-26, moves to 2027-04-05
+      2027-03-26 to 2027-04-04: recovering through 2027-04-04 from the heavy prune done on 2026-10-05
+
+    C: heavy prune, due 2027-04-01, moves to 2027-10-27
+      2027-04-01 to 2027-04-22: recovering through 2027-05-20 from the repot planned for 2027-03-26
+      2027-04-23 to 2027-10-26: out of season
+
+    B: repot, due 2027-03-26, moves to 2028-03-18
+      2027-03-26 to 2027-04-22: recovering through 2027-05-07 from the heavy prune done on 2026-11-08
+      2027-04-23 to 2028-03-17: out of season
+
+    """)
+}
+
+test "today plays no part in when a job falls due" with scenarios {
+  garden = Garden {
+    rule_rows: """
+      Maple,repot,2 years,spring - 4 weeks to spring + 1 week,8 weeks
+      Maple,wire,1 year,spring + 1 week to spring + 3 weeks,none
+      """,
+    tree_rows: "A,Maple",
+    history_rows: """
+      2025-04-23,A,repot
+      2026-05-25,A,wire
+      """,
+    options: "--today 2027-04-10 --months 1",
+  }
+
+  garden.expect_calendar("""
+    Bonsai calendar, 2027-04-10 to 2027-05-09
+
+    Date        Tree  Job    Recovering through  Note
+    2027-04-10  A     repot  2027-06-04          overdue since 2027-03-26
+    2027-04-27  A     wire
+
+    """)
+}
+
 table Part | original: [u8] {
   frost    | frost
   rules    | rules
