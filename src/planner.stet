@@ -35,7 +35,25 @@ fn Due.start(self, today: Day, last: Day) -> Day? {
 fn next_due(rule: Rule, last_done: Day?) -> Due {
   claim (result is :first_time) == (rule.interval is not none and last_done is none)
   claim if rule.interval is some(interval) and last_done is some(done) {
-    if interval.after(done) is some(day) { result == :on(day) } else { result is :not_again }
+    if interval.after(done) is some(counted) {
+      result is :on(due) and falls_due_on(rule, done, counted, due)
+    } else {
+      result is :not_again
+    }
+  }
+
+  // A job is never put off, and only falls due early in its season, by at most 28 days.
+  claim if rule.interval is some(interval)
+      and last_done is some(done)
+      and interval.after(done) is some(counted) {
+    result is :on(due)
+      and (due == counted or (rule.is_in_season(due) and counted - 28 <= due < counted))
+  }
+
+  // A job that comes yearly or less often doesn't fall due just after a season that it could have
+  // had.
+  claim if last_done is some(done) and result is :on(due) and not rule.is_in_season(due) {
+    due - done < 364 or every day: Day { not (due - 28 <= day < due and rule.is_in_season(day)) }
   }
 
   claim if rule.interval is none { result is :not_again }

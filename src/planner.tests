@@ -1,5 +1,5 @@
 import ./days { Period }
-import ./helpers { day, repot, rule, season }
+import ./helpers { day, period, repot, rule, season }
 
 // This is in season from February 4 (5 in a leap year), and its recovery covers repot's season.
 fn prune() -> Rule {
@@ -126,6 +126,18 @@ fn model_after(period: Period, start: Day) -> Day {
   (later else panic("samples are far from 9999")).day_number()
 }
 
+fn model_due(job_rule: Rule, interval: Period, done: Day) -> Day {
+  counted = model_after(interval, done)
+  if job_rule.seasons.any(window => window.contains(counted)) { return counted }
+  var due = counted
+  for back in 1..=28 {
+    is_suitable = job_rule.seasons.any(window => window.contains(counted - back))
+    if is_suitable and counted >= done + 364 { due = counted - back }
+  }
+
+  due
+}
+
 // Says whether `second` would be a stressful job on a tree that's recovering from `first`.
 fn model_harms(tree: Tree, first: Work, second: Work) -> Bool {
   recovery = tree.rules[first.job].recovery else return false
@@ -140,11 +152,8 @@ fn model_plan(tree: Tree, last: Day) -> List<Work> {
     var waiting = List<(Int, Size)>()
     for job, job_rule in tree.rules {
       interval = job_rule.interval else continue
-      var due = 0
-      for work in log {
-        if work.job == job { due = max(due, model_after(interval, work.day)) }
-      }
-
+      latest = log.filter(work => work.job == job).map(work => work.day).max()
+      due = if latest is some(done) { model_due(job_rule, interval, done) } else { 0 }
       if due <= last { waiting.push((due, job)) }
     }
 
@@ -165,6 +174,17 @@ test "matches a slow model" (jobs: SampleJobs, ahead: DaysAhead) {
   expect as_work(plan(tree, sample_today, last)) == model_plan(tree, last)
 }
 
+test "a job falls due as the slow model says, whichever day it was done on" {
+  interval = each("363 days", "52 weeks", "11 months", "1 year", "2 years")
+
+  // The second season is just after the fall frost, so the 28 days can reach into two.
+  windows: List<Str> = [each(Window.all).text, "fall + 9 days to fall + 11 days"]
+  job = rule("shelter", interval, windows.first_items(each(1, 2)))
+  for done in day("2027-01-01")..=day("2028-12-31") {
+    expect next_due(job, done) == :on(model_due(job, period(interval), done))
+  }
+}
+
 test "planning further ahead moves nothing" (jobs: SampleJobs, ahead: DaysAhead) {
   tree = sample_tree(jobs)
   shorter = plan(tree, sample_today, sample_today + ahead)
@@ -178,4 +198,30 @@ test "following the calendar leaves the rest of it as it was" (jobs: SampleJobs,
   calendar = as_work(plan(tree, sample_today, last))
   followed = Tree { ..tree, history: tree.history + calendar.filter(work => work.day < later) }
   expect as_work(plan(followed, later, last)) == calendar.filter(work => work.day >= later)
+}
+
+type DaysLate = Int where 0 <= it <= 27
+type Delays = List<DaysLate> where 1 <= it.size <= 20
+
+test "a job that's done a little late never misses its year" (window: Window, delays: Delays) {
+  years = each(1..=3)
+  var tree = tree_with([rule("shelter", "{years} years", [window.text])])
+  var done = plan(tree, sample_today, sample_today)[0].day + delays[0]
+  for late in delays[1..] {
+    tree.history.push(Work { job: 0, day: done })
+    anniversary = model_after(:months(12 * years), done)
+    next = plan(tree, done, anniversary)[0].day
+    expect anniversary - 28 <= next <= anniversary + 1  // A leap day can move a season's start.
+    done = next + late
+  }
+}
+
+test "shelter that's put up on the first Saturday from its date covers every winter" {
+  var tree = tree_with([rule("shelter", "1 year", ["fall - 1 week to fall + 1 week"])])
+  saturday = day("2027-01-02")
+  for year in 2027..2047 {
+    next = plan(tree, day("{year}-01-06"), day("{year}-12-31"))[0].day
+    expect days.date(next).year == year
+    tree.history.push(Work { job: 0, day: next + (saturday - next).floor_mod(7) })
+  }
 }

@@ -25,6 +25,15 @@ spec fn is_free(tree: Tree, planned: [Entry], job: Size, day: Day) -> Bool {
     and every other in planned { not clash(tree, job, day, other.job, other.day) }
 }
 
+// Says whether a job that was last done on `done`, and whose interval ends on `counted`, falls due
+// on `due`.
+spec fn falls_due_on(rule: Rule, done: Day, counted: Day, due: Day) -> Bool {
+  if counted - done < 364 or rule.is_in_season(counted) { return due == counted }
+  counted - 28 <= due <= counted
+    and (due == counted or rule.is_in_season(due))
+    and every day: Day { not (counted - 28 <= day < due and rule.is_in_season(day)) }
+}
+
 // When the job is due, once the history and what's `planned` have been done.
 spec fn due_after(tree: Tree, planned: [Entry], job: Size) -> Due {
   rule = tree.rules.get(job) else return :not_again

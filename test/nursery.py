@@ -35,6 +35,15 @@ def after(day, period):
     return date(year, month, min(day.day, monthrange(year, month)[1]))
 
 
+def due_after(done, rule):
+    counted = after(done, rule.every)
+    if counted in rule.suitable or (counted - done).days < 364:
+        return counted
+    due = min(rule.suitable.intersection(days_from(counted - DAY * 28, counted - DAY)), default=counted)
+    seen["due early"] += due < counted
+    return due
+
+
 def days_from(first, last):
     return list(map(date.fromordinal, range(first.toordinal(), last.toordinal() + 1)))
 
@@ -51,7 +60,7 @@ def random_season(frosts):
     first = rng.randint(-120, 90)
     last = first + rng.randint(0 if opening == closing else -120, 80)
     days = set()
-    for year in range(TODAY.year - 2, LAST.year + 20):
+    for year in range(TODAY.year - 7, LAST.year + 20):
         start, end = date(year, *frosts[opening]), date(year, *frosts[closing])
         if end < start:
             end = end.replace(year=year + 1)
@@ -164,7 +173,7 @@ def check_job(job, jobs, history, rows, explanations):
     rule = jobs[job]
     work = {"done on": history, "planned for": [(row.day, row.job) for row in rows]}
     done = [day for day, name in history if name == job]
-    due = date.max if not rule.every else after(max(done), rule.every) if done else date.min
+    due = date.max if not rule.every else due_after(max(done), rule) if done else date.min
     for row in [row for row in rows if row.job == job]:
         others = history + work["planned for"]
         others.remove((row.day, job))
@@ -189,7 +198,7 @@ def check_job(job, jobs, history, rows, explanations):
             assert row.note == f"{when}, waits for its season", row
         else:
             assert row.note == ("" if row.day == due else when), row
-        due = after(row.day, rule.every)
+        due = due_after(row.day, rule)
     assert due > LAST, f"the {job} that's due {due} has disappeared from {rows}"
 
 
@@ -213,3 +222,4 @@ check_nursery(300, {"spring": (9, 25), "fall": (2, 28)})  # in the south, and be
 check_nursery(2000, {"spring": (4, 15), "fall": (10, 20)})
 for kind in ["out of season", "too close", "done on", "planned for", "one day", "several days"]:
     assert seen[kind], f"no explanation had a line of this kind: {kind}"
+assert seen["due early"], "no job fell due early"
