@@ -1,8 +1,6 @@
 # Notes
 
 ## Open questions
-- **May a job be done a little before it's due?** We chose no. A repot that falls due just after its
-  season has closed waits for the next season, even if that's most of a year away.
 - **Should very old history be refused?** It isn't, so 0226 for 2026 hides a recovery with no warning.
   A limit would catch that, though not 2016 for 2026.
 
@@ -15,12 +13,15 @@
    no job can crowd another out for good.
 5. Every postponement is explained, and the explanation is true.
 6. A mistake in my files is reported, and never skipped, since a skipped line could hide a recovery.
+7. A job only falls due before its interval is up as README.md describes: in its season, and never by
+   more than 28 days. Rule 1 holds for it all the same.
 
 ## Other rules
 - A recovery starts on the day of the job. After one week's recovery from a Monday, the next Monday
   is clear.
 - Gentle work, such as feeding, doesn't wait for a recovery.
 - A month after January 31 is February's last day, and a year after February 29 is February 28.
+- A job whose interval ends after the year 9999 doesn't fall due again, even early.
 - An overdue job is planned once, however many times it was missed. One that has never been done is
   wanted from today.
 - A job that would follow one that's dated after the calendar's end isn't listed.

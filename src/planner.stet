@@ -32,6 +32,11 @@ fn Due.start(self, today: Day, last: Day) -> Day? {
   }
 }
 
+const shortest_year = 364  // This lets 52 weeks count as a year.
+const max_days_early = 28
+
+// A job is due an interval after it was last done. If that's a year or more, and just misses a
+// season, the job falls due in that season and doesn't wait for the next.
 fn next_due(rule: Rule, last_done: Day?) -> Due {
   claim (result is :first_time) == (rule.interval is not none and last_done is none)
   claim if rule.interval is some(interval) and last_done is some(done) {
@@ -60,7 +65,14 @@ fn next_due(rule: Rule, last_done: Day?) -> Due {
 
   interval = rule.interval else return :not_again
   done = last_done else return :first_time
-  :on(interval.after(done) else return :not_again)
+  counted = interval.after(done) else return :not_again
+  if counted - done >= shortest_year and not rule.is_in_season(counted) {
+    for day in counted - max_days_early..counted {
+      if rule.is_in_season(day) { return :on(day) }
+    }
+  }
+
+  :on(counted)
 }
 
 fn last_done(history: [Work], job: Int) -> Day? {
