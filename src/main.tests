@@ -257,6 +257,26 @@ test "today plays no part in when a job falls due" with scenarios {
     """)
 }
 
+test "history from more than 100 years before today's year is refused" with scenarios {
+  (history_rows, message) = each(
+    ("2024-03-20,A,repot\n0226-12-01,A,heavy prune", "line 3: 0226-12-01"),
+    ("1927-01-01,A,repot\n2024-03-20,A,repot\n1926-12-31,A,heavy prune", "line 4: 1926-12-31"),
+  )
+
+  garden = Garden {
+    rule_rows: """
+      Maple,repot,2 years,spring - 4 weeks to spring + 1 week,8 weeks
+      Maple,heavy prune,as needed,,6 months
+      """,
+    tree_rows: "A,Maple",
+    history_rows,
+  }
+
+  garden.expect_result(
+    refusal(1, "history.csv, {message} is more than 100 years before today, 2027-01-06")
+  )
+}
+
 table Part | original: [u8] {
   frost    | frost
   rules    | rules
