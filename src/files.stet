@@ -236,11 +236,16 @@ fn read_history(text: Str, edit trees: Map<Text, Listed>, today: Day) {
     has_history(trees, rows("history.csv", text, ["date", "tree", "job"]))
   }
 
+  claim if succeeds {
+    every _, tree in trees { is_believable(tree.history, today) }
+  }
+
   found = rows("history.csv", text, ["date", "tree", "job"])
   check_quotes("history.csv", text, "tree", cell => trees.has(unicode.name_key(cell)))
   for _at, (place, cells) in found {
     invariant is_keyed_by_name(trees), differ_only_in_history(trees, old trees)
     invariant has_history(trees, found[.._at])
+    invariant every _, tree in trees { is_believable(tree.history, today) }
 
     [date, name, job_name] = cells else panic("there's a cell per column")
     day = days.parse_day(date) else fail place.mistake("\"{date}\" isn't a date like 2026-03-28")
@@ -280,6 +285,11 @@ pub fn read_collection(contents: Contents, today: Day) -> List<Tree> {
         any (_, cells) in found { records(cells, tree.name, tree.rules, work) }
       }
     }
+  }
+
+  // No history is after today, or has a year that's more than 100 below today's.
+  claim if succeeds {
+    every tree in result { is_believable(tree.history, today) }
   }
 
   // Each row of trees.csv is a tree, and it has every rule that rules.csv gives its species.

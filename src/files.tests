@@ -127,7 +127,7 @@ test always_weakens {
   "report"                => false
 }
 
-fn collection(trees: Str, history: Str) -> List<Tree> {
+fn collection(trees: Str, history: Str, today: Str = "2027-01-06") -> List<Tree> {
   contents = Contents {
     frost: "spring,fall\nApril 15,October 20",
     rules: rules_header + """
@@ -139,7 +139,7 @@ fn collection(trees: Str, history: Str) -> List<Tree> {
     history: "date,tree,job\n{history}",
   }
 
-  read_collection(contents, day("2027-01-06"))
+  read_collection(contents, day(today))
 }
 
 test "each tree gets its species' rules and its own history" {
@@ -183,6 +183,30 @@ test "history that can't be used is reported, and not skipped" {
     file: "history.csv",
     line: 2,
     message: bad.message,
+  }
+}
+
+test "history is accepted from just today's year and the 100 before it" {
+  (today, first, last) = each(
+    ("2027-01-06", "1927-01-01", "2027-01-01"),
+    ("2027-12-31", "1927-01-01", "2027-12-31"),
+    ("0050-06-01", "0000-01-01", "0050-01-01"),
+  )
+
+  for year in 0..=2200 {
+    for date in ["{year.zero_pad(4)}-01-01", "{year.zero_pad(4)}-12-31"] {
+      // The row is checked even though a later one is the latest for its job.
+      history = "{date},Ken,repot\n{today},Ken,repot"
+      if first <= date <= last {
+        expect collection("Ken,pine", history, today)[0].history[0].day == day(date)
+      } else {
+        expect collection("Ken,pine", history, today) fails Mistake {
+          file: "history.csv",
+          line: 2,
+          ..,
+        }
+      }
+    }
   }
 }
 

@@ -36,6 +36,12 @@ spec fn records(cells: [Text], name: Str, rules: [Rule], work: Work) -> Bool {
     and is_same_name(rule.name, job)
 }
 
+spec fn is_believable(history: [Work], today: Day) -> Bool {
+  every work in history {
+    work.day <= today and days.date(work.day).year >= days.date(today).year - 100
+  }
+}
+
 spec fn is_keyed_by_name(trees: Map<Text, Listed>) -> Bool {
   every key, tree in trees { key == unicode.name_key(tree.name) }
 }

@@ -71,6 +71,7 @@ pub fn read(contents: Contents, today: Day) -> List<Tree>? {
     }
 
     if history.any(work => work.day > today) { return none }
+    if history.any(work => days.date(work.day).year + 100 < days.date(today).year) { return none }
     trees.push(Tree { name: row["tree"], rules: own, history })
   }
 
