@@ -1,8 +1,7 @@
 # Notes
 
 ## Open questions
-- **Should very old history be refused?** It isn't, so 0226 for 2026 hides a recovery with no warning.
-  A limit would catch that, though not 2016 for 2026.
+There are none.
 
 ## Rules that must always hold
 1. No tree is given a stressful job while it's recovering from another, whether that one was done or
@@ -26,8 +25,8 @@
   wanted from today.
 - A job that would follow one that's dated after the calendar's end isn't listed.
 - History is taken as it happened, even if it was out of season or during a recovery.
-- History that's dated after today is refused, and so is a tree, species or job that isn't known. One
-  mistake is reported with its file and line, and no calendar is printed.
+- A tree, species or job that isn't known is refused. One mistake is reported with its file and line,
+  and no calendar is printed.
 - A quoted cell can have several lines, but not lines that look like rows, since two stray quotes (")
   would hide the rows between them. So a row is refused if two of its lines have a known tree
   (history.csv), a known species (trees.csv), a recovery (rules.csv) or a date (frost.csv), in that

@@ -229,6 +229,24 @@ fn read_trees(text: Str, by_species: Map<Text, List<Rule>>) -> Map<Text, Listed>
   trees
 }
 
+const max_years_back = 100
+
+// A year that's mistyped in either direction could hide a recovery that's under way.
+fn work_day(place: Place, date: Str, today: Day) -> Day {
+  day = days.parse_day(date) else fail place.mistake("\"{date}\" isn't a date like 2026-03-28")
+  if day > today {
+    fail place.mistake("{date} is after today, {days.date(today)}")
+  }
+
+  if days.date(today).year - days.date(day).year > max_years_back {
+    fail place.mistake(
+      "{date} is more than {max_years_back} years before today, {days.date(today)}"
+    )
+  }
+
+  day
+}
+
 fn read_history(text: Str, edit trees: Map<Text, Listed>, today: Day) {
   proved require is_keyed_by_name(trees), every _, tree in trees { tree.history.is_empty() }
   claim is_keyed_by_name(trees), differ_only_in_history(trees, old trees)
@@ -248,17 +266,12 @@ fn read_history(text: Str, edit trees: Map<Text, Listed>, today: Day) {
     invariant every _, tree in trees { is_believable(tree.history, today) }
 
     [date, name, job_name] = cells else panic("there's a cell per column")
-    day = days.parse_day(date) else fail place.mistake("\"{date}\" isn't a date like 2026-03-28")
-
-    // A mistyped year would otherwise put the job off, and hide the recovery that's under way.
-    if day > today {
-      fail place.mistake("{date} is after today, {days.date(today)}")
-    }
-
+    day = work_day(place, date, today)
     edit tree = trees.get(unicode.name_key(name))
       else fail place.mistake("trees.csv has no tree called \"{name}\"")
     job = find_job(tree.rules, job_name)
       else fail place.mistake("rules.csv has no \"{job_name}\" rule for the species of \"{name}\"")
+    prove records(cells, tree.name, tree.rules, Work { job, day })
     tree.history.push(Work { job, day })
   }
 }

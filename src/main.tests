@@ -61,6 +61,10 @@ test "a mistake in the files prints no calendar" with scenarios {
 
 test "a job that can't be given a day is reported" with scenarios {
   with_example(() => {
+    write_file(
+      "example/history.csv",
+      "date,tree,job\n9997-03-25,Old Red,repot\n9998-11-08,Old Red,heavy prune\n",
+    )
     expect run_command("example --today 9999-06-01 --months 1")
       == refusal(1, "\"Old Red\" has no clear day for \"repot\" before the year 10000")
   })
