@@ -86,6 +86,13 @@ test "rules are grouped by species" {
   expect by_species["pine"] == [feed]
 }
 
+test "\"all year\" can be written wherever a season can" {
+  interval = each("1 month", "as needed")
+  cell = each("All Year", "all year or fall to fall", "fall to fall OR ALL YEAR")
+  by_species = read_rules("{rules_header}elm,wire,{interval},{cell},none", north)
+  expect by_species["elm"][0].seasons.has(season("all year"))
+}
+
 table BadRule | row: Str                                   | message: Str {
   no_species  | ",feed,1 day,spring to fall,none"          | "a rule needs a species and a job"
   no_job      | "elm,,1 day,spring to fall,none"           | "a rule needs a species and a job"

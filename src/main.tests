@@ -281,6 +281,33 @@ test "history from more than 100 years before today's year is refused" with scen
   )
 }
 
+test "\"all year\" has every day, and \"spring to spring\" has one" with scenarios {
+  garden = Garden {
+    rule_rows: """
+      Maple,check wire,1 month,All year,none
+      Maple,turn,1 month,spring to spring,none
+      """,
+    tree_rows: "A,Maple",
+    history_rows: """
+      2026-12-31,A,check wire
+      1927-01-01,A,turn
+      """,
+    options: "--today 2027-01-06 --months 4",
+  }
+
+  garden.expect_calendar("""
+    Bonsai calendar, 2027-01-06 to 2027-05-05
+
+    Date        Tree  Job         Recovering through  Note
+    2027-01-31  A     check wire
+    2027-02-28  A     check wire
+    2027-03-28  A     check wire
+    2027-04-15  A     turn                            overdue since 1927-02-01, waits for its season
+    2027-04-28  A     check wire
+
+    """)
+}
+
 table Part | original: [u8] {
   frost    | frost
   rules    | rules

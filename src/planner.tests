@@ -77,6 +77,7 @@ table Window  | text: Str {
   growing     | "spring to fall"
   one_day     | "fall to fall"
   dormant     | "fall to spring"
+  all_year    | "all year"
 }
 
 table Length | period: Period {

@@ -38,6 +38,15 @@ type Edge { frost: YearlyDate, offset: Offset }
 
 pub type Season { first: Edge, last: Edge }
 
+// This doesn't depend on the frosts, so the year's own ends stand in for them.
+const all_year = Season {
+  first: Edge { frost: YearlyDate { month: 1, day: 1 }, offset: 0 },
+  last: Edge { frost: YearlyDate { month: 12, day: 31 }, offset: 0 },
+}
+
+// "all year" has every day.
+claim every day: Day { all_year.contains(day) }
+
 pub table SeasonError | message: Str {
   malformed           | "should be like \"spring - 4 weeks to spring + 10 days\""
   too_far             | "has to count from a frost in days or weeks, up to 365 days"
@@ -60,7 +69,7 @@ fn Edge.parse(text: Str, frosts: Frosts) -> Edge {
   Edge { frost, offset: Offset.of(sign * count) else fail SeasonError.too_far }
 }
 
-// Reads a season such as "spring - 4 weeks to spring + 10 days".
+// Reads a season such as "spring - 4 weeks to spring + 10 days", or "all year".
 pub fn Season.parse(text: Str, frosts: Frosts) -> Season {
   // A season that's accepted has a day in every year.
   claim if succeeds {
@@ -68,6 +77,7 @@ pub fn Season.parse(text: Str, frosts: Frosts) -> Season {
   }
 
   lowered = text.lower_ascii()
+  if lowered.words().list() is ["all", "year"] { return all_year }
   (first, some(last)) = lowered.cut_text(" to ") else fail SeasonError.malformed
   season = Season { first: Edge.parse(first, frosts), last: Edge.parse(last, frosts) }
 

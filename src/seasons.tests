@@ -39,9 +39,24 @@ test "the calendar's first and last days have seasons" {
   expect not season("spring to fall").contains(edge)
 }
 
+test "\"all year\" has every day, whatever its capitals and the frosts" (
+  frosts: Frosts,
+  any_day: Day,
+) {
+  whole = season(each("all year", "All Year", " ALL  YEAR "), frosts)
+  expect whole.contains(any_day)
+  for edge in ["0000-01-01", "2027-12-31", "2028-01-01", "2028-02-29", "9999-12-31"] {
+    expect whole.contains(day(edge))
+  }
+}
+
 test "a season that makes no sense is refused" {
   expect Season.parse(
     each("", "spring", "summer to fall", "spring + 2 to fall"),
+    north,
+  ) fails :malformed
+  expect Season.parse(
+    each("all", "allyear", "all years", "all year to fall"),
     north,
   ) fails :malformed
   expect Season.parse("spring + -2 days to fall", north) fails :malformed

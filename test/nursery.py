@@ -56,6 +56,8 @@ def edge_text(frost, offset):
 
 def random_season(frosts):
     """Returns a season's text, and its days."""
+    if rng.random() < 0.05:
+        return "All year", set(days_from(date(TODAY.year - 7, 1, 1), date(LAST.year + 20, 1, 1)))
     opening, closing = rng.choice(list(frosts)), rng.choice(list(frosts))
     first = rng.randint(-120, 90)
     last = first + rng.randint(0 if opening == closing else -120, 80)
