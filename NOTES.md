@@ -20,7 +20,6 @@ There are none.
   is clear.
 - Gentle work, such as feeding, doesn't wait for a recovery.
 - A month after January 31 is February's last day, and a year after February 29 is February 28.
-- A job whose interval ends after the year 9999 doesn't fall due again, even early.
 - An overdue job is planned once, however many times it was missed. One that has never been done is
   wanted from today.
 - A job that would follow one that's dated after the calendar's end isn't listed.
