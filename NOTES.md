@@ -1,19 +1,27 @@
 # Notes
 
 ## Open questions
-There are none.
+- "However little time I have, every job that's due gets a date." What if time.csv leaves a job no
+  day before the year 10000, as `2027-01-01 to 9999-12-31,0` does? A date would break rule 8, so the
+  files are refused with exit code 1, naming the tree and the job, as when recoveries leave no day.
+- Should a yearly job fall due more than 28 days early, to reach a free day? If its interval ends
+  almost 28 days after its season, it falls due on one of the season's last few days. If none of
+  those has time, it still loses a year. It's left so, since the ticket says that the 28 days stand.
 
 ## Rules that must always hold
 1. No tree is given a stressful job while it's recovering from another, whether that one was done or
-   is only planned.
+   is only planned, and wherever lack of time moves a job.
 2. A job is only put on a day that's in its season, and never before it's due or in the past.
-3. A job that has to wait gets the earliest suitable day that's clear, even in a later year.
-4. No job disappears. Each one that falls due in the calendar's period is printed with a date, and
-   no job can crowd another out for good.
-5. Every postponement is explained, and the explanation is true.
+3. A job that has to wait gets the earliest suitable day that's clear and has enough minutes left,
+   even in a later year.
+4. No job disappears. Each one that falls due in the calendar's period is printed with a date,
+   however little time I have, and no job can crowd another out for good.
+5. Every postponement is explained, and every reason that's given is true.
 6. A mistake in my files is reported, and never skipped, since a skipped line could hide a recovery.
 7. A job only falls due before its interval is up as README.md describes: in its season, and never by
    more than 28 days. Rule 1 holds for it all the same.
+8. No day is given more work than I have time for. All trees share a day's minutes, and what I've
+   already done today counts.
 
 ## Other rules
 - A recovery starts on the day of the job. After one week's recovery from a Monday, the next Monday
@@ -23,15 +31,22 @@ There are none.
 - An overdue job is planned once, however many times it was missed. One that has never been done is
   wanted from today.
 - A job that would follow one that's dated after the calendar's end isn't listed.
+- A day's reason is the first that applied when the job picked its day. A recovery from a job that
+  picked later doesn't replace "not enough free time".
 - History is taken as it happened, even if it was out of season or during a recovery.
 - A tree, species or job that isn't known is refused. One mistake is reported with its file and line,
   and no calendar is printed.
 - A quoted cell can have several lines, but not lines that look like rows, since two stray quotes (")
   would hide the rows between them. So a row is refused if two of its lines have a known tree
-  (history.csv), a known species (trees.csv), a recovery (rules.csv) or a date (frost.csv), in that
-  column or further right. So is a header that runs on into such a line, and a cell whose first and
-  last lines each have exactly the commas of a whole row.
-- A file that links to one outside the folder is refused.
+  (history.csv), a known species (trees.csv), a recovery (rules.csv), a date (frost.csv) or minutes
+  (time.csv), in that column or further right. So is a header that runs on into such a line, and a
+  cell whose first and last lines each have exactly the commas of a whole row.
+- A file that links to one outside the folder is refused. A time.csv that links to nothing is
+  unreadable, and not absent.
+- A time.csv with only a header gives no free time at all.
+- A date can be listed twice in time.csv, and a range can be one day long.
+- A rule that's too long for every weekday is refused even if no tree has its species, or a date has
+  enough time for it.
 - A column that's needed can't be repeated. Other columns can share a name.
 - Two trees can't share a name, and a species can't have two rules for one job.
 - A job has to have a recovery time if its name has "repot" anywhere, or has "prun" with "heavy" or
