@@ -1,12 +1,14 @@
 // A tree, its species' rules, and the days on which those rules allow a job.
 import ./days { Day, Period }
+import ./free_time { Minutes }
 import ./seasons { Season }
 
 pub data Rule {
   name: Text,
   interval: Period?,  // This is none for a job that's recorded but never planned.
   seasons: List<Season>,
-  recovery: Period?,  // A job is stressful if it has one.
+  recovery: Period?,     // A job is stressful if it has one.
+  minutes: Minutes = 0,  // Without time.csv, no job needs any time.
 }
 
 // Here and in the planner, a job is a position in the tree's rules.

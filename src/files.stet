@@ -1,4 +1,4 @@
-// Reads the grower's four CSV files. Any row that can't be used is a failure, since skipping one
+// Reads the grower's CSV files. Any row that can't be used is a failure, since skipping one
 // could hide a recovery.
 part files_terms
 
@@ -6,6 +6,7 @@ import csv
 import unicode
 import ./care { Rule, Tree, Work }
 import ./days { Day, Period }
+import ./free_time { FreeTime, Minutes, Override, When }
 import ./quotes
 import ./seasons { Frosts, Season, YearlyDate }
 
@@ -103,6 +104,43 @@ fn read_frosts(text: Str) -> Frosts {
   frosts
 }
 
+fn read_minutes(place: Place, text: Str) -> Minutes {
+  free_time.parse_minutes(text)
+    else fail place.mistake("minutes is \"{text}\", and should be a whole number from 0 to 1440")
+}
+
+fn read_free_time(text: Str) -> FreeTime {
+  // Every row counts, and there's no other free time.
+  claim if succeeds {
+    has_free_time(result, rows("time.csv", text, ["when", "minutes"]))
+  }
+
+  found = rows("time.csv", text, ["when", "minutes"])
+  check_quotes("time.csv", text, "minutes", cell => free_time.parse_minutes(cell) is not none)
+  var free = FreeTime {}, is_listed = [false; 7]
+  for (place, cells) in found {
+    [when, amount] = cells else panic("there's a cell per column")
+    parsed = When.parse(when) else fail place.mistake(
+      "when is \"{when}\", and should be like Saturday, 2027-04-02 or 2027-04-03 to 2027-04-11"
+    )
+
+    minutes = read_minutes(place, amount)
+    match parsed {
+      :weekday(weekday) => {
+        if is_listed[weekday] { fail place.mistake("{when} is already listed") }
+        is_listed[weekday] = true
+        free.weekdays[weekday] = minutes
+      }
+      :dates(first, last) => {
+        if last < first { fail place.mistake("\"{when}\" ends before it starts") }
+        free.overrides.push(Override { first, last, minutes })
+      }
+    }
+  }
+
+  free
+}
+
 // Reads a period, or the word that means there's none. A blank cell is likelier to be an oversight.
 fn period_or(word: Str, place: Place, column: Str, text: Str) -> Period? {
   if text.equals_no_case_ascii(word) { return none }
@@ -136,12 +174,18 @@ fn find_job(rules: [Rule], name: Str) -> Size? {
   rules.find_where(rule => unicode.name_key(rule.name) == key)
 }
 
+// The minutes column is only read if there's a time.csv.
+fn rule_rows(text: Str, has_time: Bool) -> List<(Place, List<Text>)> {
+  if not has_time {
+    return rows("rules.csv", text, ["species", "job", "every", "season", "recovery"])
+  }
+
+  rows("rules.csv", text, ["species", "job", "every", "season", "recovery", "minutes"])
+}
+
 // Returns the rules of each species, by the key of its name.
-fn read_rules(text: Str, frosts: Frosts) -> Map<Text, List<Rule>> {
-  claim if succeeds
-      and rows("rules.csv", text, [
-        "species", "job", "every", "season", "recovery",
-      ]) returns listed {
+fn read_rules(text: Str, frosts: Frosts, free: FreeTime? = none) -> Map<Text, List<Rule>> {
+  claim if succeeds and rule_rows(text, free is not none) returns listed {
     every key, rules in result { has_rules(rules, key, listed) }
   }
 
@@ -150,7 +194,7 @@ fn read_rules(text: Str, frosts: Frosts) -> Map<Text, List<Rule>> {
   }
 
   var by_species = Map<Text, List<Rule>>()
-  found = rows("rules.csv", text, ["species", "job", "every", "season", "recovery"])
+  found = rule_rows(text, free is not none)
   check_quotes("rules.csv", text, "recovery", cell => {
     cell.equals_no_case_ascii("none") or Period.parse(cell) is not none
   })
@@ -163,7 +207,7 @@ fn read_rules(text: Str, frosts: Frosts) -> Map<Text, List<Rule>> {
     invariant every key, listed in by_species { has_rules(listed, key, found[.._at]) }
     invariant every _, listed in by_species { has_needed_recoveries(listed) }
 
-    [species, name, interval, season, recovery] = cells else panic("there's a cell per column")
+    [species, name, interval, season, recovery, ..] = cells else panic("there's a cell per column")
     if species.is_empty() or name.is_empty() {
       fail place.mistake("a rule needs a species and a job")
     }
@@ -173,6 +217,7 @@ fn read_rules(text: Str, frosts: Frosts) -> Map<Text, List<Rule>> {
       interval: period_or("as needed", place, "every", interval),
       seasons: read_seasons(place, season, frosts),
       recovery: period_or("none", place, "recovery", recovery),
+      minutes: if cells.get(5) is some(amount) { read_minutes(place, amount) } else { 0 },
     }
 
     if rule.interval is not none and rule.seasons.is_empty() {
@@ -181,6 +226,16 @@ fn read_rules(text: Str, frosts: Frosts) -> Map<Text, List<Rule>> {
 
     if always_weakens(name) and rule.recovery is none {
       fail place.mistake("\"{name}\" weakens a tree, so it needs a recovery time")
+    }
+
+    // The dates in time.csv come to an end, so only a weekday can promise the job a day.
+    if rule.interval is not none
+        and free is some(week)
+        and week.weekdays.all(minutes => minutes < rule.minutes) {
+      needed = rule.minutes.with_noun("minute", "minutes")
+      fail place.mistake(
+        "\"{name}\" takes {needed}, and time.csv has no weekday with that much time"
+      )
     }
 
     edit rules = by_species.get_or_insert(unicode.name_key(species), [])
@@ -277,14 +332,25 @@ fn read_history(text: Str, edit trees: Map<Text, Listed>, today: Day) {
 }
 
 // The text of each file.
-pub data Contents { frost: Text, rules: Text, trees: Text, history: Text }
+pub data Contents { frost: Text, rules: Text, trees: Text, history: Text, time: Text? = none }
 
-// Returns the trees in the order that they're listed, each with its rules and history.
-pub fn read_collection(contents: Contents, today: Day) -> List<Tree> {
+// The trees are in the order that they're listed, each with its rules and history.
+pub data Collection { trees: List<Tree>, free: FreeTime? }
+
+pub fn read_collection(contents: Contents, today: Day) -> Collection {
+  // The free time is what time.csv says, if there is one.
+  claim if succeeds {
+    if contents.time is some(text) {
+      result.free is some(free) and has_free_time(free, rows("time.csv", text, ["when", "minutes"]))
+    } else {
+      result.free is none
+    }
+  }
+
   // Every row of history.csv reaches the tree that it names, with its date and its job.
   claim if succeeds {
     every (_, cells) in rows("history.csv", contents.history, ["date", "tree", "job"]) {
-      any tree in result {
+      any tree in result.trees {
         any work in tree.history { records(cells, tree.name, tree.rules, work) }
       }
     }
@@ -293,7 +359,7 @@ pub fn read_collection(contents: Contents, today: Day) -> List<Tree> {
   // No tree has any other history.
   claim if succeeds
       and rows("history.csv", contents.history, ["date", "tree", "job"]) returns found {
-    every tree in result {
+    every tree in result.trees {
       every work in tree.history {
         any (_, cells) in found { records(cells, tree.name, tree.rules, work) }
       }
@@ -302,35 +368,35 @@ pub fn read_collection(contents: Contents, today: Day) -> List<Tree> {
 
   // No history is after today, or has a year that's more than 100 below today's.
   claim if succeeds {
-    every tree in result { is_believable(tree.history, today) }
+    every tree in result.trees { is_believable(tree.history, today) }
   }
 
   // Each row of trees.csv is a tree, and it has every rule that rules.csv gives its species.
   claim if succeeds
       and rows("trees.csv", contents.trees, ["tree", "species"]) returns tree_rows
-      and rows("rules.csv", contents.rules, [
-        "species", "job", "every", "season", "recovery",
-      ]) returns rule_rows {
-    result.size == tree_rows.size and every i, tree in result {
+      and rule_rows(contents.rules, contents.time is not none) returns listed_rules {
+    result.trees.size == tree_rows.size and every i, tree in result.trees {
       tree_rows[i].1 is [name, species]
         and tree.name == name
-        and has_rules(tree.rules, unicode.name_key(species), rule_rows)
+        and has_rules(tree.rules, unicode.name_key(species), listed_rules)
     }
   }
 
   // A job that's recognized as repotting or heavy pruning has a recovery time.
   claim if succeeds {
-    every tree in result { has_needed_recoveries(tree.rules) }
+    every tree in result.trees { has_needed_recoveries(tree.rules) }
   }
 
   // A name means just one tree.
   claim if succeeds {
-    every i in 0..result.size {
-      every k in 0..i { not is_same_name(result[k].name, result[i].name) }
+    every i in 0..result.trees.size {
+      every k in 0..i { not is_same_name(result.trees[k].name, result.trees[i].name) }
     }
   }
 
-  var trees = read_trees(contents.trees, read_rules(contents.rules, read_frosts(contents.frost)))
+  frosts = read_frosts(contents.frost)
+  free = contents.time.map(text => read_free_time(text))
+  var trees = read_trees(contents.trees, read_rules(contents.rules, frosts, free))
   read_history(contents.history, edit trees, today)
   all = trees.map((_, tree) => Tree { name: tree.name, rules: tree.rules, history: tree.history })
   spec listed = trees.entry_list()
@@ -341,5 +407,5 @@ pub fn read_collection(contents: Contents, today: Day) -> List<Tree> {
       and all[i].history == listed[i].value.history
   }
 
-  all
+  Collection { trees: all, free }
 }

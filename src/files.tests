@@ -146,7 +146,7 @@ fn collection(trees: Str, history: Str, today: Str = "2027-01-06") -> List<Tree>
     history: "date,tree,job\n{history}",
   }
 
-  read_collection(contents, day(today))
+  read_collection(contents, day(today)).trees
 }
 
 test "each tree gets its species' rules and its own history" {
@@ -245,4 +245,58 @@ test "other columns are ignored, even if they share a name" {
 
 test "a mistake in the header is reported on the header's line" {
   expect rows("history.csv", "\n\ndate,tree\n", ["job"]) fails Mistake { line: 3, .. }
+}
+
+const time_header = "when,minutes\n"
+const timed_rules_header = "species,job,every,season,recovery,minutes\n"
+
+test "free time is read, as a spreadsheet might save it" {
+  text = "\u{feff}Minutes,Why, WHEN\r\n90,, sunday \r\n,,\r\n0,away,0226-04-03 To 2027-04-11\r\n"
+  expect read_free_time(text) == FreeTime {
+    weekdays: [0, 0, 0, 0, 0, 0, 90],
+    overrides: [Override { first: day("0226-04-03"), last: day("2027-04-11"), minutes: 0 }],
+  }
+
+  expect read_free_time(time_header) == FreeTime {}
+}
+
+table BadTime | row: Str                     | message: Str {
+  blank       | "Sunday,"                    | "minutes is \"\", and should be a whole number from 0 to 1440"
+  too_many    | "2027-04-02,1441"            | "minutes is \"1441\", and should be a whole number from 0 to 1440"
+  short_name  | "Sun,60"                     | "when is \"Sun\", and should be like Saturday, 2027-04-02 or 2027-04-03 to 2027-04-11"
+  backwards   | "2027-04-03 to 2027-04-02,0" | "\"2027-04-03 to 2027-04-02\" ends before it starts"
+  twice       | "SATURDAY,60"                | "SATURDAY is already listed"
+}
+
+test "a mistake in the free time is reported with its line" {
+  bad = each(BadTime.all)
+  expect read_free_time("{time_header}Saturday,{each(0, 60)}\n{bad.row}") fails Mistake {
+    file: "time.csv",
+    line: 3,
+    message: bad.message,
+  }
+}
+
+test "a rule's minutes are needed with time.csv, and ignored without it" {
+  row = "elm,wire,{each("1 year", "as needed")},all year,none"
+  (text, line) = each(
+    ("{rules_header}{row}", 1),
+    ("{timed_rules_header}{row},{each("", "-5", "1441", "about an hour")}", 2),
+    ("minutes,{timed_rules_header}5,{row},5", 1),
+  )
+
+  free = FreeTime { weekdays: [1440; 7] }
+  expect read_rules(text, north, free) fails Mistake { file: "rules.csv", line, .. }
+  expect read_rules(text, north)["elm"][0].minutes == 0
+}
+
+test "a rule that's planned has to fit some weekday, whatever the dates offer" {
+  free = read_free_time("{time_header}Monday,30\nSunday,120\n2027-02-06,480")
+  text = "{timed_rules_header}elm,wire,1 year,all year,none,120\nelm,carve,as needed,,none,600\n"
+  expect read_rules(text, north, free)["elm"].map(rule => rule.minutes) == [120, 600]
+  expect read_rules("{text}fig,trim,1 year,all year,none,121", north, free) fails Mistake {
+    file: "rules.csv",
+    line: 4,
+    message: "\"trim\" takes 121 minutes, and time.csv has no weekday with that much time",
+  }
 }

@@ -64,12 +64,17 @@ spec fn gives(cell: Str, period: Period?, word: Str) -> Bool {
   if period is none { cell.equals_no_case_ascii(word) } else { Period.parse(cell) == period }
 }
 
-// Says whether this row of rules.csv gives the rule's name, interval and recovery.
+// Says whether this row of rules.csv gives the rule's name, interval, recovery and minutes.
 spec fn states(cells: [Text], rule: Rule) -> Bool {
-  cells is [_, name, interval, _, recovery]
+  cells is [_, name, interval, _, recovery, ..]
     and rule.name == name
     and gives(interval, rule.interval, "as needed")
     and gives(recovery, rule.recovery, "none")
+    and if cells.size > 5 {
+      free_time.parse_minutes(cells[5]) == rule.minutes
+    } else {
+      rule.minutes == 0
+    }
 }
 
 spec fn is_for(cells: [Text], species_key: Str) -> Bool {
@@ -108,4 +113,30 @@ spec fn differ_only_in_history(a: Map<Text, Listed>, b: Map<Text, Listed>) -> Bo
     entry.value.name == b.entry_list()[i].value.name
       and entry.value.rules == b.entry_list()[i].value.rules
   }
+}
+
+// Says whether this row of time.csv gives these minutes to these days.
+spec fn offers(cells: [Text], when: When, minutes: Minutes) -> Bool {
+  cells is [written, amount]
+    and When.parse(written) == when
+    and free_time.parse_minutes(amount) == minutes
+}
+
+// Says whether `free` has each row of time.csv, and no other time.
+spec fn has_free_time(free: FreeTime, found: [(Place, List<Text>)]) -> Bool {
+  (every (_, cells) in found {
+    (any weekday in 0..7 { offers(cells, :weekday(weekday), free.weekdays[weekday]) })
+      or any other in free.overrides {
+        offers(cells, :dates(other.first, other.last), other.minutes)
+      }
+  })
+    and (every weekday in 0..7 {
+      free.weekdays[weekday] == 0
+        or any (_, cells) in found { offers(cells, :weekday(weekday), free.weekdays[weekday]) }
+    })
+    and every other in free.overrides {
+      any (_, cells) in found {
+        offers(cells, :dates(other.first, other.last), other.minutes)
+      }
+    }
 }

@@ -10,6 +10,7 @@ import ./planner
 import ./report { TreePlan }
 
 // Prints a bonsai care calendar from the frost.csv, rules.csv, trees.csv and history.csv in FOLDER.
+// If FOLDER has a time.csv, the work is fitted into that free time.
 data Options {
   folder: cli.File,
   today: time.Date?,        // plan from this date, and not from the computer's
@@ -32,6 +33,9 @@ fn read_folder(folder: Path) -> files.Contents {
     rules: io.read_text("{folder}/rules.csv"),
     trees: io.read_text("{folder}/trees.csv"),
     history: io.read_text("{folder}/history.csv"),
+
+    // A link to nothing exists, so it's unreadable and isn't taken for having no limit on time.
+    time: if io.exists("{folder}/time.csv") { io.read_text("{folder}/time.csv") } else { none },
   }
 }
 
@@ -57,17 +61,17 @@ fn build_calendar(contents: files.Contents, today: Day, last: Day) -> Text {
   // Nothing is lost between reading, planning and reporting, so their claims join up.
   claim if succeeds {
     result == report.calendar(
-      plan_trees(files.read_collection(contents, today), today, last),
+      plan_trees(files.read_collection(contents, today).trees, today, last),
       today,
       last,
     )
   }
 
-  trees = files.read_collection(contents, today) catch e {
+  collection = files.read_collection(contents, today) catch e {
     fail Failure.bad_data("{e.file}, line {e.line}: {e.message}")
   }
 
-  report.calendar(plan_trees(trees, today, last), today, last)
+  report.calendar(plan_trees(collection.trees, today, last), today, last)
 }
 
 fn run(options: Options) {

@@ -85,13 +85,16 @@ data Garden {
   rule_rows: Text,
   tree_rows: Text,
   history_rows: Text,
+  time_rows: Text? = none,  // With these, the rules have a minutes column.
   options: Text = "--today 2027-01-06",
 }
 
 fn Garden.expect_result(self, expected: CommandResult) {
   with_example(() => {
     write_file("example/frost.csv", "spring,fall\nApril 15,October 20\n")
-    write_file("example/rules.csv", "species,job,every,season,recovery\n{@rule_rows}\n")
+    minutes = if @time_rows is none { "" } else { ",minutes" }
+    write_file("example/rules.csv", "species,job,every,season,recovery{minutes}\n{@rule_rows}\n")
+    if @time_rows is some(rows) { write_file("example/time.csv", "when,minutes\n{rows}\n") }
     write_file("example/trees.csv", "tree,species\n{@tree_rows}\n")
     write_file("example/history.csv", "date,tree,job\n{@history_rows}\n")
     expect run_command("example {@options}") == expected
@@ -308,6 +311,79 @@ test "\"all year\" has every day, and \"spring to spring\" has one" with scenari
     """)
 }
 
+test "a rule that's too long for every weekday is refused" with scenarios {
+  garden = Garden {
+    rule_rows: """
+      Maple,repot,2 years,spring - 4 weeks to spring + 1 week,8 weeks,60
+      Maple,wire,1 year,all year,none,121
+      """,
+    tree_rows: "Amber,Maple",
+    history_rows: "",
+    time_rows: "Saturday,120\nSunday,120\n2027-02-06,480",
+  }
+
+  message = "\"wire\" takes 121 minutes, and time.csv has no weekday with that much time"
+  garden.expect_result(refusal(1, "rules.csv, line 3: {message}"))
+}
+
+test "a backward range is refused" with scenarios {
+  garden = Garden {
+    rule_rows: "Maple,repot,2 years,spring - 4 weeks to spring + 1 week,8 weeks,60",
+    tree_rows: "Amber,Maple",
+    history_rows: "",
+    time_rows: "Saturday,120\n2027-04-11 to 2027-04-03,0",
+  }
+
+  garden.expect_result(
+    refusal(1, "time.csv, line 3: \"2027-04-11 to 2027-04-03\" ends before it starts")
+  )
+}
+
+test "without time.csv, the minutes column is ignored" with scenarios {
+  with_example(() => {
+    write_file("example/trees.csv", "tree,species\nAmber,Maple\nBough,Maple\n")
+    write_file(
+      "example/rules.csv",
+      """
+        species,job,every,season,recovery,minutes
+        Maple,repot,2 years,spring - 4 weeks to spring + 1 week,8 weeks,about an hour
+        Maple,shelter,1 year,fall - 1 week to fall + 1 week,none,10
+        """,
+    )
+    write_file(
+      "example/history.csv",
+      """
+        date,tree,job
+        2025-03-23,Amber,repot
+        2025-03-23,Bough,repot
+        2026-10-26,Amber,shelter
+        2026-10-26,Bough,shelter
+        """,
+    )
+    expect run_command("example --today 2027-01-06") == CommandResult {
+      stdout: """
+        Bonsai calendar, 2027-01-06 to 2028-01-05
+
+        Date        Tree   Job      Recovering through  Note
+        2027-03-23  Amber  repot    2027-05-17
+        2027-03-23  Bough  repot    2027-05-17
+        2027-10-26  Amber  shelter
+        2027-10-26  Bough  shelter
+
+        """,
+    }
+  })
+}
+
+test "a time.csv that can't be read exits with 2" with scenarios {
+  with_example(() => {
+    damaged: List<u8> = [0xff]
+    (path, reason) = each(("time.csv", "it isn't UTF-8 text"), ("time.csv/inside", "it's a folder"))
+    write_file("example/{path}", damaged)
+    expect run_command("example --today 2027-01-06") == refusal(2, "example/time.csv: {reason}")
+  })
+}
+
 table Part | original: [u8] {
   frost    | frost
   rules    | rules
@@ -353,7 +429,7 @@ test "damage at any byte of any file is read as the plain reader reads it" {
   for index in 0..part.original.size {
     contents = example_with(part, part.damaged(index, byte).utf8_lossy())
     if plain_reader.read(contents, today) is some(all) {
-      expect files.read_collection(contents, today) == all
+      expect files.read_collection(contents, today) == files.Collection { trees: all, free: none }
     } else {
       expect files.read_collection(contents, today) fails files.Mistake { .. }
     }
