@@ -384,11 +384,35 @@ test "a time.csv that can't be read exits with 2" with scenarios {
   })
 }
 
-table Part | original: [u8] {
-  frost    | frost
-  rules    | rules
-  trees    | trees
-  history  | history
+// The example's rules, for a grower who has this time.csv.
+const timed_rules: [u8] = """
+  species,job,every,season,recovery,minutes
+  Japanese maple,repot,2 years,spring - 4 weeks to spring + 1 week,8 weeks,120
+  Japanese maple,heavy prune,3 years,fall + 1 week to fall + 5 weeks,6 months,45
+  Japanese maple,feed,8 weeks,spring + 4 weeks to fall - 4 weeks,none,0
+  Juniper,repot,3 years,spring - 2 weeks to spring + 4 weeks,3 months,90
+  Juniper,heavy prune,2 years,spring - 6 weeks to spring or fall - 6 weeks to fall,4 months,60
+  Juniper,wire,1 year,fall to spring - 4 weeks,none,100
+  Juniper,trunk bend,as needed,,1 year,1440
+
+  """
+
+const weekends: [u8] = """
+  when,minutes
+  Saturday,120
+  Sunday,90
+  2027-04-02,480
+  2027-04-03 to 2027-04-11,0
+
+  """
+
+table Part    | file: Str     | original: [u8] | has_time: Bool {
+  frost       | "frost.csv"   | frost          | false
+  rules       | "rules.csv"   | rules          | false
+  trees       | "trees.csv"   | trees          | false
+  history     | "history.csv" | history        | false
+  timed_rules | "rules.csv"   | timed_rules    | true
+  weekends    | "time.csv"    | weekends       | true
 }
 
 // Replaces one byte, or with none, cuts the file off there.
@@ -401,7 +425,8 @@ fn Part.damaged(self, index: Int, byte: u8?) -> List<u8> {
 fn example_with(part: Part, text: Str) -> files.Contents {
   texts =
     Part.all.map(other => if other == part { Text(text) } else { other.original.utf8_lossy() })
-  files.Contents { frost: texts[0], rules: texts[1], trees: texts[2], history: texts[3] }
+  plain = files.Contents { frost: texts[0], rules: texts[1], trees: texts[2], history: texts[3] }
+  if part.has_time { files.Contents { ..plain, rules: texts[4], time: texts[5] } } else { plain }
 }
 
 test "a damaged file is planned from in full, or refused" (part: Part, position: u16, byte: u8?)
@@ -409,13 +434,19 @@ test "a damaged file is planned from in full, or refused" (part: Part, position:
   damaged = part.damaged(Int(position) % part.original.size, byte)
   (today, last) = (day("2027-01-06"), day("2028-01-05"))
   with_example(() => {
-    write_file("example/{part.name}.csv", damaged)
+    if part.has_time {
+      write_file("example/rules.csv", timed_rules)
+      write_file("example/time.csv", weekends)
+    }
+
+    write_file("example/{part.file}", damaged)
     ran = run_command("example --today 2027-01-06")
     if damaged.utf8() is none {
       expect ran.exit_code == 2 and ran.stdout == ""
     } else if plain_reader.read(example_with(part, damaged.utf8_lossy()), today) is some(all) {
-      expect ran
-        == CommandResult { stdout: report.calendar(plan_trees(all, today, last), today, last) }
+      expect ran == CommandResult {
+        stdout: report.calendar(plan_trees(all.trees, today, last), today, last),
+      }
     } else {
       expect ran.exit_code == 1 and ran.stdout == "" and ran.stderr.contains(".csv, line ")
     }
@@ -429,7 +460,7 @@ test "damage at any byte of any file is read as the plain reader reads it" {
   for index in 0..part.original.size {
     contents = example_with(part, part.damaged(index, byte).utf8_lossy())
     if plain_reader.read(contents, today) is some(all) {
-      expect files.read_collection(contents, today) == files.Collection { trees: all, free: none }
+      expect files.read_collection(contents, today) == all
     } else {
       expect files.read_collection(contents, today) fails files.Mistake { .. }
     }
@@ -467,7 +498,7 @@ test "stray quotes on any two lines of a file are refused, whatever the notes sa
         expect files.read_collection(
           example_with(part, text),
           day("2027-01-06"),
-        ) fails files.Mistake { file: "{part.name}.csv", .. }
+        ) fails files.Mistake { file: part.file, .. }
       }
     }
   }
@@ -527,7 +558,7 @@ test "a needed column that's missing or repeated is refused on the header's line
       expect files.read_collection(
         example_with(part, text),
         day("2027-01-06"),
-      ) fails files.Mistake { file: "{part.name}.csv", line: blank_lines + 1, message }
+      ) fails files.Mistake { file: part.file, line: blank_lines + 1, message }
     }
   }
 }

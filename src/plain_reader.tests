@@ -1,9 +1,10 @@
-// A slow, plain reader of the four files, to compare with the real one. It's for files that have no
-// quoted cells, and returns none if they have a mistake.
+// A slow, plain reader of the grower's files, to compare with the real one. It's for files that
+// have no quoted cells, and returns none if they have a mistake.
 import unicode { name_key }
 import ./care { Rule, Tree, Work }
 import ./days { Day, Period }
-import ./files { Contents }
+import ./files { Collection, Contents }
+import ./free_time { FreeTime, Minutes, Override }
 import ./seasons { Frosts, Season, YearlyDate }
 
 fn sheet(text: Str, columns: [Str]) -> List<Map<Text, Text>>? {
@@ -38,18 +39,57 @@ fn plain_rule(row: Map<Text, Text>, frosts: Frosts) -> Rule? {
   if row["species"] == "" or rule.name == "" { none } else { rule }
 }
 
-pub fn read(contents: Contents, today: Day) -> List<Tree>? {
+fn plain_minutes(cell: Str) -> Minutes? {
+  if cell.bytes.all(byte => byte.is_digit()) { Minutes.of(try cell.to_int()) } else { none }
+}
+
+fn plain_time(text: Str) -> FreeTime? {
+  names = "monday tuesday wednesday thursday friday saturday sunday".words().list()
+  var free = FreeTime {}
+  found = try sheet(text, ["when", "minutes"])
+  for row in found {
+    when = row["when"].lower_ascii()
+    minutes = try plain_minutes(row["minutes"])
+    if names.find(when) is some(weekday) {
+      if found.count(other => other["when"].lower_ascii() == when) > 1 { return none }
+      free.weekdays[weekday] = minutes
+    } else {
+      (from, to) = when.cut_text(" to ")
+      first = try days.parse_day(from.trim())
+      last = try days.parse_day((to else from).trim())
+      if first > last { return none }
+      free.overrides.push(Override { first, last, minutes })
+    }
+  }
+
+  free
+}
+
+pub fn read(contents: Contents, today: Day) -> Collection? {
   [dates] = try sheet(contents.frost, ["spring", "fall"]) else return none
   frosts = Frosts {
     spring: try YearlyDate.parse(dates["spring"]),
     fall: try YearlyDate.parse(dates["fall"]),
   }
 
+  var free: FreeTime? = none
+  var columns: List<Str> = ["species", "job", "every", "season", "recovery"]
+  if contents.time is some(text) {
+    free = try plain_time(text)
+    columns.push("minutes")
+  }
+
   var rules = Map<(Text, Text), Rule>()
-  for row in try sheet(contents.rules, ["species", "job", "every", "season", "recovery"]) {
+  for row in try sheet(contents.rules, columns) {
     key = (name_key(row["species"]), name_key(row["job"]))
     if rules.has(key) { return none }
-    rules[key] = try plain_rule(row, frosts)
+    var rule = try plain_rule(row, frosts)
+    if free is some(week) {
+      rule.minutes = try plain_minutes(row["minutes"])
+      if rule.interval is not none and rule.minutes > (try week.weekdays.max()) { return none }
+    }
+
+    rules[key] = rule
   }
 
   log = try sheet(contents.history, ["date", "tree", "job"])
@@ -75,5 +115,5 @@ pub fn read(contents: Contents, today: Day) -> List<Tree>? {
     trees.push(Tree { name: row["tree"], rules: own, history })
   }
 
-  if trees.sum(tree => tree.history.size) == log.size { trees } else { none }
+  if trees.sum(tree => tree.history.size) == log.size { Collection { trees, free } } else { none }
 }
