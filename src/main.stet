@@ -39,22 +39,35 @@ fn read_folder(folder: Path) -> files.Contents {
   }
 }
 
-fn plan_trees(trees: [Tree], today: Day, last: Day) -> List<TreePlan> {
-  // Every tree gets its own plan.
+fn plan_together(trees: [Tree], today: Day, last: Day) -> List<TreePlan> {
+  // Every tree gets its own part of the plan.
   claim if succeeds {
     result.size == trees.size and every i, tree in trees {
-      result[i].tree == tree and result[i].entries == planner.plan(tree, today, last)
+      result[i].tree == tree
+        and result[i].entries == planner.plan(trees, today, last).filter(entry => entry.tree == i)
     }
   }
 
-  trees.map(tree => {
-    entries = planner.plan(tree, today, last) catch e {
-      job = tree.rules[e.job].name
-      fail Failure.bad_data("\"{tree.name}\" has no clear day for \"{job}\" before the year 10000")
-    }
+  entries = planner.plan(trees, today, last) catch e {
+    tree = trees[e.tree]
+    job = tree.rules[e.job].name
+    fail Failure.bad_data("\"{tree.name}\" has no clear day for \"{job}\" before the year 10000")
+  }
 
-    TreePlan { tree, entries }
-  })
+  var plans = trees.map(tree => TreePlan { tree, entries: [] })
+  for entry in take entries { plans[entry.tree].entries.push(entry) }
+  plans
+}
+
+// The trees have nothing to share, and it's quicker to plan them one at a time.
+fn plan_trees(trees: [Tree], today: Day, last: Day) -> List<TreePlan> {
+  // Every tree gets its own plan.
+  claim if succeeds {
+    result.size == trees.size
+      and every i, tree in trees { plan_together([tree], today, last) == [result[i]] }
+  }
+
+  trees.flat_map(tree => plan_together([tree], today, last))
 }
 
 fn build_calendar(contents: files.Contents, today: Day, last: Day) -> Text {

@@ -1,4 +1,4 @@
-// Plans one tree's work.
+// Plans the work on some trees.
 //
 // Jobs get their days in the order that they fall due, and a job is never moved once it has one. So
 // a job that had to wait goes ahead of those that fall due meanwhile, and can't be crowded out.
@@ -10,10 +10,11 @@ import ./days { Day }
 // When a job is next due. One that has never been done is due before all the others.
 pub type Due = first_time | on(Day) | not_again
 
-pub data Entry { job: Size, due: Due, day: Day, delays: List<Delay> }
+// Here and below, a tree is a position in the list of trees that's planned.
+pub data Entry { tree: Size, job: Size, due: Due, day: Day, delays: List<Delay> }
 
 // The job has no suitable day by the end of the year 9999.
-pub data NoRoom { job: Size }
+pub data NoRoom { tree: Size, job: Size }
 
 fn Due.rank(self) -> Int {
   match self {
@@ -91,43 +92,74 @@ fn recovery_from(rules: [Rule], job: Size, day: Day) -> Recovery? {
   Recovery { job, first: day, last: try rules[job].recovery_end(day) }
 }
 
+// A job that has yet to pick its next day.
+data Waiting { due: Due, tree: Size, job: Size }
+
+fn picks_before(a: Waiting, b: Waiting) -> Bool {
+  (a.due.rank(), a.tree, a.job) < (b.due.rank(), b.tree, b.job)
+}
+
+fn all_jobs(trees: [Tree]) -> List<Waiting> {
+  var jobs = List<Waiting>()
+  for tree, own in trees {
+    for job, rule in own.rules {
+      jobs.push(Waiting { due: next_due(rule, last_done(own.history, job)), tree, job })
+    }
+  }
+
+  jobs
+}
+
+fn past_recoveries(tree: Tree) -> List<Recovery> {
+  tree.history.filter_map(work => recovery_from(tree.rules, work.job, work.day))
+}
+
 // Gives a day to every job that falls due by `last`, even if that day is later. The entries are in
-// the order that they fell due, and then in the order of the rules.
-pub fn plan(tree: Tree, today: Day, last: Day) -> List<Entry> {
-  // No stressful job is planned for a day when the tree is recovering from any other.
+// the order that they fell due, then in the order of the trees, and then in that of the rules.
+pub fn plan(trees: [Tree], today: Day, last: Day) -> List<Entry> {
+  // No stressful job is planned for a day when its tree is recovering from any other.
   claim if succeeds {
-    every i in 0..result.size {
-      if is_stressful(tree, result[i].job) {
-        (every work in tree.history { not is_weak(tree, work.job, work.day, result[i].day) })
-          and every k in 0..result.size {
-            k == i or not is_weak(tree, result[k].job, result[k].day, result[i].day)
-          }
-      }
+    every i, entry in result {
+      trees.get(entry.tree) is some(tree)
+        and if is_stressful(tree, entry.job) {
+          (every work in tree.history { not is_weak(tree, work.job, work.day, entry.day) })
+            and every k, other in result {
+              k == i
+                or other.tree != entry.tree
+                or not is_weak(tree, other.job, other.day, entry.day)
+            }
+        } else {
+          true
+        }
     }
   }
 
   // Each entry is a job that's due, on the earliest day that the entries before it left free.
   claim if succeeds {
     every i in 0..result.size {
-      result[i].due == due_after(tree, result[..i], result[i].job)
+      result[i].due == due_of(trees, result[..i], result[i].tree, result[i].job)
         and is_due_by(result[i].due, last)
-        and is_earliest(tree, result[..i], result[i], today)
+        and is_earliest(trees, result[..i], result[i], today)
     }
   }
 
   // Every wait is explained.
   claim if succeeds {
-    every i in 0..result.size { is_explained(tree, result[..i], result[i], today) }
+    every i in 0..result.size { is_explained(trees, result[..i], result[i], today) }
   }
 
   // No job that's due is left out.
   claim if succeeds {
-    every job in 0..tree.rules.size { not is_due_by(due_after(tree, result, job), last) }
+    every tree in 0..trees.size {
+      every job in 0..trees[tree].rules.size {
+        not is_due_by(due_of(trees, result, tree, job), last)
+      }
+    }
   }
 
   // The job that fell due first is placed first.
   claim if succeeds {
-    every i in 0..result.size { is_next(tree, result[..i], result[i]) }
+    every i in 0..result.size { is_next(trees, result[..i], result[i]) }
   }
 
   // No job is crowded out: from the day that it's due, each other job goes ahead of it at most
@@ -136,65 +168,22 @@ pub fn plan(tree: Tree, today: Day, last: Day) -> List<Entry> {
 
   // It only gives up on a job that's due, and that the jobs placed before it leave no day for.
   claim if fails NoRoom(e) {
-    any planned: List<Entry> { leaves_no_room(tree, planned, e.job, today, last) }
+    any planned: List<Entry> { leaves_no_room(trees, planned, e.tree, e.job, today, last) }
   }
 
   claim terminates
 
-  rules = tree.rules
-  var recoveries = tree.history.filter_map(work => recovery_from(rules, work.job, work.day))
-  var dues = List.filled_by(rules.size, job => next_due(rules[job], last_done(tree.history, job)))
+  var recoveries = trees.map(tree => past_recoveries(tree))
+  var queue = Heap.of(all_jobs(trees), picks_before)
   var entries = List<Entry>()
   loop {
-    invariant dues.size == rules.size
-    invariant every job in 0..rules.size { dues[job] == due_after(tree, entries, job) }
-    invariant lists_recoveries(tree, entries, recoveries)
-    invariant every i in 0..entries.size {
-      entries[i].due == due_after(tree, entries[..i], entries[i].job)
-        and is_due_by(entries[i].due, last)
-        and is_earliest(tree, entries[..i], entries[i], today)
-    }
-
-    invariant every i in 0..entries.size { is_explained(tree, entries[..i], entries[i], today) }
-    invariant every i in 0..entries.size { is_next(tree, entries[..i], entries[i]) }
-    invariant every entry in entries {
-      entry.job < dues.size and not is_due_by(dues[entry.job], entry.day)
-    }
-
-    invariant every i in 0..entries.size {
-      every k in 0..i {
-        if entries[k].job == entries[i].job {
-          every due in dues { not is_due_by(due, entries[k].day) }
-        }
-      }
-    }
-
-    invariant takes_turns(entries)
-    decreases dues.sum(due => days_left(due))
-
-    job = dues.find_min_by(due => due.rank()) else break
-    start = dues[job].start(today, last) else break
-    prove every day: Day {
-      rules[job].allows(day, recoveries) == is_free(tree, entries, job, day)
-    } by {
-      allowed_is_free(tree, entries, recoveries, job, day)
-    }
-
-    slot = rules[job].earliest_slot(start, recoveries) else {
-      prove leaves_no_room(tree, entries, job, today, last)
-      fail NoRoom { job }
-    }
-
-    entry = Entry { job, due: dues[job], day: slot.day, delays: slot.delays }
-    prove is_earliest(tree, entries, entry, today)
-    prove is_explained(tree, entries, entry, today)
-    prove is_next(tree, entries, entry)
-
-    if recovery_from(rules, job, slot.day) is some(recovery) { recoveries.push(recovery) }
-    spec before = entries
-    entries.push(entry)
-    prove every i in 0..=before.size { entries[..i] == before[..i] }
-    dues[job] = next_due(rules[job], slot.day)
+    Waiting { due, tree, job } = queue.pop(picks_before) else break
+    start = due.start(today, last) else break
+    rules = trees[tree].rules
+    slot = rules[job].earliest_slot(start, recoveries[tree]) else fail NoRoom { tree, job }
+    if recovery_from(rules, job, slot.day) is some(recovery) { recoveries[tree].push(recovery) }
+    queue.push(Waiting { due: next_due(rules[job], slot.day), tree, job }, picks_before)
+    entries.push(Entry { tree, job, due, day: slot.day, delays: slot.delays })
   }
 
   entries

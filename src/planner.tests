@@ -11,7 +11,7 @@ fn tree_with(rules: [Rule], history: [(Size, Str)] = []) -> Tree {
 }
 
 fn planned(tree: Tree, last: Str) -> Text {
-  entries = plan(tree, day("2027-01-06"), day(last))
+  entries = plan([tree], day("2027-01-06"), day(last))
   entries.map(entry => "{tree.rules[entry.job].name} {days.date(entry.day)}").join(", ")
 }
 
@@ -65,10 +65,22 @@ test "a job waits for its own recovery" {
 
 test "a job with no day left is a failure" {
   endless = rule("chop", "1 year", ["spring to fall"], "9000 years")
-  expect planned(tree_with([endless, repot()]), "2027-12-31") fails NoRoom { job: 1 }
+  expect planned(tree_with([endless, repot()]), "2027-12-31") fails NoRoom { tree: 0, job: 1 }
 }
 
 expect planned(tree_with([]), "2030-01-01") == ""
+
+test "jobs pick in the order that they fall due, then by tree and then by rule" {
+  rules = [rule("wire", "1 year", ["all year"]), rule("trim", "1 year", ["all year"])]
+  trees = [
+    tree_with(rules, [(0, "2026-03-01"), (1, "2026-02-01")]),
+    tree_with(rules, [(0, "2026-02-01"), (1, "2026-02-01")]),
+    tree_with(rules, [(0, "2025-02-01")]),
+  ]
+
+  expect plan(trees, day("2027-01-06"), day("2027-12-31")).map(entry => (entry.tree, entry.job))
+    == [(2, 1), (2, 0), (0, 1), (1, 0), (1, 1), (0, 0)]
+}
 
 // Generated trees have a few jobs, whose seasons and recoveries often overlap.
 table Window  | text: Str {
@@ -92,6 +104,7 @@ data SampleJob { interval: Length?, window: Window, second: Window?, recovery: L
 type DaysAgo = Int where 0 <= it <= 900
 type Done = List<DaysAgo> where it.size <= 3
 type SampleJobs = List<SampleJob> where it.size <= 4
+type SampleTrees = List<SampleJobs> where it.size <= 3
 type DaysAhead = Int where 0 <= it <= 800
 
 const sample_today = 20_824  // 2027-01-06
@@ -147,32 +160,40 @@ fn model_harms(tree: Tree, first: Work, second: Work) -> Bool {
 }
 
 // Works everything out again from the whole log, for each job and each day.
-fn model_plan(tree: Tree, last: Day) -> List<Work> {
-  var log = copy tree.history
+fn model_plan(trees: [Tree], last: Day) -> List<(Size, Work)> {
+  var logs = trees.map(tree => copy tree.history), picks = List<(Size, Work)>()
   loop {
-    var waiting = List<(Int, Size)>()
-    for job, job_rule in tree.rules {
-      interval = job_rule.interval else continue
-      latest = log.filter(work => work.job == job).map(work => work.day).max()
-      due = if latest is some(done) { model_due(job_rule, interval, done) } else { 0 }
-      if due <= last { waiting.push((due, job)) }
+    var waiting = List<(Int, Size, Size)>()
+    for at, tree in trees {
+      for job, job_rule in tree.rules {
+        interval = job_rule.interval else continue
+        latest = logs[at].filter(work => work.job == job).map(work => work.day).max()
+        due = if latest is some(done) { model_due(job_rule, interval, done) } else { 0 }
+        if due <= last { waiting.push((due, at, job)) }
+      }
     }
 
-    (due, job) = waiting.min() else return copy log[tree.history.size..]
+    (due, at, job) = waiting.min() else return picks
+    tree = trees[at]
     var next = Work { job, day: max(due, sample_today) }
     while not tree.rules[job].seasons.any(window => window.contains(next.day))
-        or log.any(other => model_harms(tree, other, next) or model_harms(tree, next, other)) {
+        or logs[at].any(other => model_harms(tree, other, next) or model_harms(tree, next, other)) {
       next.day += 1
     }
 
-    log.push(next)
+    logs[at].push(next)
+    picks.push((at, next))
   }
 }
 
-test "matches a slow model" (jobs: SampleJobs, ahead: DaysAhead) {
-  tree = sample_tree(jobs)
+fn as_picks(entries: [Entry]) -> List<(Size, Work)> {
+  entries.map(entry => (entry.tree, Work { job: entry.job, day: entry.day }))
+}
+
+test "matches a slow model" (samples: SampleTrees, ahead: DaysAhead) {
+  trees = samples.map(jobs => sample_tree(jobs))
   last = sample_today + ahead
-  expect as_work(plan(tree, sample_today, last)) == model_plan(tree, last)
+  expect as_picks(plan(trees, sample_today, last)) == model_plan(trees, last)
 }
 
 test "a job falls due as the slow model says, whichever day it was done on" {
@@ -188,17 +209,17 @@ test "a job falls due as the slow model says, whichever day it was done on" {
 
 test "planning further ahead moves nothing" (jobs: SampleJobs, ahead: DaysAhead) {
   tree = sample_tree(jobs)
-  shorter = plan(tree, sample_today, sample_today + ahead)
-  expect plan(tree, sample_today, sample_today + 900).first_items(shorter.size) == shorter
+  shorter = plan([tree], sample_today, sample_today + ahead)
+  expect plan([tree], sample_today, sample_today + 900).first_items(shorter.size) == shorter
 }
 
 test "following the calendar leaves the rest of it as it was" (jobs: SampleJobs, ahead: DaysAhead) {
   tree = sample_tree(jobs)
   later = sample_today + ahead
   last = sample_today + 900
-  calendar = as_work(plan(tree, sample_today, last))
+  calendar = as_work(plan([tree], sample_today, last))
   followed = Tree { ..tree, history: tree.history + calendar.filter(work => work.day < later) }
-  expect as_work(plan(followed, later, last)) == calendar.filter(work => work.day >= later)
+  expect as_work(plan([followed], later, last)) == calendar.filter(work => work.day >= later)
 }
 
 type DaysLate = Int where 0 <= it <= 27
@@ -207,11 +228,11 @@ type Delays = List<DaysLate> where 1 <= it.size <= 20
 test "a job that's done a little late never misses its year" (window: Window, delays: Delays) {
   years = each(1..=3)
   var tree = tree_with([rule("shelter", "{years} years", [window.text])])
-  var done = plan(tree, sample_today, sample_today)[0].day + delays[0]
+  var done = plan([tree], sample_today, sample_today)[0].day + delays[0]
   for late in delays[1..] {
     tree.history.push(Work { job: 0, day: done })
     anniversary = model_after(:months(12 * years), done)
-    next = plan(tree, done, anniversary)[0].day
+    next = plan([tree], done, anniversary)[0].day
     expect anniversary - 28 <= next <= anniversary + 1  // A leap day can move a season's start.
     done = next + late
   }
@@ -221,7 +242,7 @@ test "shelter that's put up on the first Saturday from its date covers every win
   var tree = tree_with([rule("shelter", "1 year", ["fall - 1 week to fall + 1 week"])])
   saturday = day("2027-01-02")
   for year in 2027..2047 {
-    next = plan(tree, day("{year}-01-06"), day("{year}-12-31"))[0].day
+    next = plan([tree], day("{year}-01-06"), day("{year}-12-31"))[0].day
     expect days.date(next).year == year
     tree.history.push(Work { job: 0, day: next + (saturday - next).floor_mod(7) })
   }

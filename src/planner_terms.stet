@@ -1,6 +1,11 @@
 // The terms that the planner's claims use. None of this runs.
 part of planner
 
+// A term that takes one Tree takes just that tree's entries.
+spec fn entries_of(planned: [Entry], tree: Int) -> [Entry] {
+  planned.filter(entry => entry.tree == tree)
+}
+
 // Says whether the tree is recovering on `day` from this job, which it had on `done`.
 spec fn is_weak(tree: Tree, job: Size, done: Day, day: Day) -> Bool {
   tree.rules.get(job) is some(rule) and rule.is_recovering(done, day)
@@ -42,18 +47,30 @@ spec fn due_after(tree: Tree, planned: [Entry], job: Size) -> Due {
   due_after(tree, planned[..planned.size - 1], job)
 }
 
+spec fn due_of(trees: [Tree], planned: [Entry], tree: Size, job: Size) -> Due {
+  own = trees.get(tree) else return :not_again
+  due_after(own, entries_of(planned, tree), job)
+}
+
 spec fn is_due_by(due: Due, last: Day) -> Bool {
   due is :first_time or (due is :on(day) and day <= last)
 }
 
 spec fn is_wanted(due: Due, today: Day, day: Day) -> Bool { today <= day and is_due_by(due, day) }
 
-// Says whether the entry is on the first free day that's neither in the past nor before it's due.
-spec fn is_earliest(tree: Tree, planned: [Entry], entry: Entry, today: Day) -> Bool {
+// Says whether the job could have `day`, once what's `planned` for all the trees has its days.
+spec fn can_have(trees: [Tree], planned: [Entry], tree: Size, job: Size, day: Day) -> Bool {
+  trees.get(tree) is some(own) and is_free(own, entries_of(planned, tree), job, day)
+}
+
+// Says whether the entry is on the first day that it could have, and that's neither in the past nor
+// before it's due.
+spec fn is_earliest(trees: [Tree], planned: [Entry], entry: Entry, today: Day) -> Bool {
   is_wanted(entry.due, today, entry.day)
-    and is_free(tree, planned, entry.job, entry.day)
+    and can_have(trees, planned, entry.tree, entry.job, entry.day)
     and every day in today..entry.day {
-      not (is_wanted(entry.due, today, day) and is_free(tree, planned, entry.job, day))
+      not (is_wanted(entry.due, today, day)
+        and can_have(trees, planned, entry.tree, entry.job, day))
     }
 }
 
@@ -65,14 +82,16 @@ spec fn is_sooner(due: Due, other: Due) -> Bool {
   }
 }
 
-// Says whether no job fell due before the entry's, and none that's higher in the rules ties with
-// it.
-spec fn is_next(tree: Tree, planned: [Entry], entry: Entry) -> Bool {
-  every job in 0..tree.rules.size {
-    if job < entry.job {
-      is_sooner(entry.due, due_after(tree, planned, job))
-    } else {
-      not is_sooner(due_after(tree, planned, job), entry.due)
+// Says whether no job fell due before the entry's, and none ties with it that's on a higher tree,
+// or is a higher rule of the same tree.
+spec fn is_next(trees: [Tree], planned: [Entry], entry: Entry) -> Bool {
+  every tree in 0..trees.size {
+    every job in 0..trees[tree].rules.size {
+      if tree < entry.tree or (tree == entry.tree and job < entry.job) {
+        is_sooner(entry.due, due_of(trees, planned, tree, job))
+      } else {
+        not is_sooner(due_of(trees, planned, tree, job), entry.due)
+      }
     }
   }
 }
@@ -82,7 +101,8 @@ spec fn takes_turns(planned: [Entry]) -> Bool {
   every waiting in 0..planned.size {
     every again in 0..waiting {
       every first in 0..again {
-        planned[first].job != planned[again].job
+        planned[first].tree != planned[again].tree
+          or planned[first].job != planned[again].job
           or not is_due_by(planned[waiting].due, planned[first].day)
       }
     }
@@ -90,16 +110,23 @@ spec fn takes_turns(planned: [Entry]) -> Bool {
 }
 
 // Says whether what's `planned` follows the rules, and leaves the job due with no day free.
-spec fn leaves_no_room(tree: Tree, planned: [Entry], job: Size, today: Day, last: Day) -> Bool {
-  due = due_after(tree, planned, job)
+spec fn leaves_no_room(
+  trees: [Tree],
+  planned: [Entry],
+  tree: Size,
+  job: Size,
+  today: Day,
+  last: Day,
+) -> Bool {
+  due = due_of(trees, planned, tree, job)
   (every i in 0..planned.size {
-    planned[i].due == due_after(tree, planned[..i], planned[i].job)
-      and is_next(tree, planned[..i], planned[i])
-      and is_earliest(tree, planned[..i], planned[i], today)
+    planned[i].due == due_of(trees, planned[..i], planned[i].tree, planned[i].job)
+      and is_next(trees, planned[..i], planned[i])
+      and is_earliest(trees, planned[..i], planned[i], today)
   })
     and is_due_by(due, last)
     and every day: Day {
-      not (is_wanted(due, today, day) and is_free(tree, planned, job, day))
+      not (is_wanted(due, today, day) and can_have(trees, planned, tree, job, day))
     }
 }
 
@@ -153,11 +180,12 @@ spec fn is_true_obstacle(
 }
 
 // Says whether the entry gives a true reason for each day that it waited.
-spec fn is_explained(tree: Tree, planned: [Entry], entry: Entry, today: Day) -> Bool {
+spec fn is_explained(trees: [Tree], planned: [Entry], entry: Entry, today: Day) -> Bool {
+  tree = trees.get(entry.tree) else return false
   wanted_from = if entry.due is :on(due) { max(due, today) } else { today }
   care.covers(entry.delays, wanted_from, entry.day) and every delay in entry.delays {
     every day in delay.first..=delay.last {
-      is_true_obstacle(tree, planned, entry.job, delay.obstacle, day)
+      is_true_obstacle(tree, entries_of(planned, entry.tree), entry.job, delay.obstacle, day)
     }
   }
 }

@@ -6,7 +6,7 @@ fn tree_with(name: Str, rules: [Rule], history: [(Size, Str)] = []) -> Tree {
 }
 
 fn printed(trees: [Tree], today: Str, last: Str) -> Text {
-  plans = trees.map(tree => TreePlan { tree, entries: planner.plan(tree, day(today), day(last)) })
+  plans = trees.map(tree => TreePlan { tree, entries: planner.plan([tree], day(today), day(last)) })
   calendar(plans, day(today), day(last))
 }
 
