@@ -1,6 +1,6 @@
 // A tree, its species' rules, and the days on which those rules allow a job.
 import ./days { Day, Period }
-import ./free_time { Minutes }
+import ./free_time { Diary, Minutes }
 import ./seasons { Season }
 
 pub data Rule {
@@ -25,6 +25,7 @@ pub type Obstacle =
   | out_of_season
   | recovering(Recovery)
   | too_close_before(Recovery)  // The tree wouldn't recover in time for that other job.
+  | not_enough_time
 
 // A run of days that all have the same obstacle.
 pub data Delay { first: Day, last: Day, obstacle: Obstacle }
@@ -41,13 +42,21 @@ pub spec fn Rule.is_recovering(self, done: Day, day: Day) -> Bool {
   done <= day < ready
 }
 
-// Says whether `obstacle` is a true reason not to do this job on `day`.
-pub spec fn Rule.is_blocked_by(self, obstacle: Obstacle, day: Day, recoveries: [Recovery]) -> Bool {
+// Says whether `obstacle` is a true reason not to do this job on `day`, and the first that applies.
+pub spec fn Rule.is_blocked_by(
+  self,
+  obstacle: Obstacle,
+  day: Day,
+  recoveries: [Recovery],
+  diary: Diary,
+) -> Bool {
+  if not @is_in_season(day) { return obstacle is :out_of_season }
   match obstacle {
-    :out_of_season => not @is_in_season(day)
+    :out_of_season => false
     :recovering(other) =>
       recoveries.has(other) and @recovery is not none and other.first <= day <= other.last
     :too_close_before(other) => recoveries.has(other) and @is_recovering(day, other.first)
+    :not_enough_time => @allows(day, recoveries) and not diary.has_room(day, @minutes)
   }
 }
 
@@ -59,6 +68,10 @@ pub spec fn Rule.allows(self, day: Day, recoveries: [Recovery]) -> Bool {
   @is_in_season(day) and every other in recoveries { @is_clear_of(other, day) }
 }
 
+pub spec fn Rule.can_have(self, day: Day, recoveries: [Recovery], diary: Diary) -> Bool {
+  @allows(day, recoveries) and diary.has_room(day, @minutes)
+}
+
 // Says whether the delays run from `start` up to `end`, with no gap or overlap.
 pub spec fn covers(delays: [Delay], start: Int, end: Int) -> Bool {
   if delays.is_empty() { return start == end }
@@ -68,9 +81,14 @@ pub spec fn covers(delays: [Delay], start: Int, end: Int) -> Bool {
     and every i in 1..delays.size { delays[i].first == delays[i - 1].last + 1 }
 }
 
-pub spec fn Rule.is_explained_by(self, delays: [Delay], recoveries: [Recovery]) -> Bool {
+pub spec fn Rule.is_explained_by(
+  self,
+  delays: [Delay],
+  recoveries: [Recovery],
+  diary: Diary,
+) -> Bool {
   every delay in delays {
-    every day in delay.first..=delay.last { @is_blocked_by(delay.obstacle, day, recoveries) }
+    every day in delay.first..=delay.last { @is_blocked_by(delay.obstacle, day, recoveries, diary) }
   }
 }
 
@@ -85,37 +103,47 @@ pub fn Rule.recovery_end(self, day: Day) -> Day? {
   if recovery.after(day) is some(ready) { ready - 1 } else { days.last_day }
 }
 
-fn Rule.obstacle(self, day: Day, recoveries: [Recovery]) -> Obstacle? {
-  claim (result is none) == @allows(day, recoveries)
-  claim if result is some(obstacle) { @is_blocked_by(obstacle, day, recoveries) }
+fn Rule.obstacle(self, day: Day, recoveries: [Recovery], diary: Diary) -> Obstacle? {
+  claim (result is none) == @can_have(day, recoveries, diary)
+  claim if result is some(obstacle) { @is_blocked_by(obstacle, day, recoveries, diary) }
 
   if not @is_in_season(day) { return :out_of_season }
-  end = try @recovery_end(day)
-  if recoveries.last_where(other => other.first <= day <= other.last) is some(other) {
-    return :recovering(other)
+  if @recovery_end(day) is some(end) {
+    if recoveries.last_where(other => other.first <= day <= other.last) is some(other) {
+      return :recovering(other)
+    }
+
+    if recoveries.last_where(other => day <= other.first <= end) is some(other) {
+      return :too_close_before(other)
+    }
   }
 
-  :too_close_before(try recoveries.last_where(other => day <= other.first <= end))
+  if diary.has_room(day, @minutes) { none } else { :not_enough_time }
 }
 
-// Finds the earliest day from `start` that's in season and clear of these recoveries. Returns none
-// if there's no such day by the end of the year 9999.
-pub fn Rule.earliest_slot(self, start: Day, recoveries: [Recovery]) -> Slot? {
+// Finds the earliest day from `start` that's in season, is clear of these recoveries and has enough
+// minutes left. Returns none if there's no such day by the end of the year 9999.
+pub fn Rule.earliest_slot(
+  self,
+  start: Day,
+  recoveries: [Recovery],
+  diary: Diary = Diary {},
+) -> Slot? {
   claim if result is some(slot) {
     start <= slot.day
-      and @allows(slot.day, recoveries)
-      and every day in start..slot.day { not @allows(day, recoveries) }
+      and @can_have(slot.day, recoveries, diary)
+      and every day in start..slot.day { not @can_have(day, recoveries, diary) }
   } else {
-    every day in start..=days.last_day { not @allows(day, recoveries) }
+    every day in start..=days.last_day { not @can_have(day, recoveries, diary) }
   }
 
   claim if result is some(slot) {
-    covers(slot.delays, start, slot.day) and @is_explained_by(slot.delays, recoveries)
+    covers(slot.delays, start, slot.day) and @is_explained_by(slot.delays, recoveries, diary)
   }
 
   var delays = List<Delay>()
   for day in start..days.last_day + 1 {
-    obstacle = @obstacle(day, recoveries) else return Slot { day, delays }
+    obstacle = @obstacle(day, recoveries, diary) else return Slot { day, delays }
     if delays.last() is some(latest) and latest.obstacle == obstacle {
       delays[delays.size - 1].last = day
     } else {

@@ -1,3 +1,4 @@
+import ./free_time { FreeTime }
 import ./helpers { day, repot, rule, season }
 
 fn recovery(first: Str, last: Str) -> Recovery {
@@ -59,4 +60,27 @@ test "gentle work doesn't wait for a recovery" {
 test "there's no slot after the year 9999" {
   expect repot().earliest_slot(day("9999-04-23"), []) is none
   expect repot().recovery_end(day("9999-12-01")) == days.last_day
+}
+
+test "a day's reason is its season, then a recovery, and only then lack of time" {
+  pruning = recovery("2027-02-01", "2027-03-21")
+  var diary = Diary { free: FreeTime { weekdays: [0, 0, 0, 0, 0, 120, 120] } }
+  diary.book(day("2027-03-27"), 61)
+  diary.book(day("2027-03-28"), 60)
+  hour = Rule { ..repot(), minutes: 60 }
+  expect hour.earliest_slot(day("2027-01-06"), [pruning], diary) == Slot {
+    day: day("2027-03-28"),
+    delays: [
+      delay("2027-01-06", "2027-03-17", :out_of_season),
+      delay("2027-03-18", "2027-03-21", :recovering(pruning)),
+      delay("2027-03-22", "2027-03-27", :not_enough_time),
+    ],
+  }
+}
+
+test "a job of 0 minutes can have a day that has gone over" {
+  start = day("2027-03-18")
+  var diary = Diary {}
+  diary.book(start, 600)
+  expect repot().earliest_slot(start, [], diary)?.day == start
 }

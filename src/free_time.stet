@@ -47,3 +47,22 @@ pub fn FreeTime.on(self, day: Day) -> Minutes {
   matching = @overrides.filter(other => other.first <= day <= other.last)
   matching.map(other => other.minutes).min() else @weekdays[days.date(day).weekday() - 1]
 }
+
+// The free time, and the minutes that work has taken on each day.
+pub data Diary { free: FreeTime = FreeTime {}, booked: Map<Day, Int> = Map() }
+
+pub fn Diary.used(self, day: Day) -> Int { @booked.get(day) else 0 }
+
+// A job of 0 minutes has room even on a day that has gone over.
+pub fn Diary.has_room(self, day: Day, minutes: Minutes) -> Bool {
+  minutes == 0 or @used(day) <= @free.on(day) - minutes
+}
+
+pub fn Diary.book(edit self, day: Day, minutes: Minutes) {
+  claim @free == old @free
+  claim every other: Day {
+    @used(other) == (old self).used(other) + if other == day { minutes } else { 0 }
+  }
+
+  if minutes > 0 { @booked.get_or_insert(day, 0) += minutes }
+}

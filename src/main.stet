@@ -6,6 +6,7 @@ import zone
 import ./care { Tree }
 import ./days { Day, Period }
 import ./files
+import ./free_time { FreeTime }
 import ./planner
 import ./report { TreePlan }
 
@@ -39,19 +40,21 @@ fn read_folder(folder: Path) -> files.Contents {
   }
 }
 
-fn plan_together(trees: [Tree], today: Day, last: Day) -> List<TreePlan> {
+fn plan_together(trees: [Tree], today: Day, last: Day, free: FreeTime) -> List<TreePlan> {
   // Every tree gets its own part of the plan.
   claim if succeeds {
     result.size == trees.size and every i, tree in trees {
       result[i].tree == tree
-        and result[i].entries == planner.plan(trees, today, last).filter(entry => entry.tree == i)
+        and result[i].entries
+          == planner.plan(trees, today, last, free).filter(entry => entry.tree == i)
     }
   }
 
-  entries = planner.plan(trees, today, last) catch e {
+  entries = planner.plan(trees, today, last, free) catch e {
     tree = trees[e.tree]
-    job = tree.rules[e.job].name
-    fail Failure.bad_data("\"{tree.name}\" has no clear day for \"{job}\" before the year 10000")
+    rule = tree.rules[e.job]
+    day = if rule.minutes == 0 { "clear day" } else { "clear day with enough free time" }
+    fail Failure.bad_data("\"{tree.name}\" has no {day} for \"{rule.name}\" before the year 10000")
   }
 
   var plans = trees.map(tree => TreePlan { tree, entries: [] })
@@ -59,22 +62,29 @@ fn plan_together(trees: [Tree], today: Day, last: Day) -> List<TreePlan> {
   plans
 }
 
-// The trees have nothing to share, and it's quicker to plan them one at a time.
-fn plan_trees(trees: [Tree], today: Day, last: Day) -> List<TreePlan> {
-  // Every tree gets its own plan.
+fn plan_trees(collection: files.Collection, today: Day, last: Day) -> List<TreePlan> {
+  // With time.csv, all the trees share one plan. Without it, every tree gets its own.
   claim if succeeds {
-    result.size == trees.size
-      and every i, tree in trees { plan_together([tree], today, last) == [result[i]] }
+    if collection.free is some(free) {
+      result == plan_together(collection.trees, today, last, free)
+    } else {
+      result.size == collection.trees.size and every i, tree in collection.trees {
+        plan_together([tree], today, last, FreeTime {}) == [result[i]]
+      }
+    }
   }
 
-  trees.flat_map(tree => plan_together([tree], today, last))
+  if collection.free is some(free) { return plan_together(collection.trees, today, last, free) }
+
+  // No job takes any time, so no tree affects another, and it's quicker to plan them apart.
+  collection.trees.flat_map(tree => plan_together([tree], today, last, FreeTime {}))
 }
 
 fn build_calendar(contents: files.Contents, today: Day, last: Day) -> Text {
   // Nothing is lost between reading, planning and reporting, so their claims join up.
   claim if succeeds {
     result == report.calendar(
-      plan_trees(files.read_collection(contents, today).trees, today, last),
+      plan_trees(files.read_collection(contents, today), today, last),
       today,
       last,
     )
@@ -84,7 +94,7 @@ fn build_calendar(contents: files.Contents, today: Day, last: Day) -> Text {
     fail Failure.bad_data("{e.file}, line {e.line}: {e.message}")
   }
 
-  report.calendar(plan_trees(collection.trees, today, last), today, last)
+  report.calendar(plan_trees(collection, today, last), today, last)
 }
 
 fn run(options: Options) {

@@ -311,6 +311,105 @@ test "\"all year\" has every day, and \"spring to spring\" has one" with scenari
     """)
 }
 
+test "all trees share a day's minutes, in the order that their jobs fall due" with scenarios {
+  garden = Garden {
+    rule_rows: """
+      Maple,repot,2 years,spring - 4 weeks to spring + 1 week,8 weeks,60
+      Maple,feed,1 year,spring + 4 weeks to fall - 4 weeks,none,0
+      """,
+    tree_rows: """
+      Elder,Maple
+      Dawn,Maple
+      Crook,Maple
+      Bough,Maple
+      Amber,Maple
+      """,
+    history_rows: """
+      2025-03-23,Dawn,repot
+      2025-03-23,Crook,repot
+      2025-03-22,Bough,repot
+      2025-03-27,Elder,repot
+      2026-06-01,Elder,feed
+      2026-06-01,Dawn,feed
+      2026-06-01,Crook,feed
+      2026-06-01,Bough,feed
+      2026-06-01,Amber,feed
+      """,
+    time_rows: """
+      saturday,120
+      Sunday,90
+      """,
+  }
+
+  garden.expect_calendar("""
+    Bonsai calendar, 2027-01-06 to 2028-01-05
+
+    Date        Tree   Job    Recovering through  Note
+    2027-03-20  Amber  repot  2027-05-14          not done before, waits for free time
+    2027-03-27  Dawn   repot  2027-05-21          due 2027-03-23, waits for free time
+    2027-03-27  Bough  repot  2027-05-21          due 2027-03-22, waits for free time
+    2027-03-28  Crook  repot  2027-05-22          due 2027-03-23, waits for free time
+    2027-04-03  Elder  repot  2027-05-28          due 2027-03-27, waits for free time
+    2027-06-01  Elder  feed
+    2027-06-01  Dawn   feed
+    2027-06-01  Crook  feed
+    2027-06-01  Bough  feed
+    2027-06-01  Amber  feed
+
+    """)
+}
+
+test "today's history uses today's minutes, and an interval counts from the day given"
+    with scenarios {
+  garden = Garden {
+    rule_rows: """
+      Ficus,trim,10 days,all year,none,30
+      Ficus,wire,6 months,all year,none,90
+      Ficus,carve,as needed,,none,600
+      Ficus,clean pot,as needed,,none,40
+      """,
+    tree_rows: """
+      Banyan,Ficus
+      Fig,Ficus
+      """,
+    history_rows: """
+      2026-06-01,Banyan,wire
+      2026-12-20,Banyan,trim
+      2027-01-09,Fig,clean pot
+      2026-12-21,Fig,trim
+      2027-01-09,Fig,wire
+      """,
+    time_rows: "Saturday,160",
+    options: "--today 2027-01-09 --months 1",
+  }
+
+  garden.expect_calendar("""
+    Bonsai calendar, 2027-01-09 to 2027-02-08
+
+    Date        Tree    Job   Recovering through  Note
+    2027-01-09  Banyan  trim                      overdue since 2026-12-30
+    2027-01-16  Banyan  wire                      overdue since 2026-12-01, waits for free time
+    2027-01-16  Fig     trim                      overdue since 2026-12-31, waits for free time
+    2027-01-23  Banyan  trim                      due 2027-01-19, waits for free time
+    2027-01-30  Fig     trim                      due 2027-01-26, waits for free time
+    2027-02-06  Banyan  trim                      due 2027-02-02, waits for free time
+
+    """)
+}
+
+test "a job that time.csv leaves no day for is reported" with scenarios {
+  garden = Garden {
+    rule_rows: "Maple,wire,1 year,all year,none,60",
+    tree_rows: "Amber,Maple\nBough,Maple",
+    history_rows: "",
+    time_rows: "Saturday,60\n9999-01-03 to 9999-12-31,0",
+    options: "--today 9999-01-01 --months 1",
+  }
+
+  message = "\"Bough\" has no clear day with enough free time for \"wire\" before the year 10000"
+  garden.expect_result(refusal(1, message))
+}
+
 test "a rule that's too long for every weekday is refused" with scenarios {
   garden = Garden {
     rule_rows: """
@@ -444,9 +543,8 @@ test "a damaged file is planned from in full, or refused" (part: Part, position:
     if damaged.utf8() is none {
       expect ran.exit_code == 2 and ran.stdout == ""
     } else if plain_reader.read(example_with(part, damaged.utf8_lossy()), today) is some(all) {
-      expect ran == CommandResult {
-        stdout: report.calendar(plan_trees(all.trees, today, last), today, last),
-      }
+      expect ran
+        == CommandResult { stdout: report.calendar(plan_trees(all, today, last), today, last) }
     } else {
       expect ran.exit_code == 1 and ran.stdout == "" and ran.stderr.contains(".csv, line ")
     }

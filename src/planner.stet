@@ -1,4 +1,4 @@
-// Plans the work on some trees.
+// Plans the work on trees that share the grower's free time.
 //
 // Jobs get their days in the order that they fall due, and a job is never moved once it has one. So
 // a job that had to wait goes ahead of those that fall due meanwhile, and can't be crowded out.
@@ -6,6 +6,7 @@ part planner_terms
 
 import ./care { Delay, Obstacle, Recovery, Rule, Tree, Work }
 import ./days { Day }
+import ./free_time { Diary, FreeTime }
 
 // When a job is next due. One that has never been done is due before all the others.
 pub type Due = first_time | on(Day) | not_again
@@ -114,9 +115,21 @@ fn past_recoveries(tree: Tree) -> List<Recovery> {
   tree.history.filter_map(work => recovery_from(tree.rules, work.job, work.day))
 }
 
+// Books the work that has already been done today.
+fn open_diary(trees: [Tree], free: FreeTime, today: Day) -> Diary {
+  var diary = Diary { free }
+  for tree in trees {
+    for work in tree.history {
+      if work.day == today { diary.book(today, tree.rules[work.job].minutes) }
+    }
+  }
+
+  diary
+}
+
 // Gives a day to every job that falls due by `last`, even if that day is later. The entries are in
 // the order that they fell due, then in the order of the trees, and then in that of the rules.
-pub fn plan(trees: [Tree], today: Day, last: Day) -> List<Entry> {
+pub fn plan(trees: [Tree], today: Day, last: Day, free: FreeTime = FreeTime {}) -> List<Entry> {
   // No stressful job is planned for a day when its tree is recovering from any other.
   claim if succeeds {
     every i, entry in result {
@@ -134,18 +147,27 @@ pub fn plan(trees: [Tree], today: Day, last: Day) -> List<Entry> {
     }
   }
 
+  // No day is given more work than there's time for, counting what has been done today.
+  claim if succeeds {
+    every day: Day {
+      planned = minutes_planned(trees, result, day)
+      planned == 0
+        or planned + (if day == today { minutes_done(trees, day) } else { 0 }) <= free.on(day)
+    }
+  }
+
   // Each entry is a job that's due, on the earliest day that the entries before it left free.
   claim if succeeds {
     every i in 0..result.size {
       result[i].due == due_of(trees, result[..i], result[i].tree, result[i].job)
         and is_due_by(result[i].due, last)
-        and is_earliest(trees, result[..i], result[i], today)
+        and is_earliest(trees, free, result[..i], result[i], today)
     }
   }
 
   // Every wait is explained.
   claim if succeeds {
-    every i in 0..result.size { is_explained(trees, result[..i], result[i], today) }
+    every i in 0..result.size { is_explained(trees, free, result[..i], result[i], today) }
   }
 
   // No job that's due is left out.
@@ -168,20 +190,24 @@ pub fn plan(trees: [Tree], today: Day, last: Day) -> List<Entry> {
 
   // It only gives up on a job that's due, and that the jobs placed before it leave no day for.
   claim if fails NoRoom(e) {
-    any planned: List<Entry> { leaves_no_room(trees, planned, e.tree, e.job, today, last) }
+    any planned: List<Entry> {
+      leaves_no_room(trees, free, planned, e.tree, e.job, today, last)
+    }
   }
 
   claim terminates
 
   var recoveries = trees.map(tree => past_recoveries(tree))
+  var diary = open_diary(trees, free, today)
   var queue = Heap.of(all_jobs(trees), picks_before)
   var entries = List<Entry>()
   loop {
     Waiting { due, tree, job } = queue.pop(picks_before) else break
     start = due.start(today, last) else break
     rules = trees[tree].rules
-    slot = rules[job].earliest_slot(start, recoveries[tree]) else fail NoRoom { tree, job }
+    slot = rules[job].earliest_slot(start, recoveries[tree], diary) else fail NoRoom { tree, job }
     if recovery_from(rules, job, slot.day) is some(recovery) { recoveries[tree].push(recovery) }
+    diary.book(slot.day, rules[job].minutes)
     queue.push(Waiting { due: next_due(rules[job], slot.day), tree, job }, picks_before)
     entries.push(Entry { tree, job, due, day: slot.day, delays: slot.delays })
   }

@@ -1,4 +1,6 @@
+import arrays
 import ./days { Period }
+import ./free_time { Minutes, Override }
 import ./helpers { day, period, repot, rule, season }
 
 // This is in season from February 4 (5 in a leap year), and its recovery covers repot's season.
@@ -82,6 +84,39 @@ test "jobs pick in the order that they fall due, then by tree and then by rule" 
     == [(2, 1), (2, 0), (0, 1), (1, 0), (1, 1), (0, 0)]
 }
 
+fn taking(minutes: Minutes, job_rule: Rule) -> Rule { Rule { ..job_rule, minutes } }
+
+const saturdays = FreeTime { weekdays: [0, 0, 0, 0, 0, 120, 0] }
+
+fn days_given(trees: [Tree], today: Str, last: Str) -> List<Text> {
+  plan(trees, day(today), day(last), saturdays).map(entry => "{days.date(entry.day)}")
+}
+
+test "a job isn't split, and a shorter one that picks later can fill the gap before it" {
+  minutes: List<Minutes> = [90, 60, 30, 1, 0]
+  trees =
+    minutes.map(each_one => tree_with([taking(each_one, rule("wire", "1 year", ["all year"]))]))
+  expect days_given(trees, "2027-01-06", "2027-01-06")
+    == ["2027-01-09", "2027-01-16", "2027-01-09", "2027-01-16", "2027-01-06"]
+}
+
+test "each row of today's history uses today's minutes, even on another tree" {
+  (rows, expected) = each((1, "2027-01-09"), (2, "2027-01-16"), (3, "2027-01-16"))
+  clean = Rule { name: "clean", interval: none, seasons: [], recovery: none, minutes: 60 }
+  done: List<(Size, Str)> = List.filled(rows, (0, "2027-01-09"))
+  trees = [
+    tree_with([taking(60, rule("wire", "1 year", ["all year"]))]),
+    tree_with([clean], done + [(0, "2027-01-08")]),
+  ]
+
+  expect days_given(trees, "2027-01-09", "2027-01-09") == [expected]
+}
+
+test "a job whose season is one day waits for years in which that's a free day" {
+  trees = List.filled(3, tree_with([taking(120, rule("turn", "1 year", ["spring to spring"]))]))
+  expect days_given(trees, "2027-01-06", "2027-12-31") == ["2028-04-15", "2034-04-15", "2045-04-15"]
+}
+
 // Generated trees have a few jobs, whose seasons and recoveries often overlap.
 table Window  | text: Str {
   late_winter | "spring - 10 weeks to spring - 3 weeks"
@@ -100,7 +135,22 @@ table Length | period: Period {
   long       | :days(500)
 }
 
-data SampleJob { interval: Length?, window: Window, second: Window?, recovery: Length?, done: Done }
+table JobSize | minutes: Minutes {
+  instant     | 0
+  short       | 30
+  hour        | 60
+  long        | 90
+}
+
+data SampleJob {
+  interval: Length?,
+  window: Window,
+  second: Window?,
+  recovery: Length?,
+  size: JobSize,
+  done: Done,
+}
+
 type DaysAgo = Int where 0 <= it <= 900
 type Done = List<DaysAgo> where it.size <= 3
 type SampleJobs = List<SampleJob> where it.size <= 4
@@ -119,6 +169,7 @@ fn sample_tree(jobs: SampleJobs) -> Tree {
       interval: sample.interval?.period,
       seasons: windows.map(window => season(window.text)),
       recovery: sample.recovery?.period,
+      minutes: sample.size.minutes,
     })
 
     for ago in sample.done { history.push(Work { job, day: sample_today - ago }) }
@@ -127,8 +178,30 @@ fn sample_tree(jobs: SampleJobs) -> Tree {
   Tree { name: "Sample", rules, history }
 }
 
-fn as_work(entries: [Entry]) -> List<Work> {
-  entries.map(entry => Work { job: entry.job, day: entry.day })
+type DaysLong = Int where 0 <= it <= 60
+data SampleOverride { ahead: DaysAhead, length: DaysLong, size: JobSize }
+type SampleOverrides = List<SampleOverride> where it.size <= 4
+data SampleTime { weekdays: [JobSize; 7], longest: free_time.Weekday, overrides: SampleOverrides }
+
+// One weekday has time for any job, since a rule that no weekday has time for is refused.
+fn sample_time(sample: SampleTime) -> FreeTime {
+  var free = FreeTime { weekdays: arrays.map(sample.weekdays, size => size.minutes) }
+  free.weekdays[sample.longest] += 90
+  for other in sample.overrides {
+    first = sample_today + other.ahead - 30
+    free.overrides.push(Override {
+      first,
+      last: first + other.length,
+      minutes: 2 * other.size.minutes,
+    })
+  }
+
+  free
+}
+
+// Without time.csv, no job takes any time.
+fn untimed_tree(jobs: SampleJobs) -> Tree {
+  sample_tree(jobs.map(job => SampleJob { ..job, size: :instant }))
 }
 
 fn model_after(period: Period, start: Day) -> Day {
@@ -159,8 +232,24 @@ fn model_harms(tree: Tree, first: Work, second: Work) -> Bool {
     and first.day <= second.day < model_after(recovery, first.day)
 }
 
+fn model_minutes_left(trees: [Tree], free: FreeTime, logs: [List<Work>], on: Day) -> Int {
+  var left: Int? = none
+  for other in free.overrides {
+    if other.first <= on <= other.last { left = min(left else 1440, other.minutes) }
+  }
+
+  var minutes = left else free.weekdays[(on - day("2027-01-04")) % 7]
+  for at, log in logs {
+    for work in log {
+      if work.day == on { minutes -= trees[at].rules[work.job].minutes }
+    }
+  }
+
+  max(minutes, 0)
+}
+
 // Works everything out again from the whole log, for each job and each day.
-fn model_plan(trees: [Tree], last: Day) -> List<(Size, Work)> {
+fn model_plan(trees: [Tree], free: FreeTime, last: Day) -> List<(Size, Work)> {
   var logs = trees.map(tree => copy tree.history), picks = List<(Size, Work)>()
   loop {
     var waiting = List<(Int, Size, Size)>()
@@ -177,7 +266,8 @@ fn model_plan(trees: [Tree], last: Day) -> List<(Size, Work)> {
     tree = trees[at]
     var next = Work { job, day: max(due, sample_today) }
     while not tree.rules[job].seasons.any(window => window.contains(next.day))
-        or logs[at].any(other => model_harms(tree, other, next) or model_harms(tree, next, other)) {
+        or logs[at].any(other => model_harms(tree, other, next) or model_harms(tree, next, other))
+        or model_minutes_left(trees, free, logs, next.day) < tree.rules[job].minutes {
       next.day += 1
     }
 
@@ -190,10 +280,11 @@ fn as_picks(entries: [Entry]) -> List<(Size, Work)> {
   entries.map(entry => (entry.tree, Work { job: entry.job, day: entry.day }))
 }
 
-test "matches a slow model" (samples: SampleTrees, ahead: DaysAhead) {
-  trees = samples.map(jobs => sample_tree(jobs))
+test "matches a slow model" (samples: SampleTrees, time: SampleTime?, ahead: DaysAhead) {
+  trees = samples.map(jobs => if time is none { untimed_tree(jobs) } else { sample_tree(jobs) })
+  free = time.map(sample => sample_time(sample)) else FreeTime {}
   last = sample_today + ahead
-  expect as_picks(plan(trees, sample_today, last)) == model_plan(trees, last)
+  expect as_picks(plan(trees, sample_today, last, free)) == model_plan(trees, free, last)
 }
 
 test "a job falls due as the slow model says, whichever day it was done on" {
@@ -207,19 +298,35 @@ test "a job falls due as the slow model says, whichever day it was done on" {
   }
 }
 
-test "planning further ahead moves nothing" (jobs: SampleJobs, ahead: DaysAhead) {
-  tree = sample_tree(jobs)
-  shorter = plan([tree], sample_today, sample_today + ahead)
-  expect plan([tree], sample_today, sample_today + 900).first_items(shorter.size) == shorter
+test "planning further ahead moves nothing" (
+  samples: SampleTrees,
+  time: SampleTime,
+  ahead: DaysAhead,
+) {
+  trees = samples.map(jobs => sample_tree(jobs))
+  free = sample_time(time)
+  shorter = plan(trees, sample_today, sample_today + ahead, free)
+  expect plan(trees, sample_today, sample_today + 900, free).first_items(shorter.size) == shorter
 }
 
-test "following the calendar leaves the rest of it as it was" (jobs: SampleJobs, ahead: DaysAhead) {
-  tree = sample_tree(jobs)
+test "following the calendar leaves the rest of it as it was" (
+  samples: SampleTrees,
+  time: SampleTime,
+  ahead: DaysAhead,
+) {
+  var trees = samples.map(jobs => sample_tree(jobs))
+  free = sample_time(time)
   later = sample_today + ahead
   last = sample_today + 900
-  calendar = as_work(plan([tree], sample_today, last))
-  followed = Tree { ..tree, history: tree.history + calendar.filter(work => work.day < later) }
-  expect as_work(plan([followed], later, last)) == calendar.filter(work => work.day >= later)
+  calendar = as_picks(plan(trees, sample_today, last, free))
+  for (at, work) in calendar {
+    if work.day < later {
+      trees[at] = Tree { ..trees[at], history: trees[at].history + [work] }
+    }
+  }
+
+  expect as_picks(plan(trees, later, last, free))
+    == calendar.filter(((_, work)) => work.day >= later)
 }
 
 type DaysLate = Int where 0 <= it <= 27

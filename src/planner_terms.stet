@@ -58,19 +58,71 @@ spec fn is_due_by(due: Due, last: Day) -> Bool {
 
 spec fn is_wanted(due: Due, today: Day, day: Day) -> Bool { today <= day and is_due_by(due, day) }
 
+spec fn minutes_for(tree: Tree?, job: Size) -> Int { tree?.rules.get(job)?.minutes else 0 }
+
+spec fn minutes_done(trees: [Tree], day: Day) -> Int {
+  trees.sum(tree => tree.history.sum(work => if work.day == day {
+    minutes_for(tree, work.job)
+  } else {
+    0
+  }))
+}
+
+spec fn minutes_planned(trees: [Tree], planned: [Entry], day: Day) -> Int {
+  planned.sum(entry => if entry.day == day {
+    minutes_for(trees.get(entry.tree), entry.job)
+  } else {
+    0
+  })
+}
+
+spec fn minutes_used(trees: [Tree], planned: [Entry], today: Day, day: Day) -> Int {
+  minutes_planned(trees, planned, day) + if day == today { minutes_done(trees, day) } else { 0 }
+}
+
+// Says whether `day` has enough minutes left for the job.
+spec fn has_time(
+  trees: [Tree],
+  free: FreeTime,
+  planned: [Entry],
+  tree: Size,
+  job: Size,
+  today: Day,
+  day: Day,
+) -> Bool {
+  needed = minutes_for(trees.get(tree), job)
+  needed == 0 or minutes_used(trees, planned, today, day) + needed <= free.on(day)
+}
+
 // Says whether the job could have `day`, once what's `planned` for all the trees has its days.
-spec fn can_have(trees: [Tree], planned: [Entry], tree: Size, job: Size, day: Day) -> Bool {
-  trees.get(tree) is some(own) and is_free(own, entries_of(planned, tree), job, day)
+spec fn can_have(
+  trees: [Tree],
+  free: FreeTime,
+  planned: [Entry],
+  tree: Size,
+  job: Size,
+  today: Day,
+  day: Day,
+) -> Bool {
+  trees.get(tree) is some(own)
+    and is_free(own, entries_of(planned, tree), job, day)
+    and has_time(trees, free, planned, tree, job, today, day)
 }
 
 // Says whether the entry is on the first day that it could have, and that's neither in the past nor
 // before it's due.
-spec fn is_earliest(trees: [Tree], planned: [Entry], entry: Entry, today: Day) -> Bool {
+spec fn is_earliest(
+  trees: [Tree],
+  free: FreeTime,
+  planned: [Entry],
+  entry: Entry,
+  today: Day,
+) -> Bool {
   is_wanted(entry.due, today, entry.day)
-    and can_have(trees, planned, entry.tree, entry.job, entry.day)
+    and can_have(trees, free, planned, entry.tree, entry.job, today, entry.day)
     and every day in today..entry.day {
       not (is_wanted(entry.due, today, day)
-        and can_have(trees, planned, entry.tree, entry.job, day))
+        and can_have(trees, free, planned, entry.tree, entry.job, today, day))
     }
 }
 
@@ -112,6 +164,7 @@ spec fn takes_turns(planned: [Entry]) -> Bool {
 // Says whether what's `planned` follows the rules, and leaves the job due with no day free.
 spec fn leaves_no_room(
   trees: [Tree],
+  free: FreeTime,
   planned: [Entry],
   tree: Size,
   job: Size,
@@ -122,11 +175,11 @@ spec fn leaves_no_room(
   (every i in 0..planned.size {
     planned[i].due == due_of(trees, planned[..i], planned[i].tree, planned[i].job)
       and is_next(trees, planned[..i], planned[i])
-      and is_earliest(trees, planned[..i], planned[i], today)
+      and is_earliest(trees, free, planned[..i], planned[i], today)
   })
     and is_due_by(due, last)
     and every day: Day {
-      not (is_wanted(due, today, day) and can_have(trees, planned, tree, job, day))
+      not (is_wanted(due, today, day) and can_have(trees, free, planned, tree, job, today, day))
     }
 }
 
@@ -163,29 +216,48 @@ spec fn lists_recoveries(tree: Tree, planned: [Entry], recoveries: [Recovery]) -
     and every recovery in recoveries { is_real(tree, planned, recovery) }
 }
 
+// Says whether the obstacle is true of `day`, and that no reason which comes before it applies.
 spec fn is_true_obstacle(
   tree: Tree,
   planned: [Entry],
   job: Size,
   obstacle: Obstacle,
   day: Day,
+  has_minutes: Bool,
 ) -> Bool {
+  rule = tree.rules.get(job) else return false
+  if not rule.is_in_season(day) { return obstacle is :out_of_season }
   match obstacle {
-    :out_of_season => tree.rules.get(job) is some(rule) and not rule.is_in_season(day)
+    :out_of_season => false
     :recovering(other) =>
       is_real(tree, planned, other) and is_stressful(tree, job) and other.first <= day <= other.last
     :too_close_before(other) =>
       is_real(tree, planned, other) and is_weak(tree, job, day, other.first)
+    :not_enough_time => is_free(tree, planned, job, day) and not has_minutes
   }
 }
 
 // Says whether the entry gives a true reason for each day that it waited.
-spec fn is_explained(trees: [Tree], planned: [Entry], entry: Entry, today: Day) -> Bool {
+spec fn is_explained(
+  trees: [Tree],
+  free: FreeTime,
+  planned: [Entry],
+  entry: Entry,
+  today: Day,
+) -> Bool {
   tree = trees.get(entry.tree) else return false
   wanted_from = if entry.due is :on(due) { max(due, today) } else { today }
   care.covers(entry.delays, wanted_from, entry.day) and every delay in entry.delays {
     every day in delay.first..=delay.last {
-      is_true_obstacle(tree, entries_of(planned, entry.tree), entry.job, delay.obstacle, day)
+      has_minutes = has_time(trees, free, planned, entry.tree, entry.job, today, day)
+      is_true_obstacle(
+        tree,
+        entries_of(planned, entry.tree),
+        entry.job,
+        delay.obstacle,
+        day,
+        has_minutes,
+      )
     }
   }
 }

@@ -11,13 +11,12 @@ type Row { tree: read Tree, entry: read Entry }
 
 fn Row.job_name(self) -> Str { @tree.rules[@entry.job].name }
 
-// Says whether a recovery cost the job a suitable day, so that it did more than wait for its
-// season.
+// Says whether a recovery cost the job a suitable day.
 fn Row.is_postponed(self) -> Bool {
   claim result
     == any delay in @entry.delays { delay.obstacle is :recovering(_) | :too_close_before(_) }
 
-  @entry.delays.any(delay => delay.obstacle is not :out_of_season)
+  @entry.delays.any(delay => delay.obstacle is :recovering(_) | :too_close_before(_))
 }
 
 fn Row.when_due(self, today: Day) -> Text {
@@ -31,6 +30,10 @@ fn Row.when_due(self, today: Day) -> Text {
 
 fn Row.note(self, today: Day) -> Text {
   if @is_postponed() { return "postponed, see below" }
+  if @entry.delays.any(delay => delay.obstacle is :not_enough_time) {
+    return "{@when_due(today)}, waits for free time"
+  }
+
   if not @entry.delays.is_empty() { return "{@when_due(today)}, waits for its season" }
   if @entry.due == :on(@entry.day) { "" } else { @when_due(today) }
 }
@@ -75,6 +78,7 @@ fn describe_delay(tree: Tree, delay: Delay) -> Text {
     :out_of_season => "out of season"
     :recovering(other) => "recovering through {date(other.last)} from {describe_work(tree, other)}"
     :too_close_before(other) => "wouldn't recover in time for {describe_work(tree, other)}"
+    :not_enough_time => "not enough free time"
   }
 
   if delay.first == delay.last { return "{date(delay.first)}: {reason}" }
