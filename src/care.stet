@@ -33,7 +33,7 @@ pub data Delay { first: Day, last: Day, obstacle: Obstacle }
 // The day that was found for a job, and why each day before it was passed over.
 pub data Slot { day: Day, delays: List<Delay> }
 
-pub fn Rule.is_in_season(self, day: Day) -> Bool { @seasons.any(season => season.contains(day)) }
+pub fn Rule.is_in_season(self, day: Int) -> Bool { @seasons.any(season => season.contains(day)) }
 
 // Says whether a tree that had this job on `done` is recovering from it on `day`.
 pub spec fn Rule.is_recovering(self, done: Day, day: Day) -> Bool {

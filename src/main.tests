@@ -410,6 +410,129 @@ test "a job that time.csv leaves no day for is reported" with scenarios {
   garden.expect_result(refusal(1, message))
 }
 
+test "a job that loses a season for lack of time is explained" with scenarios {
+  garden = Garden {
+    rule_rows: "Maple,repot,2 years,spring - 4 weeks to spring + 1 week,8 weeks,60",
+    tree_rows: """
+      Amber,Maple
+      Bough,Maple
+      Crook,Maple
+      """,
+    history_rows: """
+      2025-03-25,Amber,repot
+      2025-03-25,Bough,repot
+      2025-03-25,Crook,repot
+      """,
+    time_rows: """
+      Saturday,60
+      2026-08-01 to 2026-08-14,0
+      2027-03-26,60
+      2027-03-27 to 2027-04-10,0
+      2027-04-02,480
+      2027-04-17,59
+      2027-04-22,60
+      """,
+  }
+
+  garden.expect_calendar("""
+    Bonsai calendar, 2027-01-06 to 2028-01-05
+
+    Date        Tree   Job    Recovering through  Note
+    2027-03-26  Amber  repot  2027-05-20          due 2027-03-25, waits for free time
+    2027-04-22  Bough  repot  2027-06-16          due 2027-03-25, waits for free time
+
+    Due by 2028-01-05, but has to wait until later
+
+    Date        Tree   Job    Recovering through  Note
+    2028-03-18  Crook  repot  2028-05-12          postponed, see below
+
+    Postponed for lack of time
+
+    Crook: repot, due 2027-03-25, moves to 2028-03-18
+      2027-03-25 to 2027-04-22: not enough free time
+      2027-04-23 to 2028-03-17: out of season
+
+    """)
+}
+
+test "a recovery moves with its job, and is explained ahead of lack of time" with scenarios {
+  garden = Garden {
+    rule_rows: """
+      Juniper,repot,3 years,spring - 2 weeks to spring + 4 weeks,4 weeks,90
+      Juniper,heavy prune,2 years,spring - 2 weeks to spring + 8 weeks,4 months,60
+      Pine,pluck needles,1 year,spring - 14 days to spring - 11 days,none,45
+      """,
+    tree_rows: """
+      Cascade,Juniper
+      Literati,Pine
+      """,
+    history_rows: """
+      2024-04-01,Cascade,repot
+      2025-04-05,Cascade,heavy prune
+      2026-04-02,Literati,pluck needles
+      """,
+    time_rows: "Saturday,120",
+  }
+
+  garden.expect_calendar("""
+    Bonsai calendar, 2027-01-06 to 2028-01-05
+
+    Date        Tree     Job          Recovering through  Note
+    2027-04-03  Cascade  repot        2027-04-30          due 2027-04-01, waits for free time
+    2027-05-01  Cascade  heavy prune  2027-08-31          postponed, see below
+
+    Due by 2028-01-05, but has to wait until later
+
+    Date        Tree      Job            Recovering through  Note
+    2028-04-01  Literati  pluck needles                      postponed, see below
+
+    Postponed for recovery
+
+    Cascade: heavy prune, due 2027-04-05, moves to 2027-05-01
+      2027-04-05 to 2027-04-30: recovering through 2027-04-30 from the repot planned for 2027-04-03
+
+    Postponed for lack of time
+
+    Literati: pluck needles, due 2027-04-01, moves to 2028-04-01
+      2027-04-01 to 2027-04-04: not enough free time
+      2027-04-05 to 2028-03-31: out of season
+
+    """)
+}
+
+test "a yearly job that takes time falls due early in its season's last 14 days" with scenarios {
+  garden = Garden {
+    rule_rows: """
+      Maple,shelter,1 year,fall - 1 week to fall + 1 week,none,10
+      Maple,photograph,1 year,fall - 1 week to fall + 1 week,none,0
+      Pine,wire,1 year,spring to fall,none,60
+      """,
+    tree_rows: """
+      Amber,Maple
+      Bough,Pine
+      Crook,Pine
+      """,
+    history_rows: """
+      2026-10-26,Amber,shelter
+      2026-10-26,Amber,photograph
+      2026-10-06,Bough,wire
+      2026-10-07,Crook,wire
+      """,
+    time_rows: "Saturday,120",
+  }
+
+  garden.expect_calendar("""
+    Bonsai calendar, 2027-01-06 to 2028-01-05
+
+    Date        Tree   Job         Recovering through  Note
+    2027-09-11  Crook  wire                            due 2027-09-09, waits for free time
+    2027-10-09  Bough  wire                            due 2027-10-06, waits for free time
+    2027-10-16  Amber  shelter                         due 2027-10-13, waits for free time
+    2027-10-26  Amber  photograph
+
+    """)
+}
+
 test "a rule that's too long for every weekday is refused" with scenarios {
   garden = Garden {
     rule_rows: """

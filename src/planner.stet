@@ -36,9 +36,23 @@ fn Due.start(self, today: Day, last: Day) -> Day? {
 
 const shortest_year = 364  // This lets 52 weeks count as a year.
 const max_days_early = 28
+const days_to_find_time = 14
 
-// A job is due an interval after it was last done. If that's a year or more, and just misses a
-// season, the job falls due in that season and doesn't wait for the next.
+// Says whether a job that's due on `day` could miss its season, by being too late for it or by
+// waiting for free time.
+fn may_miss_season(rule: Rule, day: Day) -> Bool {
+  claim result == is_too_late(rule, day)
+
+  wait = if rule.minutes > 0 { days_to_find_time } else { 0 }
+  for later in day..day + wait + 1 {
+    if not rule.is_in_season(later) { return true }
+  }
+
+  false
+}
+
+// A job is due an interval after it was last done. If that's a year or more, and may just miss a
+// season, the job falls due earlier in that season and doesn't wait for the next.
 fn next_due(rule: Rule, last_done: Day?) -> Due {
   claim (result is :first_time) == (rule.interval is not none and last_done is none)
   claim if rule.interval is some(interval) and last_done is some(done) {
@@ -63,12 +77,22 @@ fn next_due(rule: Rule, last_done: Day?) -> Due {
     due - done < 364 or every day: Day { not (due - 28 <= day < due and rule.is_in_season(day)) }
   }
 
+  // If a yearly job takes time, and its interval ends in a season that has run for 28 days, it has
+  // two weeks of that season in which to find a free day.
+  claim if rule.minutes > 0
+      and last_done is some(done)
+      and rule.interval?.after(done) is some(counted)
+      and counted - done >= 364
+      and (every day in counted - 28..=counted { rule.is_in_season(day) }) {
+    result is :on(due) and every day in due..=due + 14 { rule.is_in_season(day) }
+  }
+
   claim if rule.interval is none { result is :not_again }
 
   interval = rule.interval else return :not_again
   done = last_done else return :first_time
   counted = interval.after(done) else return :not_again
-  if counted - done >= shortest_year and not rule.is_in_season(counted) {
+  if counted - done >= shortest_year and may_miss_season(rule, counted) {
     for day in counted - max_days_early..counted {
       if rule.is_in_season(day) { return :on(day) }
     }

@@ -215,7 +215,13 @@ fn model_after(period: Period, start: Day) -> Day {
 
 fn model_due(job_rule: Rule, interval: Period, done: Day) -> Day {
   counted = model_after(interval, done)
-  if job_rule.seasons.any(window => window.contains(counted)) { return counted }
+  var is_safe = true
+  for ahead in 0..=14 {
+    is_suitable = job_rule.seasons.any(window => window.contains(counted + ahead))
+    if not is_suitable and (ahead == 0 or job_rule.minutes != 0) { is_safe = false }
+  }
+
+  if is_safe { return counted }
   var due = counted
   for back in 1..=28 {
     is_suitable = job_rule.seasons.any(window => window.contains(counted - back))
@@ -292,7 +298,7 @@ test "a job falls due as the slow model says, whichever day it was done on" {
 
   // The second season is just after the fall frost, so the 28 days can reach into two.
   windows: List<Str> = [each(Window.all).text, "fall + 9 days to fall + 11 days"]
-  job = rule("shelter", interval, windows.first_items(each(1, 2)))
+  job = taking(each(0, 1), rule("shelter", interval, windows.first_items(each(1, 2))))
   for done in day("2027-01-01")..=day("2028-12-31") {
     expect next_due(job, done) == :on(model_due(job, period(interval), done))
   }
@@ -353,4 +359,19 @@ test "shelter that's put up on the first Saturday from its date covers every win
     expect days.date(next).year == year
     tree.history.push(Work { job: 0, day: next + (saturday - next).floor_mod(7) })
   }
+}
+
+test "a grower who has one free day a week shelters a tree every winter" {
+  var free = FreeTime {}
+  free.weekdays[each(0..7)] = 10
+  shelter = taking(10, rule("shelter", "1 year", ["fall - 1 week to fall + 1 week"]))
+  tree = tree_with([shelter], [(0, "2026-10-{each(13..=27)}")])
+  entries = plan([tree], sample_today, day("2066-12-31"), free)
+  expect entries.map(entry => days.date(entry.day).year) == List.filled_by(40, i => 2027 + i)
+}
+
+test "the 14 days after an interval can reach past the year 9999" {
+  // The second season ends on January 1.
+  (window, due) = each(("all year", "9999-12-25"), ("fall to fall + 73 days", "9999-11-27"))
+  expect next_due(taking(10, rule("wire", "1 year", [window])), day("9998-12-25")) == :on(day(due))
 }

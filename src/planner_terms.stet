@@ -30,10 +30,17 @@ spec fn is_free(tree: Tree, planned: [Entry], job: Size, day: Day) -> Bool {
     and every other in planned { not clash(tree, job, day, other.job, other.day) }
 }
 
+// Says whether an interval ends out of season, or for a job that takes time, in the last 14 days
+// of one.
+spec fn is_too_late(rule: Rule, counted: Day) -> Bool {
+  not rule.is_in_season(counted)
+    or (rule.minutes > 0 and any day in counted + 1..=counted + 14 { not rule.is_in_season(day) })
+}
+
 // Says whether a job that was last done on `done`, and whose interval ends on `counted`, falls due
 // on `due`.
 spec fn falls_due_on(rule: Rule, done: Day, counted: Day, due: Day) -> Bool {
-  if counted - done < 364 or rule.is_in_season(counted) { return due == counted }
+  if counted - done < 364 or not is_too_late(rule, counted) { return due == counted }
   counted - 28 <= due <= counted
     and (due == counted or rule.is_in_season(due))
     and every day: Day { not (counted - 28 <= day < due and rule.is_in_season(day)) }

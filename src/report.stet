@@ -11,12 +11,32 @@ type Row { tree: read Tree, entry: read Entry }
 
 fn Row.job_name(self) -> Str { @tree.rules[@entry.job].name }
 
-// Says whether a recovery cost the job a suitable day.
-fn Row.is_postponed(self) -> Bool {
-  claim result
-    == any delay in @entry.delays { delay.obstacle is :recovering(_) | :too_close_before(_) }
+// Why a job's wait is explained.
+table Cause    | heading: Str {
+  recovery     | "Postponed for recovery"
+  lack_of_time | "Postponed for lack of time"
+}
 
-  @entry.delays.any(delay => delay.obstacle is :recovering(_) | :too_close_before(_))
+// A job is postponed if a recovery cost it a suitable day, or else if lack of time cost it a
+// season.
+fn Row.postponed_for(self) -> Cause? {
+  spec waits = @entry.delays
+  claim (result == :recovery)
+    == any delay in waits { delay.obstacle is :recovering(_) | :too_close_before(_) }
+  claim if result != :recovery {
+    (result == :lack_of_time) == any i in 0..waits.size {
+      waits[i].obstacle is :not_enough_time
+        and any k in i + 1..waits.size { waits[k].obstacle is :out_of_season }
+    }
+  }
+
+  delays = @entry.delays
+  if delays.any(delay => delay.obstacle is :recovering(_) | :too_close_before(_)) {
+    return :recovery
+  }
+
+  first = try delays.find_where(delay => delay.obstacle is :not_enough_time)
+  if delays[first..].any(delay => delay.obstacle is :out_of_season) { :lack_of_time } else { none }
 }
 
 fn Row.when_due(self, today: Day) -> Text {
@@ -29,7 +49,7 @@ fn Row.when_due(self, today: Day) -> Text {
 }
 
 fn Row.note(self, today: Day) -> Text {
-  if @is_postponed() { return "postponed, see below" }
+  if @postponed_for() is not none { return "postponed, see below" }
   if @entry.delays.any(delay => delay.obstacle is :not_enough_time) {
     return "{@when_due(today)}, waits for free time"
   }
@@ -94,10 +114,12 @@ fn explanation(row: Row, today: Day) -> Text {
   lines.map(line => "{printf.replace_control_chars(line)}\n").join("")
 }
 
-fn explanations(rows: [Row], today: Day) -> Text {
-  // Each job that a recovery held up is explained, once and in order.
-  claim if every row in rows { not row.is_postponed() or explanation(row, today) returns _ } {
-    result == rows.flat_map(row => if row.is_postponed() {
+fn explanations(rows: [Row], cause: Cause, today: Day) -> Text {
+  // Each job that was postponed for this cause is explained, once and in order.
+  claim if every row in rows {
+    row.postponed_for() != cause or explanation(row, today) returns _
+  } {
+    result == rows.flat_map(row => if row.postponed_for() == cause {
       "\n{explanation(row, today)}".bytes
     } else {
       []
@@ -106,10 +128,17 @@ fn explanations(rows: [Row], today: Day) -> Text {
 
   var text = ""
   for row in rows {
-    if row.is_postponed() { text += "\n{explanation(row, today)}" }
+    if row.postponed_for() == cause { text += "\n{explanation(row, today)}" }
   }
 
   text
+}
+
+fn heading(rows: [Row], cause: Cause) -> Text {
+  claim result
+    == if any row in rows { row.postponed_for() == cause } { "\n{cause.heading}\n" } else { "" }
+
+  if rows.any(row => row.postponed_for() == cause) { "\n{cause.heading}\n" } else { "" }
 }
 
 spec fn all_rows(plans: [TreePlan]) -> [Row] {
@@ -146,8 +175,10 @@ pub fn calendar(plans: [TreePlan], today: Day, last: Day) -> Text {
         "\nDue by {date(last)}, but has to wait until later\n\n"
           + calendar_table(all[count..], today)
       })
-      + (if all.any(row => row.is_postponed()) { "\nPostponed for recovery\n" } else { "" })
-      + explanations(all, today)
+      + heading(all, :recovery)
+      + explanations(all, :recovery, today)
+      + heading(all, :lack_of_time)
+      + explanations(all, :lack_of_time, today)
 
   rows = rows_by_date(plans)
   within = rows.partition_point(row => row.entry.day <= last)
@@ -160,7 +191,9 @@ pub fn calendar(plans: [TreePlan], today: Day, last: Day) -> Text {
     text += calendar_table(rows[within..], today)
   }
 
-  if rows.any(row => row.is_postponed()) { text += "\nPostponed for recovery\n" }
-  text += explanations(rows, today)
+  text += heading(rows, :recovery)
+  text += explanations(rows, :recovery, today)
+  text += heading(rows, :lack_of_time)
+  text += explanations(rows, :lack_of_time, today)
   text
 }

@@ -1,12 +1,14 @@
 import ./care { Rule, Work }
+import ./free_time { FreeTime }
 import ./helpers { day, repot, rule }
 
 fn tree_with(name: Str, rules: [Rule], history: [(Size, Str)] = []) -> Tree {
   Tree { name, rules, history: history.map(((job, on)) => Work { job, day: day(on) }) }
 }
 
-fn printed(trees: [Tree], today: Str, last: Str) -> Text {
-  plans = trees.map(tree => TreePlan { tree, entries: planner.plan([tree], day(today), day(last)) })
+fn printed(trees: [Tree], today: Str, last: Str, free: FreeTime = FreeTime {}) -> Text {
+  plans =
+    trees.map(tree => TreePlan { tree, entries: planner.plan([tree], day(today), day(last), free) })
   calendar(plans, day(today), day(last))
 }
 
@@ -59,6 +61,26 @@ test "a job that moves past the calendar's end is still listed, and explained" {
       2027-01-06 to 2027-03-17: out of season
       2027-03-18 to 2027-04-14: wouldn't recover in time for the heavy prune planned for 2027-04-15
       2027-04-15 to 2027-04-22: recovering through 2027-07-14 from the heavy prune planned for 2027-04-15
+      2027-04-23 to 2028-03-17: out of season
+
+    """
+}
+
+test "a job that a recovery held up has its lack of time among the same lines" {
+  prune = Rule { name: "heavy prune", interval: none, seasons: [], recovery: :months(3) }
+  tree = tree_with("Ken", [prune, Rule { ..repot(), minutes: 60 }], [(0, "2027-01-18")])
+  saturdays = FreeTime { weekdays: [0, 0, 0, 0, 0, 60, 0] }
+  expect printed([tree], "2027-04-01", "2028-03-31", saturdays) == """
+    Bonsai calendar, 2027-04-01 to 2028-03-31
+
+    Date        Tree  Job    Recovering through  Note
+    2028-03-18  Ken   repot  2028-04-28          postponed, see below
+
+    Postponed for recovery
+
+    Ken: repot, not done before, moves to 2028-03-18
+      2027-04-01 to 2027-04-17: recovering through 2027-04-17 from the heavy prune done on 2027-01-18
+      2027-04-18 to 2027-04-22: not enough free time
       2027-04-23 to 2028-03-17: out of season
 
     """

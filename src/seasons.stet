@@ -114,7 +114,8 @@ fn Season.closes(self, year: CycleYear) -> Int {
   @last.frost.in_year(if crosses_new_year { year + 1 } else { year }) + @last.offset
 }
 
-pub fn Season.contains(self, day: Day) -> Bool {
+// This takes days after the year 9999 too, since a season may run on past the last that's planned.
+pub fn Season.contains(self, day: Int) -> Bool {
   // A day is in season just when some year's season includes it.
   claim result == any year: Int { @spans(year, day) }
 
