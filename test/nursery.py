@@ -1,5 +1,6 @@
 #!/usr/bin/env python3
 """Runs the built program on large nurseries, and checks each line with Python's own dates."""
+import heapq
 import os
 import random
 import re
@@ -13,10 +14,12 @@ TODAY, LAST = date(2027, 1, 6), date(2032, 1, 5)
 DAY = timedelta(1)
 JOBS = ["repot", "heavy prune", "defoliate", "feed", "trunk chop"]
 UNITS = {"days": 1, "weeks": 7, "months": 30, "years": 365}  # roughly, for drawing a period
+WEEKDAYS = ["Monday", "Tuesday", "Wednesday", "Thursday", "Friday", "Saturday", "Sunday"]
+RECOVERY, LACK_OF_TIME = "Postponed for recovery", "Postponed for lack of time"
 rng = random.Random(1)
 seen = Counter()
 
-Rule = namedtuple("Rule", "every recovery season suitable")
+Rule = namedtuple("Rule", "every recovery season suitable minutes", defaults=[0])
 Row = namedtuple("Row", "day tree job through note")
 
 
@@ -37,10 +40,12 @@ def after(day, period):
 
 def due_after(done, rule):
     counted = after(done, rule.every)
-    if counted in rule.suitable or (counted - done).days < 364:
+    needed = days_from(counted, counted + DAY * (14 if rule.minutes else 0))
+    if rule.suitable.issuperset(needed) or (counted - done).days < 364:
         return counted
     due = min(rule.suitable.intersection(days_from(counted - DAY * 28, counted - DAY)), default=counted)
     seen["due early"] += due < counted
+    seen["due early, in season"] += due < counted and counted in rule.suitable
     return due
 
 
@@ -87,24 +92,46 @@ def write(name, lines):
 def rule_line(number, job, rule):
     every = "%d %s" % rule.every if rule.every else "as needed"
     recovery = "%d %s" % rule.recovery if rule.recovery else "none"
-    return f"species {number},{job},{every},{rule.season},{recovery}"
+    return f"species {number},{job},{every},{rule.season},{recovery},{rule.minutes}"
 
 
-def write_nursery(size, frosts):
+def write_nursery(size, frosts, minutes=None):
     """Returns each tree's rules, and each tree's history."""
     species = [{job: random_rule(job, frosts) for job in JOBS} for _ in range(50)]
+    if minutes:
+        species = [{job: rule._replace(minutes=rng.choice(minutes)) for job, rule in jobs.items()}
+                   for jobs in species]
     rules = {f"tree {n}": species[n % len(species)] for n in range(size)}
     history = {
         tree: [(TODAY - DAY * rng.randint(0, 1500), rng.choice(JOBS)) for _ in range(8)]
         for tree in rules
     }
+    if minutes:
+        for tree in rng.sample(list(history), 3):
+            history[tree].append((TODAY, rng.choice(JOBS)))
     write("frost.csv", [",".join(frosts), ",".join(f"{date(2001, *on):%B %d}" for on in frosts.values())])
-    write("rules.csv", ["species,job,every,season,recovery"]
+    write("rules.csv", ["species,job,every,season,recovery,minutes"]
           + [rule_line(n, job, jobs[job]) for n, jobs in enumerate(species) for job in JOBS])
     write("trees.csv", ["tree,species"] + [f"tree {n},species {n % len(species)}" for n in range(size)])
     write("history.csv", ["date,tree,job"]
           + [f"{day},{tree},{job}" for tree in history for day, job in history[tree]])
     return rules, history
+
+
+def write_time():
+    """Returns the minutes of each day that has a date's row, and those of each weekday."""
+    weekdays = [0, 45, 0, 0, 120, 600, 480]
+    lines = [f"{name},{minutes}" for name, minutes in zip(WEEKDAYS, weekdays) if minutes]
+    lines.append(f"{TODAY},300")
+    dated = {TODAY: 300}
+    for _ in range(60):
+        first = TODAY + DAY * rng.randint(-100, 2000)
+        last, minutes = first + DAY * rng.choice([0, 0, 8, 30]), rng.choice([0, 59, 60, 1440])
+        lines.append(f"{first} to {last},{minutes}" if first < last else f"{first},{minutes}")
+        for day in days_from(first, last):
+            dated[day] = min(dated.get(day, minutes), minutes)
+    write("time.csv", ["when,minutes"] + rng.sample(lines, len(lines)))
+    return dated, weekdays
 
 
 def read_table(text):
@@ -114,19 +141,33 @@ def read_table(text):
     return [Row(date.fromisoformat(day), *rest) for day, *rest in cells]
 
 
-def read_calendar(output):
-    """Returns the rows of both tables, and the lines that explain each postponed row."""
-    title, within, later_title, later, postponed_title, *blocks = output.split("\n\n")
+def read_calendar(headings):
+    """Runs the program. Returns the rows of both tables, and the explanations under each heading."""
+    output = subprocess.run(
+        [os.environ["PROGRAM"], ".", "--today", str(TODAY), "--months", "60"],
+        check=True, stdout=subprocess.PIPE, text=True,
+    ).stdout
+    title, within, later_title, later, *blocks = output.split("\n\n")
     assert title == f"Bonsai calendar, {TODAY} to {LAST}"
     assert later_title == f"Due by {LAST}, but has to wait until later"
-    assert postponed_title == "Postponed for recovery"
+    assert [block for block in blocks if block in (RECOVERY, LACK_OF_TIME)] == headings
+    starts = [blocks.index(heading) for heading in headings]
+    assert starts[0] == 0
     within, later = read_table(within), read_table(later)
     rows = within + later
     assert rows == sorted(rows, key=lambda row: (row.day, int(row.tree.split()[1])))
     assert within[-1].day <= LAST < later[0].day
-    postponed = [row for row in rows if row.note == "postponed, see below"]
+    return rows, {heading: [block.splitlines() for block in blocks[start + 1:end]]
+                  for heading, start, end in zip(headings, starts, starts[1:] + [None])}
+
+
+def match_up(postponed, blocks):
     assert len(blocks) == len(postponed), "exactly the postponed jobs have to be explained"
-    return rows, {row: block.splitlines() for row, block in zip(postponed, blocks)}
+    return dict(zip(postponed, blocks))
+
+
+def when_due(due):
+    return "not done before" if due == date.min else f"overdue since {due}" if due < TODAY else f"due {due}"
 
 
 def clashes(rule, day, recoveries):
@@ -137,11 +178,15 @@ def clashes(rule, day, recoveries):
 
 
 def check_reason(reason, days, row, jobs, work):
+    """Returns the reason's letter. Only `replay` can tell whether lack of time is true."""
     rule = jobs[row.job]
+    if reason == "not enough free time":
+        assert rule.minutes, (row, reason)
+        return "t"
     if reason == "out of season":
         assert rule.suitable.isdisjoint(days), (row, reason)
         seen[reason] += 1
-        return
+        return "s"
 
     cause, other, status, other_day = re.fullmatch(
         r"(.+) the (.+) (done on|planned for) (\S+)", reason).groups()
@@ -156,18 +201,21 @@ def check_reason(reason, days, row, jobs, work):
         assert cause == f"recovering through {through} from", (row, reason)
         assert other_day <= days[0] and days[-1] <= through, (row, reason)
         seen[status] += 1
+    return "r"
 
 
 def check_delays(lines, start, row, jobs, work):
     """Checks that the lines give a true reason for each day from `start` up to the row's."""
+    letters = ""
     for line in lines:
         first, last, reason = re.fullmatch(r"  (\S+)(?: to (\S+))?: (.+)", line).groups()
         days = days_from(date.fromisoformat(first), date.fromisoformat(last or first))
         assert days[:1] == [start], f"{row} has a gap or an overlap at {line}"
-        check_reason(reason, days, row, jobs, work)
+        letters += check_reason(reason, days, row, jobs, work) * len(days)
         seen["several days" if last else "one day"] += 1
         start = days[-1] + DAY
     assert start == row.day, f"{row} isn't explained up to its day"
+    return letters
 
 
 def check_job(job, jobs, history, rows, explanations):
@@ -189,8 +237,7 @@ def check_job(job, jobs, history, rows, explanations):
         assert all(clashes(rule, day, recoveries) for day in suitable[:-1]), f"{row} is too late"
         assert row.through == (str(after(row.day, rule.recovery) - DAY) if rule.recovery else ""), row
 
-        when = ("not done before" if due == date.min
-                else f"overdue since {due}" if due < TODAY else f"due {due}")
+        when = when_due(due)
         if len(suitable) > 1:
             assert row in explanations, f"{row} was postponed, and doesn't say so"
             heading, *lines = explanations[row]
@@ -206,10 +253,8 @@ def check_job(job, jobs, history, rows, explanations):
 
 def check_nursery(size, frosts):
     rules, history = write_nursery(size, frosts)
-    rows, explanations = read_calendar(subprocess.run(
-        [os.environ["PROGRAM"], ".", "--today", str(TODAY), "--months", "60"],
-        check=True, stdout=subprocess.PIPE, text=True,
-    ).stdout)
+    rows, blocks = read_calendar([RECOVERY])
+    explanations = match_up([row for row in rows if row.note == "postponed, see below"], blocks[RECOVERY])
     by_tree = defaultdict(list)
     for row in rows:
         assert row.job in rules[row.tree], row
@@ -220,8 +265,79 @@ def check_nursery(size, frosts):
     print(f"{len(rows)} jobs, of which {len(explanations)} were postponed")
 
 
+def replay(rules, history, minutes_left):
+    """Lets all the jobs pick. Yields each row, its heading, its due date and each day's reason."""
+    queue, recoveries = [], defaultdict(list)
+    for number, (tree, jobs) in enumerate(rules.items()):
+        for day, job in history[tree]:
+            if jobs[job].recovery:
+                recoveries[tree].append((day, after(day, jobs[job].recovery)))
+            minutes_left[day] -= jobs[job].minutes
+        for position, (job, rule) in enumerate(jobs.items()):
+            done = [day for day, name in history[tree] if name == job]
+            if rule.every:
+                due = due_after(max(done), rule) if done else date.min
+                heapq.heappush(queue, (due, number, position, tree, job))
+
+    while queue[0][0] <= LAST:
+        due, number, position, tree, job = heapq.heappop(queue)
+        rule, day, reasons = rules[tree][job], max(due, TODAY), ""
+        while reason := ("s" if day not in rule.suitable
+                         else "r" if clashes(rule, day, recoveries[tree])
+                         else "t" if rule.minutes > max(minutes_left[day], 0) else ""):
+            day, reasons = day + DAY, reasons + reason
+        minutes_left[day] -= rule.minutes
+        if rule.recovery:
+            recoveries[tree].append((day, after(day, rule.recovery)))
+        heapq.heappush(queue, (due_after(day, rule), number, position, tree, job))
+
+        heading = RECOVERY if "r" in reasons else LACK_OF_TIME if "ts" in reasons else None
+        note = ("postponed, see below" if heading
+                else f"{when_due(due)}, waits for free time" if "t" in reasons
+                else f"{when_due(due)}, waits for its season" if reasons
+                else "" if day == due else when_due(due))
+        through = str(after(day, rule.recovery) - DAY) if rule.recovery else ""
+        yield Row(day, tree, job, through, note), heading, due, reasons
+
+
+def check_weekend_nursery(size, frosts):
+    """Checks a nursery that has a time.csv, where s, r and t stand for season, recovery and time."""
+    rules, history = write_nursery(size, frosts, minutes=[0, 5, 15, 30, 45, 60, 120])
+    dated, weekdays = write_time()
+    free = {day: dated.get(day, weekdays[day.weekday()])
+            for day in days_from(date(TODAY.year - 7, 1, 1), date(LAST.year + 20, 1, 1))}
+    rows, blocks = read_calendar([RECOVERY, LACK_OF_TIME])
+    picks = sorted(replay(rules, history, dict(free)),
+                   key=lambda pick: (pick[0].day, int(pick[0].tree.split()[1])))
+    assert rows == [pick[0] for pick in picks]
+
+    given, planned = Counter(), defaultdict(list)
+    for row in rows:
+        given[row.day] += rules[row.tree][row.job].minutes
+        planned[row.tree].append((row.day, row.job))
+    assert all(minutes <= free[day] for day, minutes in given.items()), "a day has too much work"
+
+    for heading in blocks:
+        postponed = [pick for pick in picks if pick[1] == heading]
+        for (row, _, due, reasons), (title, *lines) in match_up(postponed, blocks[heading]).items():
+            assert title == f"{row.tree}: {row.job}, {when_due(due)}, moves to {row.day}", (row, title)
+            work = {"done on": history[row.tree], "planned for": planned[row.tree]}
+            assert check_delays(lines, max(due, TODAY), row, rules[row.tree], work) == reasons, row
+    print(f"{len(rows)} jobs, of which {len(blocks[LACK_OF_TIME])} were postponed for lack of time")
+
+
 check_nursery(300, {"spring": (9, 25), "fall": (2, 28)})  # in the south, and beside the leap day
 check_nursery(2000, {"spring": (4, 15), "fall": (10, 20)})
+check_weekend_nursery(300, {"spring": (4, 15), "fall": (10, 20)})
 for kind in ["out of season", "too close", "done on", "planned for", "one day", "several days"]:
     assert seen[kind], f"no explanation had a line of this kind: {kind}"
 assert seen["due early"], "no job fell due early"
+assert seen["due early, in season"], "no job fell due early to find free time"
+
+# A time.csv that links to nothing, or leads out of the folder, isn't taken for no limit on time.
+for target in ["missing.csv", os.path.abspath(__file__)]:
+    os.remove("time.csv")
+    os.symlink(target, "time.csv")
+    ran = subprocess.run([os.environ["PROGRAM"], ".", "--today", str(TODAY)], capture_output=True, text=True)
+    assert (ran.returncode, ran.stdout) == (2, "") and "time.csv" in ran.stderr, ran
+os.remove("time.csv")
