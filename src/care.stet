@@ -1,7 +1,7 @@
 // A tree, its species' rules, and the days on which those rules allow a job.
 import ./days { Day, Period }
 import ./free_time { Diary, Minutes }
-import ./seasons { Season }
+import ./seasons { Season, SeasonDay }
 
 pub data Rule {
   name: Text,
@@ -33,7 +33,9 @@ pub data Delay { first: Day, last: Day, obstacle: Obstacle }
 // The day that was found for a job, and why each day before it was passed over.
 pub data Slot { day: Day, delays: List<Delay> }
 
-pub fn Rule.is_in_season(self, day: Int) -> Bool { @seasons.any(season => season.contains(day)) }
+pub fn Rule.is_in_season(self, day: SeasonDay) -> Bool {
+  @seasons.any(season => season.contains(day))
+}
 
 // Says whether a tree that had this job on `done` is recovering from it on `day`.
 pub spec fn Rule.is_recovering(self, done: Day, day: Day) -> Bool {

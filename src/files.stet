@@ -118,13 +118,21 @@ fn read_free_time(text: Str) -> FreeTime {
   found = rows("time.csv", text, ["when", "minutes"])
   check_quotes("time.csv", text, "minutes", cell => free_time.parse_minutes(cell) is not none)
   var free = FreeTime {}, is_listed = [false; 7]
-  for (place, cells) in found {
+  for _at, (place, cells) in found {
+    invariant has_free_time(free, found[.._at])
+    invariant every (_, earlier) in found[.._at] {
+      every weekday in 0..7 {
+        is_listed[weekday] or not offers(earlier, :weekday(weekday), free.weekdays[weekday])
+      }
+    }
+
     [when, amount] = cells else panic("there's a cell per column")
     parsed = When.parse(when) else fail place.mistake(
       "when is \"{when}\", and should be like Saturday, 2027-04-02 or 2027-04-03 to 2027-04-11"
     )
 
     minutes = read_minutes(place, amount)
+    prove offers(cells, parsed, minutes)
     match parsed {
       :weekday(weekday) => {
         if is_listed[weekday] { fail place.mistake("{when} is already listed") }

@@ -2,7 +2,7 @@
 //
 // Jobs get their days in the order that they fall due, and a job is never moved once it has one. So
 // a job that had to wait goes ahead of those that fall due meanwhile, and can't be crowded out.
-part planner_terms
+part planner_terms, planner_proofs
 
 import ./care { Delay, Obstacle, Recovery, Rule, Tree, Work }
 import ./days { Day }
@@ -87,6 +87,7 @@ fn next_due(rule: Rule, last_done: Day?) -> Due {
     result is :on(due) and every day in due..=due + 14 { rule.is_in_season(day) }
   }
 
+  claim if last_done is some(done) { not is_due_by(result, done) }
   claim if rule.interval is none { result is :not_again }
 
   interval = rule.interval else return :not_again
@@ -125,9 +126,26 @@ fn picks_before(a: Waiting, b: Waiting) -> Bool {
 }
 
 fn all_jobs(trees: [Tree]) -> List<Waiting> {
+  claim lists_jobs(trees, [], result)
+
   var jobs = List<Waiting>()
   for tree, own in trees {
+    invariant every waiting in jobs { is_current(trees, [], waiting) }
+    invariant every t: Size {
+      every j: Size {
+        times_listed(jobs, t, j) == Int(t < tree and is_job(trees, t, j))
+      }
+    }
+
     for job, rule in own.rules {
+      invariant every waiting in jobs { is_current(trees, [], waiting) }
+      invariant every t: Size {
+        every j: Size {
+          times_listed(jobs, t, j)
+            == Int((t < tree or (t == tree and j < job)) and is_job(trees, t, j))
+        }
+      }
+
       jobs.push(Waiting { due: next_due(rule, last_done(own.history, job)), tree, job })
     }
   }
@@ -136,14 +154,27 @@ fn all_jobs(trees: [Tree]) -> List<Waiting> {
 }
 
 fn past_recoveries(tree: Tree) -> List<Recovery> {
+  claim lists_recoveries(tree, [], result)
+
   tree.history.filter_map(work => recovery_from(tree.rules, work.job, work.day))
 }
 
 // Books the work that has already been done today.
 fn open_diary(trees: [Tree], free: FreeTime, today: Day) -> Diary {
+  claim is_diary_of(trees, free, [], today, result)
+
   var diary = Diary { free }
-  for tree in trees {
-    for work in tree.history {
+  for _at, tree in trees {
+    invariant diary.free == free
+    invariant diary.used(today) == minutes_done(trees[.._at], today)
+    invariant every day: Day { day == today or diary.used(day) == 0 }
+
+    for _row, work in tree.history {
+      invariant diary.free == free
+      invariant diary.used(today)
+        == minutes_done(trees[.._at], today) + minutes_in(tree, tree.history[.._row], today)
+      invariant every day: Day { day == today or diary.used(day) == 0 }
+
       if work.day == today { diary.book(today, tree.rules[work.job].minutes) }
     }
   }
@@ -155,30 +186,10 @@ fn open_diary(trees: [Tree], free: FreeTime, today: Day) -> Diary {
 // the order that they fell due, then in the order of the trees, and then in that of the rules.
 pub fn plan(trees: [Tree], today: Day, last: Day, free: FreeTime = FreeTime {}) -> List<Entry> {
   // No stressful job is planned for a day when its tree is recovering from any other.
-  claim if succeeds {
-    every i, entry in result {
-      trees.get(entry.tree) is some(tree)
-        and if is_stressful(tree, entry.job) {
-          (every work in tree.history { not is_weak(tree, work.job, work.day, entry.day) })
-            and every k, other in result {
-              k == i
-                or other.tree != entry.tree
-                or not is_weak(tree, other.job, other.day, entry.day)
-            }
-        } else {
-          true
-        }
-    }
-  }
+  claim if succeeds { spares_weak_trees(trees, result) }
 
   // No day is given more work than there's time for, counting what has been done today.
-  claim if succeeds {
-    every day: Day {
-      planned = minutes_planned(trees, result, day)
-      planned == 0
-        or planned + (if day == today { minutes_done(trees, day) } else { 0 }) <= free.on(day)
-    }
-  }
+  claim if succeeds { fits(trees, free, result, today) }
 
   // Each entry is a job that's due, on the earliest day that the entries before it left free.
   claim if succeeds {
@@ -195,13 +206,7 @@ pub fn plan(trees: [Tree], today: Day, last: Day, free: FreeTime = FreeTime {}) 
   }
 
   // No job that's due is left out.
-  claim if succeeds {
-    every tree in 0..trees.size {
-      every job in 0..trees[tree].rules.size {
-        not is_due_by(due_of(trees, result, tree, job), last)
-      }
-    }
-  }
+  claim if succeeds { nothing_is_due(trees, result, last) }
 
   // The job that fell due first is placed first.
   claim if succeeds {
@@ -226,15 +231,68 @@ pub fn plan(trees: [Tree], today: Day, last: Day, free: FreeTime = FreeTime {}) 
   var queue = Heap.of(all_jobs(trees), picks_before)
   var entries = List<Entry>()
   loop {
-    Waiting { due, tree, job } = queue.pop(picks_before) else break
-    start = due.start(today, last) else break
+    invariant is_heap(queue.items(), picks_before)
+    invariant lists_jobs(trees, entries, queue.items())
+    invariant lists_all_recoveries(trees, entries, recoveries)
+    invariant is_diary_of(trees, free, entries, today, diary)
+    invariant are_picks(trees, free, entries, today, last)
+    decreases total_days_left(queue.items())
+
+    spec all = queue.items()
+    proof order_is_valid(all)
+    next = queue.pop(picks_before) else {
+      prove nothing_is_due(trees, entries, last) by { none_due(trees, entries, all, last) }
+      break
+    }
+
+    spec rest = queue.items()
+    prove all.has(next) and is_current(trees, entries, next)
+    prove every other in all { not picks_before(other, next) }
+    Waiting { due, tree, job } = next
+    start = due.start(today, last) else {
+      prove nothing_is_due(trees, entries, last) by { none_due(trees, entries, all, last) }
+      break
+    }
+
     rules = trees[tree].rules
-    slot = rules[job].earliest_slot(start, recoveries[tree], diary) else fail NoRoom { tree, job }
+    slot = rules[job].earliest_slot(start, recoveries[tree], diary) else {
+      proof no_slot_is_no_room(
+        trees,
+        free,
+        entries,
+        next,
+        recoveries[tree],
+        diary,
+        start,
+        today,
+        last,
+      )
+      prove leaves_no_room(trees, free, entries, tree, job, today, last)
+      fail NoRoom { tree, job }
+    }
+
+    entry = Entry { tree, job, due, day: slot.day, delays: slot.delays }
+    again = Waiting { due: next_due(rules[job], slot.day), tree, job }
+    proof first_is_next(trees, entries, all, next, entry)
+    proof slot_is_pick(trees, free, entries, entry, recoveries[tree], diary, start, today, last)
+    proof one_more_pick(trees, free, entries, entry, today, last)
+
+    spec recoveries_before = recoveries
     if recovery_from(rules, job, slot.day) is some(recovery) { recoveries[tree].push(recovery) }
+    proof recoveries_keep_up(trees, entries, entry, recoveries_before, recoveries)
+
+    spec diary_before = diary
     diary.book(slot.day, rules[job].minutes)
-    queue.push(Waiting { due: next_due(rules[job], slot.day), tree, job }, picks_before)
-    entries.push(Entry { tree, job, due, day: slot.day, delays: slot.delays })
+    proof diary_keeps_up(trees, free, entries, entry, today, diary_before, diary)
+
+    proof order_is_valid(rest + [again])
+    queue.push(again, picks_before)
+    proof queue_keeps_up(trees, entries, entry, all, next, rest, again, queue.items())
+    entries.push(entry)
   }
 
+  proof picks_spare_weak_trees(trees, free, entries, today, last)
+  proof picks_fit(trees, free, entries, today, last)
+  proof picks_take_turns(trees, free, entries, today, last)
   entries
 }

@@ -15,6 +15,18 @@ spec fn is_stressful(tree: Tree, job: Size) -> Bool {
   tree.rules.get(job) is some(rule) and rule.recovery is not none
 }
 
+// Says whether no stressful job is on a day when its tree is recovering from any other.
+spec fn spares_weak_trees(trees: [Tree], planned: [Entry]) -> Bool {
+  every i, entry in planned {
+    trees.get(entry.tree) is some(tree)
+      and (not is_stressful(tree, entry.job)
+        or ((every work in tree.history { not is_weak(tree, work.job, work.day, entry.day) })
+          and every k, other in planned {
+            k == i or other.tree != entry.tree or not is_weak(tree, other.job, other.day, entry.day)
+          }))
+  }
+}
+
 // Says whether both jobs are stressful, and either falls in the other's recovery.
 spec fn clash(tree: Tree, job: Size, day: Day, other_job: Size, other_day: Day) -> Bool {
   is_stressful(tree, job)
@@ -63,16 +75,24 @@ spec fn is_due_by(due: Due, last: Day) -> Bool {
   due is :first_time or (due is :on(day) and day <= last)
 }
 
+spec fn nothing_is_due(trees: [Tree], planned: [Entry], last: Day) -> Bool {
+  every tree in 0..trees.size {
+    every job in 0..trees[tree].rules.size {
+      not is_due_by(due_of(trees, planned, tree, job), last)
+    }
+  }
+}
+
 spec fn is_wanted(due: Due, today: Day, day: Day) -> Bool { today <= day and is_due_by(due, day) }
 
 spec fn minutes_for(tree: Tree?, job: Size) -> Int { tree?.rules.get(job)?.minutes else 0 }
 
+spec fn minutes_in(tree: Tree, history: [Work], day: Day) -> Int {
+  history.sum(work => if work.day == day { minutes_for(tree, work.job) } else { 0 })
+}
+
 spec fn minutes_done(trees: [Tree], day: Day) -> Int {
-  trees.sum(tree => tree.history.sum(work => if work.day == day {
-    minutes_for(tree, work.job)
-  } else {
-    0
-  }))
+  trees.sum(tree => minutes_in(tree, tree.history, day))
 }
 
 spec fn minutes_planned(trees: [Tree], planned: [Entry], day: Day) -> Int {
@@ -99,6 +119,14 @@ spec fn has_time(
 ) -> Bool {
   needed = minutes_for(trees.get(tree), job)
   needed == 0 or minutes_used(trees, planned, today, day) + needed <= free.on(day)
+}
+
+// Says whether each day that's given work has time for it, counting what has been done today.
+spec fn fits(trees: [Tree], free: FreeTime, planned: [Entry], today: Day) -> Bool {
+  every day: Day {
+    minutes_planned(trees, planned, day) == 0
+      or minutes_used(trees, planned, today, day) <= free.on(day)
+  }
 }
 
 // Says whether the job could have `day`, once what's `planned` for all the trees has its days.
@@ -190,15 +218,6 @@ spec fn leaves_no_room(
     }
 }
 
-// This gets smaller each time that a job is placed.
-spec fn days_left(due: Due) -> Int {
-  match due {
-    :first_time => 10_000 * 366
-    :on(day) => days.last_day - day + 1
-    :not_again => 0
-  }
-}
-
 spec fn is_recovery_of(tree: Tree, recovery: Recovery, job: Size, day: Day) -> Bool {
   recovery.job == job
     and recovery.first == day
@@ -206,21 +225,9 @@ spec fn is_recovery_of(tree: Tree, recovery: Recovery, job: Size, day: Day) -> B
     and rule.recovery_end(day) == recovery.last
 }
 
-spec fn is_listed(tree: Tree, recoveries: [Recovery], job: Size, day: Day) -> Bool {
-  not is_stressful(tree, job)
-    or any recovery in recoveries { is_recovery_of(tree, recovery, job, day) }
-}
-
 spec fn is_real(tree: Tree, planned: [Entry], recovery: Recovery) -> Bool {
   (any work in tree.history { is_recovery_of(tree, recovery, work.job, work.day) })
     or any entry in planned { is_recovery_of(tree, recovery, entry.job, entry.day) }
-}
-
-// Says whether these are exactly the recoveries from the history and from what's `planned`.
-spec fn lists_recoveries(tree: Tree, planned: [Entry], recoveries: [Recovery]) -> Bool {
-  (every work in tree.history { is_listed(tree, recoveries, work.job, work.day) })
-    and (every entry in planned { is_listed(tree, recoveries, entry.job, entry.day) })
-    and every recovery in recoveries { is_real(tree, planned, recovery) }
 }
 
 // Says whether the obstacle is true of `day`, and that no reason which comes before it applies.
@@ -267,15 +274,4 @@ spec fn is_explained(
       )
     }
   }
-}
-
-proof fn allowed_is_free(
-  tree: Tree,
-  planned: [Entry],
-  recoveries: [Recovery],
-  job: Size,
-  day: Day,
-) {
-  require job < tree.rules.size, lists_recoveries(tree, planned, recoveries)
-  claim tree.rules[job].allows(day, recoveries) == is_free(tree, planned, job, day)
 }

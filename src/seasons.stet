@@ -45,7 +45,7 @@ const all_year = Season {
 }
 
 // "all year" has every day.
-claim every day: Day { all_year.contains(day) }
+claim every day: SeasonDay { all_year.contains(day) }
 
 pub table SeasonError | message: Str {
   malformed           | "should be like \"spring - 4 weeks to spring + 10 days\""
@@ -114,8 +114,10 @@ fn Season.closes(self, year: CycleYear) -> Int {
   @last.frost.in_year(if crosses_new_year { year + 1 } else { year }) + @last.offset
 }
 
-// This takes days after the year 9999 too, since a season may run on past the last that's planned.
-pub fn Season.contains(self, day: Int) -> Bool {
+// A Day, or one in the year 10000, since a season can run on past the last day that's planned.
+pub type SeasonDay = Int where -719_528 <= it <= days.last_day + 366
+
+pub fn Season.contains(self, day: SeasonDay) -> Bool {
   // A day is in season just when some year's season includes it.
   claim result == any year: Int { @spans(year, day) }
 
