@@ -132,7 +132,6 @@ fn read_free_time(text: Str) -> FreeTime {
     )
 
     minutes = read_minutes(place, amount)
-    prove offers(cells, parsed, minutes)
     match parsed {
       :weekday(weekday) => {
         if is_listed[weekday] { fail place.mistake("{when} is already listed") }

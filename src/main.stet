@@ -60,7 +60,6 @@ fn plan_together(trees: [Tree], today: Day, last: Day, free: FreeTime) -> List<T
   var plans = trees.map(tree => TreePlan { tree, entries: [] })
   spec all = entries
   for _at, entry in take entries {
-    invariant plans.size == trees.size
     invariant every i, tree in trees {
       plans[i].tree == tree and plans[i].entries == all[.._at].filter(other => other.tree == i)
     }

@@ -131,14 +131,8 @@ fn all_jobs(trees: [Tree]) -> List<Waiting> {
   var jobs = List<Waiting>()
   for tree, own in trees {
     invariant every waiting in jobs { is_current(trees, [], waiting) }
-    invariant every t: Size {
-      every j: Size {
-        times_listed(jobs, t, j) == Int(t < tree and is_job(trees, t, j))
-      }
-    }
 
     for job, rule in own.rules {
-      invariant every waiting in jobs { is_current(trees, [], waiting) }
       invariant every t: Size {
         every j: Size {
           times_listed(jobs, t, j)
@@ -165,15 +159,12 @@ fn open_diary(trees: [Tree], free: FreeTime, today: Day) -> Diary {
 
   var diary = Diary { free }
   for _at, tree in trees {
-    invariant diary.free == free
     invariant diary.used(today) == minutes_done(trees[.._at], today)
     invariant every day: Day { day == today or diary.used(day) == 0 }
 
     for _row, work in tree.history {
-      invariant diary.free == free
       invariant diary.used(today)
         == minutes_done(trees[.._at], today) + minutes_in(tree, tree.history[.._row], today)
-      invariant every day: Day { day == today or diary.used(day) == 0 }
 
       if work.day == today { diary.book(today, tree.rules[work.job].minutes) }
     }
@@ -232,14 +223,16 @@ pub fn plan(trees: [Tree], today: Day, last: Day, free: FreeTime = FreeTime {}) 
   var entries = List<Entry>()
   loop {
     invariant is_heap(queue.items(), picks_before)
+
+    // The queue, the recoveries and the diary keep in step with the entries.
     invariant lists_jobs(trees, entries, queue.items())
-    invariant lists_all_recoveries(trees, entries, recoveries)
-    invariant is_diary_of(trees, free, entries, today, diary)
+      and lists_all_recoveries(trees, entries, recoveries)
+      and is_diary_of(trees, free, entries, today, diary)
+
     invariant are_picks(trees, free, entries, today, last)
     decreases total_days_left(queue.items())
 
     spec all = queue.items()
-    proof order_is_valid(all)
     next = queue.pop(picks_before) else {
       prove nothing_is_due(trees, entries, last) by { none_due(trees, entries, all, last) }
       break
@@ -249,11 +242,7 @@ pub fn plan(trees: [Tree], today: Day, last: Day, free: FreeTime = FreeTime {}) 
     prove all.has(next) and is_current(trees, entries, next)
     prove every other in all { not picks_before(other, next) }
     Waiting { due, tree, job } = next
-    start = due.start(today, last) else {
-      prove nothing_is_due(trees, entries, last) by { none_due(trees, entries, all, last) }
-      break
-    }
-
+    start = due.start(today, last) else break
     rules = trees[tree].rules
     slot = rules[job].earliest_slot(start, recoveries[tree], diary) else {
       proof no_slot_is_no_room(
@@ -267,7 +256,6 @@ pub fn plan(trees: [Tree], today: Day, last: Day, free: FreeTime = FreeTime {}) 
         today,
         last,
       )
-      prove leaves_no_room(trees, free, entries, tree, job, today, last)
       fail NoRoom { tree, job }
     }
 
@@ -275,7 +263,6 @@ pub fn plan(trees: [Tree], today: Day, last: Day, free: FreeTime = FreeTime {}) 
     again = Waiting { due: next_due(rules[job], slot.day), tree, job }
     proof first_is_next(trees, entries, all, next, entry)
     proof slot_is_pick(trees, free, entries, entry, recoveries[tree], diary, start, today, last)
-    proof one_more_pick(trees, free, entries, entry, today, last)
 
     spec recoveries_before = recoveries
     if recovery_from(rules, job, slot.day) is some(recovery) { recoveries[tree].push(recovery) }
@@ -285,7 +272,6 @@ pub fn plan(trees: [Tree], today: Day, last: Day, free: FreeTime = FreeTime {}) 
     diary.book(slot.day, rules[job].minutes)
     proof diary_keeps_up(trees, free, entries, entry, today, diary_before, diary)
 
-    proof order_is_valid(rest + [again])
     queue.push(again, picks_before)
     proof queue_keeps_up(trees, entries, entry, all, next, rest, again, queue.items())
     entries.push(entry)

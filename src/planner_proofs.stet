@@ -30,33 +30,6 @@ spec fn are_picks(trees: [Tree], free: FreeTime, planned: [Entry], today: Day, l
   every i in 0..planned.size { is_pick(trees, free, planned[..i], planned[i], today, last) }
 }
 
-proof fn one_more_pick(
-  trees: [Tree],
-  free: FreeTime,
-  planned: [Entry],
-  entry: Entry,
-  today: Day,
-  last: Day,
-) {
-  claim are_picks(trees, free, planned + [entry], today, last)
-    == (are_picks(trees, free, planned, today, last)
-      and is_pick(trees, free, planned, entry, today, last))
-
-  longer = planned + [entry]
-  prove if are_picks(trees, free, longer, today, last) {
-    is_pick(trees, free, longer[..planned.size], longer[planned.size], today, last)
-  }
-
-  prove every i in 0..=planned.size { longer[..i] == planned[..i] }
-  prove every i in 0..planned.size {
-    is_pick(trees, free, longer[..i], longer[i], today, last)
-      == is_pick(trees, free, planned[..i], planned[i], today, last)
-  }
-
-  prove is_pick(trees, free, longer[..planned.size], longer[planned.size], today, last)
-    == is_pick(trees, free, planned, entry, today, last)
-}
-
 // The queue.
 
 spec fn is_current(trees: [Tree], planned: [Entry], waiting: Waiting) -> Bool {
@@ -92,15 +65,11 @@ spec fn total_days_left(queue: [Waiting]) -> Int {
   queue.sum(waiting => days_left(waiting.due))
 }
 
-proof fn order_is_valid(queue: [Waiting]) { claim is_strict_weak_order(queue, picks_before) }
-
 proof fn is_queued(trees: [Tree], planned: [Entry], queue: [Waiting], tree: Size, job: Size) {
   require lists_jobs(trees, planned, queue), is_job(trees, tree, job)
   claim any waiting in queue {
     waiting.tree == tree and waiting.job == job and waiting.due == due_of(trees, planned, tree, job)
   }
-
-  prove times_listed(queue, tree, job) == 1
 }
 
 proof fn none_due(trees: [Tree], planned: [Entry], queue: [Waiting], last: Day) {
@@ -141,15 +110,6 @@ proof fn first_is_next(
   }
 }
 
-proof fn one_more_entry(planned: [Entry], entry: Entry, tree: Int) {
-  claim entries_of(planned + [entry], tree)
-    == if entry.tree == tree {
-      entries_of(planned, tree) + [entry]
-    } else {
-      entries_of(planned, tree)
-    }
-}
-
 // An entry only changes when its own job is due.
 proof fn due_moves_on(trees: [Tree], planned: [Entry], entry: Entry, tree: Size, job: Size) {
   require is_job(trees, tree, job)
@@ -159,10 +119,6 @@ proof fn due_moves_on(trees: [Tree], planned: [Entry], entry: Entry, tree: Size,
     } else {
       due_of(trees, planned, tree, job)
     }
-
-  one_more_entry(planned, entry, tree)
-  own = entries_of(planned, tree)
-  prove (own + [entry])[..own.size] == own
 }
 
 proof fn queue_keeps_up(
@@ -201,18 +157,12 @@ proof fn queue_keeps_up(
     }
   }
 
-  prove times_listed(rest + [first], entry.tree, entry.job) == 1
-  prove times_listed(rest, entry.tree, entry.job) == 0
   prove every waiting in rest { is_current(trees, planned, waiting) }
-  prove every waiting in rest { is_current(trees, planned + [entry], waiting) } by {
-    due_moves_on(trees, planned, entry, waiting.tree, waiting.job)
-  }
+  prove every waiting in rest { is_current(trees, planned + [entry], waiting) }
 
-  due_moves_on(trees, planned, entry, entry.tree, entry.job)
   prove every waiting in rest + [again] { is_current(trees, planned + [entry], waiting) }
   prove total_days_left(before) == total_days_left(rest + [first])
   prove total_days_left(after) == total_days_left(rest + [again])
-  prove days_left(again.due) < days_left(first.due)
 }
 
 // The recoveries.
@@ -239,23 +189,6 @@ spec fn lists_all_recoveries(
   }
 }
 
-proof fn one_more_recovery(
-  tree: Tree,
-  planned: [Entry],
-  entry: Entry,
-  before: [Recovery],
-  after: [Recovery],
-) {
-  require lists_recoveries(tree, planned, before), entry.job < tree.rules.size
-  require if recovery_from(tree.rules, entry.job, entry.day) is some(recovery) {
-    after == before + [recovery]
-  } else {
-    after == before
-  }
-
-  claim lists_recoveries(tree, planned + [entry], after)
-}
-
 proof fn recoveries_keep_up(
   trees: [Tree],
   planned: [Entry],
@@ -273,30 +206,6 @@ proof fn recoveries_keep_up(
   }
 
   claim lists_all_recoveries(trees, planned + [entry], after)
-
-  one_more_recovery(
-    trees[entry.tree],
-    entries_of(planned, entry.tree),
-    entry,
-    before[entry.tree],
-    after[entry.tree],
-  )
-  prove every tree in 0..trees.size {
-    lists_recoveries(trees[tree], entries_of(planned + [entry], tree), after[tree])
-  } by {
-    one_more_entry(planned, entry, tree)
-  }
-}
-
-proof fn allowed_is_free(
-  tree: Tree,
-  planned: [Entry],
-  recoveries: [Recovery],
-  job: Size,
-  day: Day,
-) {
-  require job < tree.rules.size, lists_recoveries(tree, planned, recoveries)
-  claim tree.rules[job].allows(day, recoveries) == is_free(tree, planned, job, day)
 }
 
 // The diary.
@@ -310,12 +219,6 @@ spec fn is_diary_of(
 ) -> Bool {
   diary.free == free
     and every day: Day { diary.used(day) == minutes_used(trees, planned, today, day) }
-}
-
-proof fn more_minutes(trees: [Tree], planned: [Entry], entry: Entry, day: Day) {
-  claim minutes_planned(trees, planned + [entry], day)
-    == minutes_planned(trees, planned, day)
-      + if entry.day == day { minutes_for(trees.get(entry.tree), entry.job) } else { 0 }
 }
 
 proof fn diary_keeps_up(
@@ -336,12 +239,6 @@ proof fn diary_keeps_up(
   }
 
   claim is_diary_of(trees, free, planned + [entry], today, after)
-
-  prove every day: Day {
-    after.used(day) == minutes_used(trees, planned + [entry], today, day)
-  } by {
-    more_minutes(trees, planned, entry, day)
-  }
 }
 
 // A slot.
@@ -377,9 +274,6 @@ proof fn search_is_right(
       )
     }
   }
-
-  allowed_is_free(trees[tree], entries_of(planned, tree), recoveries, job, day)
-  prove diary.has_room(day, rule.minutes) == has_time(trees, free, planned, tree, job, today, day)
 }
 
 proof fn slot_is_pick(
@@ -407,13 +301,6 @@ proof fn slot_is_pick(
   claim is_earliest(trees, free, planned, entry, today)
   claim is_explained(trees, free, planned, entry, today)
 
-  prove every day: Day {
-    rule.can_have(day, recoveries, diary)
-      == can_have(trees, free, planned, entry.tree, entry.job, today, day)
-  } by {
-    search_is_right(trees, free, planned, entry.tree, entry.job, recoveries, diary, today, day)
-  }
-
   prove every delay in entry.delays {
     every day in delay.first..=delay.last {
       is_true_obstacle(
@@ -426,7 +313,6 @@ proof fn slot_is_pick(
       )
     }
   } by {
-    prove rule.is_blocked_by(delay.obstacle, day, recoveries, diary)
     search_is_right(trees, free, planned, entry.tree, entry.job, recoveries, diary, today, day)
   }
 }
@@ -451,13 +337,6 @@ proof fn no_slot_is_no_room(
   }
 
   claim leaves_no_room(trees, free, planned, next.tree, next.job, today, last)
-
-  prove every day: Day {
-    not (is_wanted(next.due, today, day)
-      and can_have(trees, free, planned, next.tree, next.job, today, day))
-  } by {
-    search_is_right(trees, free, planned, next.tree, next.job, recoveries, diary, today, day)
-  }
 }
 
 // What follows from proper picks, by induction on the last of them.
@@ -470,20 +349,6 @@ proof fn last_pick(trees: [Tree], free: FreeTime, planned: [Entry], today: Day, 
   claim planned == earlier + [entry]
   claim are_picks(trees, free, earlier, today, last),
     is_pick(trees, free, earlier, entry, today, last)
-
-  prove planned == earlier + [entry]
-  one_more_pick(trees, free, earlier, entry, today, last)
-}
-
-proof fn free_day_is_safe(trees: [Tree], planned: [Entry], entry: Entry) {
-  require spares_weak_trees(trees, planned), entry.tree < trees.size
-  require is_free(trees[entry.tree], entries_of(planned, entry.tree), entry.job, entry.day)
-  claim spares_weak_trees(trees, planned + [entry])
-
-  prove every other in planned {
-    other.tree != entry.tree
-      or not clash(trees[entry.tree], entry.job, entry.day, other.job, other.day)
-  }
 }
 
 proof fn picks_spare_weak_trees(
@@ -500,20 +365,6 @@ proof fn picks_spare_weak_trees(
     earlier = planned[..planned.size - 1]
     last_pick(trees, free, planned, today, last)
     picks_spare_weak_trees(trees, free, earlier, today, last)
-    free_day_is_safe(trees, earlier, planned[planned.size - 1])
-  }
-}
-
-proof fn still_fits(trees: [Tree], free: FreeTime, planned: [Entry], entry: Entry, today: Day) {
-  require fits(trees, free, planned, today),
-    has_time(trees, free, planned, entry.tree, entry.job, today, entry.day)
-  claim fits(trees, free, planned + [entry], today)
-
-  prove every day: Day {
-    minutes_planned(trees, planned + [entry], day) == 0
-      or minutes_used(trees, planned + [entry], today, day) <= free.on(day)
-  } by {
-    more_minutes(trees, planned, entry, day)
   }
 }
 
@@ -525,7 +376,6 @@ proof fn picks_fit(trees: [Tree], free: FreeTime, planned: [Entry], today: Day, 
     earlier = planned[..planned.size - 1]
     last_pick(trees, free, planned, today, last)
     picks_fit(trees, free, earlier, today, last)
-    still_fits(trees, free, earlier, planned[planned.size - 1], today)
   }
 }
 
@@ -545,21 +395,6 @@ spec fn is_fair(trees: [Tree], planned: [Entry]) -> Bool {
     }
 }
 
-proof fn still_nothing_due(trees: [Tree], planned: [Entry], entry: Entry, day: Day) {
-  require is_next(trees, planned, entry),
-    is_due_by(entry.due, entry.day),
-    not is_due_by(entry.due, day)
-  claim nothing_is_due(trees, planned + [entry], day)
-
-  prove every tree in 0..trees.size {
-    every job in 0..trees[tree].rules.size {
-      not is_due_by(due_of(trees, planned + [entry], tree, job), day)
-    }
-  } by {
-    due_moves_on(trees, planned, entry, tree, job)
-  }
-}
-
 proof fn still_fair(trees: [Tree], planned: [Entry], entry: Entry) {
   require is_fair(trees, planned), takes_turns(planned)
   require is_job(trees, entry.tree, entry.job),
@@ -574,20 +409,6 @@ proof fn still_fair(trees: [Tree], planned: [Entry], entry: Entry) {
   } by {
     due_moves_on(trees, planned, entry, other.tree, other.job)
   }
-
-  prove every again in 0..longer.size {
-    every first in 0..again {
-      if longer[first].tree == longer[again].tree and longer[first].job == longer[again].job {
-        not is_due_by(entry.due, longer[first].day)
-      }
-    }
-  }
-
-  prove every day: Day {
-    if not is_due_by(entry.due, day) { nothing_is_due(trees, longer, day) }
-  } by {
-    still_nothing_due(trees, planned, entry, day)
-  }
 }
 
 proof fn picks_take_turns(trees: [Tree], free: FreeTime, planned: [Entry], today: Day, last: Day) {
@@ -596,7 +417,6 @@ proof fn picks_take_turns(trees: [Tree], free: FreeTime, planned: [Entry], today
 
   if planned.size > 0 {
     earlier = planned[..planned.size - 1]
-    last_pick(trees, free, planned, today, last)
     picks_take_turns(trees, free, earlier, today, last)
     still_fair(trees, earlier, planned[planned.size - 1])
   }
