@@ -183,6 +183,15 @@ fn find_job(rules: [Rule], name: Str) -> Size? {
 
 // The minutes column is only read if there's a time.csv.
 fn rule_rows(text: Str, has_time: Bool) -> List<(Place, List<Text>)> {
+  claim if succeeds {
+    result
+      == if has_time {
+        rows("rules.csv", text, ["species", "job", "every", "season", "recovery", "minutes"])
+      } else {
+        rows("rules.csv", text, ["species", "job", "every", "season", "recovery"])
+      }
+  }
+
   if not has_time {
     return rows("rules.csv", text, ["species", "job", "every", "season", "recovery"])
   }

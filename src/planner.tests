@@ -1,4 +1,3 @@
-import arrays
 import ./days { Period }
 import ./free_time { Minutes, Override }
 import ./helpers { day, period, repot, rule, season }
@@ -185,7 +184,8 @@ data SampleTime { weekdays: [JobSize; 7], longest: free_time.Weekday, overrides:
 
 // One weekday has time for any job, since a rule that no weekday has time for is refused.
 fn sample_time(sample: SampleTime) -> FreeTime {
-  var free = FreeTime { weekdays: arrays.map(sample.weekdays, size => size.minutes) }
+  var free = FreeTime {}
+  for weekday, size in sample.weekdays { free.weekdays[weekday] = size.minutes }
   free.weekdays[sample.longest] += 90
   for other in sample.overrides {
     first = sample_today + other.ahead - 30
