@@ -350,7 +350,69 @@ fn read_history(text: Str, edit trees: Map<Text, Listed>, today: Day) {
 // The text of each file.
 pub data Contents { frost: Text, rules: Text, trees: Text, history: Text, time: Text? = none }
 
-// The trees are in the order that they're listed, each with its rules and history.
+// Returns the trees in the order that they're listed, each with its rules and history.
+fn read_whole_trees(contents: Contents, frosts: Frosts, free: FreeTime?, today: Day) -> List<Tree> {
+  // Every row of history.csv reaches the tree that it names, with its date and its job.
+  claim if succeeds {
+    every (_, cells) in rows("history.csv", contents.history, ["date", "tree", "job"]) {
+      any tree in result {
+        any work in tree.history { records(cells, tree.name, tree.rules, work) }
+      }
+    }
+  }
+
+  // No tree has any other history.
+  claim if succeeds
+      and rows("history.csv", contents.history, ["date", "tree", "job"]) returns found {
+    every tree in result {
+      every work in tree.history {
+        any (_, cells) in found { records(cells, tree.name, tree.rules, work) }
+      }
+    }
+  }
+
+  // No history is after today, or has a year that's more than 100 below today's.
+  claim if succeeds {
+    every tree in result { is_believable(tree.history, today) }
+  }
+
+  // Each row of trees.csv is a tree, and it has every rule that rules.csv gives its species.
+  claim if succeeds
+      and rows("trees.csv", contents.trees, ["tree", "species"]) returns tree_rows
+      and rule_rows(contents.rules, free is not none) returns listed_rules {
+    result.size == tree_rows.size and every i, tree in result {
+      tree_rows[i].1 is [name, species]
+        and tree.name == name
+        and has_rules(tree.rules, unicode.name_key(species), listed_rules)
+    }
+  }
+
+  // A job that's recognized as repotting or heavy pruning has a recovery time.
+  claim if succeeds {
+    every tree in result { has_needed_recoveries(tree.rules) }
+  }
+
+  // A name means just one tree.
+  claim if succeeds {
+    every i in 0..result.size {
+      every k in 0..i { not is_same_name(result[k].name, result[i].name) }
+    }
+  }
+
+  var trees = read_trees(contents.trees, read_rules(contents.rules, frosts, free))
+  read_history(contents.history, edit trees, today)
+  all = trees.map((_, tree) => Tree { name: tree.name, rules: tree.rules, history: tree.history })
+  spec listed = trees.entry_list()
+  prove all.size == listed.size
+  prove every i in 0..all.size {
+    all[i].name == listed[i].value.name
+      and all[i].rules == listed[i].value.rules
+      and all[i].history == listed[i].value.history
+  }
+
+  all
+}
+
 pub data Collection { trees: List<Tree>, free: FreeTime? }
 
 pub fn read_collection(contents: Contents, today: Day) -> Collection {
@@ -363,65 +425,11 @@ pub fn read_collection(contents: Contents, today: Day) -> Collection {
     }
   }
 
-  // Every row of history.csv reaches the tree that it names, with its date and its job.
   claim if succeeds {
-    every (_, cells) in rows("history.csv", contents.history, ["date", "tree", "job"]) {
-      any tree in result.trees {
-        any work in tree.history { records(cells, tree.name, tree.rules, work) }
-      }
-    }
-  }
-
-  // No tree has any other history.
-  claim if succeeds
-      and rows("history.csv", contents.history, ["date", "tree", "job"]) returns found {
-    every tree in result.trees {
-      every work in tree.history {
-        any (_, cells) in found { records(cells, tree.name, tree.rules, work) }
-      }
-    }
-  }
-
-  // No history is after today, or has a year that's more than 100 below today's.
-  claim if succeeds {
-    every tree in result.trees { is_believable(tree.history, today) }
-  }
-
-  // Each row of trees.csv is a tree, and it has every rule that rules.csv gives its species.
-  claim if succeeds
-      and rows("trees.csv", contents.trees, ["tree", "species"]) returns tree_rows
-      and rule_rows(contents.rules, contents.time is not none) returns listed_rules {
-    result.trees.size == tree_rows.size and every i, tree in result.trees {
-      tree_rows[i].1 is [name, species]
-        and tree.name == name
-        and has_rules(tree.rules, unicode.name_key(species), listed_rules)
-    }
-  }
-
-  // A job that's recognized as repotting or heavy pruning has a recovery time.
-  claim if succeeds {
-    every tree in result.trees { has_needed_recoveries(tree.rules) }
-  }
-
-  // A name means just one tree.
-  claim if succeeds {
-    every i in 0..result.trees.size {
-      every k in 0..i { not is_same_name(result.trees[k].name, result.trees[i].name) }
-    }
+    result.trees == read_whole_trees(contents, read_frosts(contents.frost), result.free, today)
   }
 
   frosts = read_frosts(contents.frost)
   free = contents.time.map(text => read_free_time(text))
-  var trees = read_trees(contents.trees, read_rules(contents.rules, frosts, free))
-  read_history(contents.history, edit trees, today)
-  all = trees.map((_, tree) => Tree { name: tree.name, rules: tree.rules, history: tree.history })
-  spec listed = trees.entry_list()
-  prove all.size == listed.size
-  prove every i in 0..all.size {
-    all[i].name == listed[i].value.name
-      and all[i].rules == listed[i].value.rules
-      and all[i].history == listed[i].value.history
-  }
-
-  Collection { trees: all, free }
+  Collection { trees: read_whole_trees(contents, frosts, free, today), free }
 }
