@@ -1,12 +1,10 @@
 # Notes
 
 ## Open questions
-- "However little time I have, every job that's due gets a date." What if time.csv leaves a job no
-  day before the year 10000, as `2027-01-01 to 9999-12-31,0` does? A date would break rule 8, so the
-  files are refused with exit code 1, naming the tree and the job, as when recoveries leave no day.
-- Should a yearly job fall due more than 28 days early, to reach a free day? If its interval ends
-  almost 28 days after its season, it falls due on one of the season's last few days. If none of
-  those has time, it still loses a year. It's left so, since the ticket says that the 28 days stand.
+- A skipped job "takes none of my time, and doesn't hold up the tree's other jobs". Is that meant of
+  work that was already done, too? It's taken to be about planning only, as rules 1 and 8 need. So a
+  heavy prune that's in history.csv holds up a repot until the tree has recovered, and is named in
+  that repot's explanation. If it was done today, it uses today's minutes.
 
 ## Rules that must always hold
 1. No tree is given a stressful job while it's recovering from another, whether that one was done or
@@ -15,13 +13,17 @@
 3. A job that has to wait gets the earliest suitable day that's clear and has enough minutes left,
    even in a later year.
 4. No job disappears. Each one that falls due in the calendar's period is printed with a date,
-   however little time I have, and no job can crowd another out for good.
+   however little time I have, and no job can crowd another out for good. A job that a tree skips
+   doesn't fall due. Files that leave a job no day before the year 10000 are refused.
 5. Every postponement is explained, and every reason that's given is true.
 6. A mistake in my files is reported, and never skipped, since a skipped line could hide a recovery.
 7. A job only falls due before its interval is up as README.md describes: in its season, and never by
    more than 28 days. Rule 1 holds for it all the same.
 8. No day is given more work than I have time for. All trees share a day's minutes, and what I've
    already done today counts.
+9. A job is never planned for a tree that skips it.
+10. A mistyped name in `skip` is always reported.
+11. If nothing is skipped, the `skip` column changes no answer.
 
 ## Other rules
 - A recovery starts on the day of the job. After one week's recovery from a Monday, the next Monday
@@ -30,6 +32,9 @@
 - A month after January 31 is February's last day, and a year after February 29 is February 28.
 - An overdue job is planned once, however many times it was missed. One that has never been done is
   wanted from today.
+- A yearly job that falls due on its season's last few days loses a year if none of them has time,
+  since it can't fall due more than 28 days early.
+- Files that leave a job no day before the year 10000 get exit code 1, naming the tree and the job.
 - A job that would follow one that's dated after the calendar's end isn't listed.
 - A day's reason is the first that applied when the job picked its day. A recovery from a job that
   picked later doesn't replace "not enough free time".
@@ -45,9 +50,11 @@
   unreadable, and not absent.
 - A time.csv with only a header gives no free time at all.
 - A date can be listed twice in time.csv, and a range can be one day long.
-- A rule that's too long for every weekday is refused even if no tree has its species, or a date has
-  enough time for it.
-- A column that's needed can't be repeated. Other columns can share a name.
+- A rule that's too long for every weekday is refused even if no tree has its species, every tree
+  skips it, or a date has enough time for it.
+- A column that's needed can't be repeated, and nor can `skip` in trees.csv. Other columns can share a
+  name.
+- Only a semicolon separates the names in `skip`. A comma or a line break between two doesn't.
 - Two trees can't share a name, and a species can't have two rules for one job.
 - A job has to have a recovery time if its name has "repot" anywhere, or has "prun" with "heavy" or
   "heavi". Only letters count, but a "repot" that's split has to begin a word: "spring re-pot" is
