@@ -16,15 +16,18 @@ type Place { file: Text, line: Int }
 
 fn Place.mistake(self, message: Str) -> Mistake { Mistake { file: @file, line: @line, message } }
 
-// Only a column that's needed has to have a name of its own.
-fn find_column(place: Place, header: [Text], column: Str) -> Size {
+// Only a column that's read has to have a name of its own.
+fn find_column(place: Place, header: [Text], column: Str, is_optional: Bool) -> Size? {
   claim if succeeds {
-    result < header.size
-      and every i, name in header { (unicode.name_key(name) == column) == (i == result) }
+    (if result is some(at) { at < header.size } else { is_optional })
+      and every i, name in header { (unicode.name_key(name) == column) == (result == i) }
   }
 
-  position = header.find_where(name => unicode.name_key(name) == column)
-    else fail place.mistake("there's no \"{column}\" column")
+  position = header.find_where(name => unicode.name_key(name) == column) else {
+    if is_optional { return none }
+    fail place.mistake("there's no \"{column}\" column")
+  }
+
   if header[position + 1..].any(name => unicode.name_key(name) == column) {
     fail place.mistake("two columns have the same name")
   }
@@ -33,17 +36,19 @@ fn find_column(place: Place, header: [Text], column: Str) -> Size {
 }
 
 // Returns each row's place and its trimmed cells, in the order of `columns`. Other columns are the
-// grower's own notes.
-fn rows(file: Str, text: Str, columns: [Str]) -> List<(Place, List<Text>)> {
+// grower's own notes. Those of `columns` that are `optional` can be left out, and are then blank.
+fn rows(file: Str, text: Str, columns: [Str], optional: [Str] = []) -> List<(Place, List<Text>)> {
   // No row is skipped or made up, and each cell is from the right column.
-  claim if succeeds and csv.rows(text, ',') returns sheet { has_rows(result, sheet, columns) }
+  claim if succeeds and csv.rows(text, ',') returns sheet {
+    has_rows(result, sheet, columns, optional)
+  }
 
   {
     var reader = csv.reader(text, ',')
     spec whole = csv.table_of(csv.without_bom(text, true), ',')
     header: List<Text> = if reader.next() { reader.row } else { [] }
     top = Place { file, line: reader.line }
-    positions = columns.map(column => find_column(top, header, column))
+    positions = columns.map(column => find_column(top, header, column, optional.has(column)))
 
     var found = List<(Place, List<Text>)>()
     spec var seen = min(whole.size, 1)
@@ -51,7 +56,9 @@ fn rows(file: Str, text: Str, columns: [Str]) -> List<(Place, List<Text>)> {
       invariant reader.separator_byte() == ',' and not reader.is_exact()
       invariant min(whole.size, 1) <= seen <= whole.size
       invariant csv.table_of(reader.remaining(), ',') == whole[seen..]
-      invariant if csv.rows(text, ',') returns sheet { has_rows(found, sheet[..seen], columns) }
+      invariant if csv.rows(text, ',') returns sheet {
+        has_rows(found, sheet[..seen], columns, optional)
+      }
 
       prove if csv.rows(text, ',') returns sheet {
         sheet[0] == header and sheet[seen] == reader.row
@@ -64,7 +71,11 @@ fn rows(file: Str, text: Str, columns: [Str]) -> List<(Place, List<Text>)> {
       }
 
       if reader.row.all(cell => cell.is_blank()) { continue }
-      found.push((place, positions.map(position => Text(unicode.trim(reader.row[position])))))
+      cells = positions.map(position => {
+        if position is some(at) { Text(unicode.trim(reader.row[at])) } else { "" }
+      })
+
+      found.push((place, cells))
     }
 
     found

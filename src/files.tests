@@ -243,6 +243,20 @@ test "other columns are ignored, even if they share a name" {
   expect rows("history.csv", text, ["job"]).map(((_, cells)) => cells[0]) == ["feed"]
 }
 
+fn tree_and_pot(text: Str) -> List<Text> {
+  rows("trees.csv", text, ["tree", "pot"], optional: ["pot"])[0].1
+}
+
+test "an optional column is blank if it's left out, and can't be repeated" {
+  expect tree_and_pot(" Pot,tree\n oval ,Ken") == ["Ken", "oval"]
+  expect tree_and_pot("notes,tree\noval,Ken") == ["Ken", ""]
+  expect tree_and_pot("pot\noval") fails Mistake { message: "there's no \"tree\" column", .. }
+  expect tree_and_pot("pot,tree,POT\n,Ken,") fails Mistake {
+    message: "two columns have the same name",
+    ..,
+  }
+}
+
 test "a mistake in the header is reported on the header's line" {
   expect rows("history.csv", "\n\ndate,tree\n", ["job"]) fails Mistake { line: 3, .. }
 }

@@ -3,12 +3,22 @@ part of files
 
 spec fn is_same_name(a: Str, b: Str) -> Bool { unicode.name_key(a) == unicode.name_key(b) }
 
-// Says whether `cells` has what `row` has under each of these headings.
-spec fn has_columns(cells: [Text], row: [Text], header: [Text], columns: [Str]) -> Bool {
+// Says whether `cells` has what `row` has under each of these headings, and a blank for an
+// optional one that the header doesn't have.
+spec fn has_columns(
+  cells: [Text],
+  row: [Text],
+  header: [Text],
+  columns: [Str],
+  optional: [Str],
+) -> Bool {
   cells.size == columns.size and every i in 0..columns.size {
-    any at in 0..min(header.size, row.size) {
+    (any at in 0..min(header.size, row.size) {
       unicode.name_key(header[at]) == columns[i] and cells[i] == unicode.trim(row[at])
-    }
+    })
+      or (optional.has(columns[i])
+        and cells[i] == ""
+        and every name in header { unicode.name_key(name) != columns[i] })
   }
 }
 
@@ -17,13 +27,18 @@ spec fn is_blank_row(row: [Text]) -> Bool {
 }
 
 // Says whether `found` has each row below the header that isn't blank, and no other.
-spec fn has_rows(found: [(Place, List<Text>)], sheet: [List<Text>], columns: [Str]) -> Bool {
+spec fn has_rows(
+  found: [(Place, List<Text>)],
+  sheet: [List<Text>],
+  columns: [Str],
+  optional: [Str],
+) -> Bool {
   (every i in 1..sheet.size {
     is_blank_row(sheet[i])
-      or any (_, cells) in found { has_columns(cells, sheet[i], sheet[0], columns) }
+      or any (_, cells) in found { has_columns(cells, sheet[i], sheet[0], columns, optional) }
   })
     and every (_, cells) in found {
-      any i in 1..sheet.size { has_columns(cells, sheet[i], sheet[0], columns) }
+      any i in 1..sheet.size { has_columns(cells, sheet[i], sheet[0], columns, optional) }
     }
 }
 
