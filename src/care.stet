@@ -5,7 +5,7 @@ import ./seasons { Season, SeasonDay }
 
 pub data Rule {
   name: Text,
-  interval: Period?,  // This is none for a job that's recorded but never planned.
+  interval: Period?,  // This is none for a job that's never planned: as needed, or skipped.
   seasons: List<Season>,
   recovery: Period?,     // A job is stressful if it has one.
   minutes: Minutes = 0,  // Without time.csv, no job needs any time.

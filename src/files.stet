@@ -276,6 +276,25 @@ fn read_rules(text: Str, frosts: Frosts, free: FreeTime? = none) -> Map<Text, Li
   by_species
 }
 
+fn tree_rows(text: Str) -> List<(Place, List<Text>)> {
+  rows("trees.csv", text, ["tree", "species", "skip"], optional: ["skip"])
+}
+
+// Returns the rules for a tree that has this `skip` cell. A skipped job only loses its interval, so
+// it's never planned, but work that was done still has its recovery and its minutes.
+fn apply_skip(place: Place, species: Str, take rules: List<Rule>, skip: Str) -> List<Rule> {
+  for part in skip.split(';') {
+    name = unicode.trim(part)
+    if name.is_empty() { continue }
+    job = find_job(rules, name) else fail place.mistake(
+      "skip has \"{name}\", and rules.csv has no such rule for \"{species}\""
+    )
+    rules[job].interval = none
+  }
+
+  rules
+}
+
 // A tree whose history is still being read.
 type Listed { name: Text, rules: List<Rule>, history: List<Work> = [] }
 
@@ -285,18 +304,16 @@ fn read_trees(text: Str, by_species: Map<Text, List<Rule>>) -> Map<Text, Listed>
     is_keyed_by_name(result) and every _, tree in result { tree.history.is_empty() }
   }
 
-  claim if succeeds {
-    has_trees(result, rows("trees.csv", text, ["tree", "species"]), by_species)
-  }
+  claim if succeeds { has_trees(result, tree_rows(text), by_species) }
 
   var trees = Map<Text, Listed>()
-  found = rows("trees.csv", text, ["tree", "species"])
+  found = tree_rows(text)
   check_quotes("trees.csv", text, "species", cell => by_species.has(unicode.name_key(cell)))
   for _at, (place, cells) in found {
     // Each row so far is a tree, in order.
     invariant has_trees(trees, found[.._at], by_species)
 
-    [name, species] = cells else panic("there's a cell per column")
+    [name, species, skip] = cells else panic("there's a cell per column")
     if name.is_empty() { fail place.mistake("a tree needs a name") }
     key = unicode.name_key(name)
     if trees.has(key) {
@@ -305,7 +322,7 @@ fn read_trees(text: Str, by_species: Map<Text, List<Rule>>) -> Map<Text, Listed>
 
     rules = by_species.get(unicode.name_key(species))
       else fail place.mistake("rules.csv has no rules for \"{species}\"")
-    trees[key] = Listed { name, rules }
+    trees[key] = Listed { name, rules: apply_skip(place, species, rules, skip) }
   }
 
   trees
@@ -389,10 +406,10 @@ fn read_whole_trees(contents: Contents, frosts: Frosts, free: FreeTime?, today: 
 
   // Each row of trees.csv is a tree, and it has every rule that rules.csv gives its species.
   claim if succeeds
-      and rows("trees.csv", contents.trees, ["tree", "species"]) returns tree_rows
+      and tree_rows(contents.trees) returns listed_trees
       and rule_rows(contents.rules, free is not none) returns listed_rules {
-    result.size == tree_rows.size and every i, tree in result {
-      tree_rows[i].1 is [name, species]
+    result.size == listed_trees.size and every i, tree in result {
+      listed_trees[i].1 is [name, species, _]
         and tree.name == name
         and has_rules(tree.rules, unicode.name_key(species), listed_rules)
     }

@@ -134,7 +134,12 @@ test always_weakens {
   "report"                => false
 }
 
-fn collection(trees: Str, history: Str, today: Str = "2027-01-06") -> List<Tree> {
+fn collection(
+  trees: Str,
+  history: Str,
+  today: Str = "2027-01-06",
+  columns: Str = "tree,species",
+) -> List<Tree> {
   contents = Contents {
     frost: "spring,fall\nApril 15,October 20",
     rules: rules_header + """
@@ -142,7 +147,7 @@ fn collection(trees: Str, history: Str, today: Str = "2027-01-06") -> List<Tree>
       maple,repot,2 years,spring - 4 weeks to spring + 1 week,6 weeks
       pine,repot,2 years,spring - 4 weeks to spring + 1 week,6 weeks
       """,
-    trees: "tree,species\n{trees}",
+    trees: "{columns}\n{trees}",
     history: "date,tree,job\n{history}",
   }
 
@@ -174,6 +179,30 @@ test "a mistake in a tree is reported with its line" {
     file: "trees.csv",
     line: 3,
     message: bad.message,
+  }
+}
+
+fn skipping(cell: Str) -> List<Tree> {
+  collection("Ken,pine,{cell}\nTwin,pine,", "", columns: "tree,species,skip")
+}
+
+test "a tree skips a job however its name is spaced, capitalized or repeated" {
+  trees = skipping(
+    each("repot", " REPOT ", ";repot;;Repot;", "\u{a0};\trepot\u{a0}; ", "\"repot;\r\nrepot\"")
+  )
+  expect trees.map(tree => copy tree.rules) == [[Rule { ..repot(), interval: none }], [repot()]]
+}
+
+test "a skip cell that has no names skips nothing" {
+  expect skipping(each("", " ", ";", " ; \u{a0};")) == collection("Ken,pine\nTwin,pine", "")
+}
+
+test "a name in skip that the species has no rule for is reported, wherever it is in the cell" {
+  name = each("repto", "re pot", "wire", "repot, repot", "repot\nrepot", "none")
+  expect skipping("\"{each("", "repot; ", ";;")}{name}{each("", " ;repot")}\"") fails Mistake {
+    file: "trees.csv",
+    line: 2,
+    message: "skip has \"{name}\", and rules.csv has no such rule for \"pine\"",
   }
 }
 

@@ -117,7 +117,7 @@ spec fn has_trees(
   by_species: Map<Text, List<Rule>>,
 ) -> Bool {
   trees.size == found.size and every i, entry in trees.entry_list() {
-    found[i].1 is [name, species]
+    found[i].1 is [name, species, _]
       and entry.value.name == name
       and by_species.get(unicode.name_key(species)) == entry.value.rules
   }

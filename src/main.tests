@@ -83,6 +83,7 @@ test "a missing file or a wrong option exits with 2" with scenarios {
 // The rows of a grower's files, whose frosts are April 15 and October 20.
 data Garden {
   rule_rows: Text,
+  tree_columns: Text = "tree,species",
   tree_rows: Text,
   history_rows: Text,
   time_rows: Text? = none,  // With these, the rules have a minutes column.
@@ -95,7 +96,7 @@ fn Garden.expect_result(self, expected: CommandResult) {
     minutes = if @time_rows is none { "" } else { ",minutes" }
     write_file("example/rules.csv", "species,job,every,season,recovery{minutes}\n{@rule_rows}\n")
     if @time_rows is some(rows) { write_file("example/time.csv", "when,minutes\n{rows}\n") }
-    write_file("example/trees.csv", "tree,species\n{@tree_rows}\n")
+    write_file("example/trees.csv", "{@tree_columns}\n{@tree_rows}\n")
     write_file("example/history.csv", "date,tree,job\n{@history_rows}\n")
     expect run_command("example {@options}") == expected
   })
@@ -604,6 +605,251 @@ test "a time.csv that can't be read exits with 2" with scenarios {
     write_file("example/{path}", damaged)
     expect run_command("example --today 2027-01-06") == refusal(2, "example/time.csv: {reason}")
   })
+}
+
+test "a skipped job doesn't hold up its tree's other jobs, and other trees keep it" with scenarios {
+  garden = Garden {
+    rule_rows: """
+      maple,repot,2 years,spring - 28 days to spring + 7 days,8 weeks
+      maple,heavy prune,3 years,spring - 42 days to spring,4 months
+      """,
+    tree_columns: "tree,species,skip",
+    tree_rows: """
+      Old Red,maple,heavy prune
+      Twin,maple,
+      """,
+    history_rows: """
+      2024-03-10,Old Red,heavy prune
+      2025-03-25,Old Red,repot
+      2024-03-10,Twin,heavy prune
+      2025-03-25,Twin,repot
+      """,
+  }
+
+  garden.expect_calendar("""
+    Bonsai calendar, 2027-01-06 to 2028-01-05
+
+    Date        Tree     Job          Recovering through  Note
+    2027-03-10  Twin     heavy prune  2027-07-09
+    2027-03-25  Old Red  repot        2027-05-19
+
+    Due by 2028-01-05, but has to wait until later
+
+    Date        Tree  Job    Recovering through  Note
+    2028-03-18  Twin  repot  2028-05-12          postponed, see below
+
+    Postponed for recovery
+
+    Twin: repot, due 2027-03-25, moves to 2028-03-18
+      2027-03-25 to 2027-04-22: recovering through 2027-07-09 from the heavy prune planned for 2027-03-10
+      2027-04-23 to 2028-03-17: out of season
+
+    """)
+}
+
+test "another tree can use the minutes that a skipped job frees" with scenarios {
+  garden = Garden {
+    rule_rows: """
+      maple,repot,2 years,spring - 28 days to spring + 7 days,8 weeks,60
+      maple,heavy prune,3 years,spring - 42 days to spring,4 months,90
+      """,
+    tree_columns: "tree,species,skip",
+    tree_rows: """
+      Old Red,maple,heavy prune
+      Twin,maple,
+      """,
+    history_rows: """
+      2025-04-10,Old Red,repot
+      2026-03-28,Twin,repot
+      """,
+    time_rows: "Saturday,90",
+  }
+
+  garden.expect_calendar("""
+    Bonsai calendar, 2027-01-06 to 2028-01-05
+
+    Date        Tree     Job          Recovering through  Note
+    2027-03-06  Twin     heavy prune  2027-07-05          not done before, waits for free time
+    2027-03-20  Old Red  repot        2027-05-14          due 2027-03-18, waits for free time
+
+    """)
+}
+
+test "spaces, capitals, repeats, spare semicolons and as-needed jobs are fine in skip"
+    with scenarios {
+  garden = Garden {
+    rule_rows: """
+      maple,repot,2 years,spring - 28 days to spring + 7 days,8 weeks
+      maple,heavy prune,3 years,spring - 42 days to spring,4 months
+      maple,wire,1 years,fall to spring - 28 days,none
+      maple,defoliate,as needed,,6 weeks
+      """,
+    tree_columns: "Skip,tree,species",
+    tree_rows: """
+      ;  Heavy Prune ;WIRE;;defoliate; wire;,Old Red,maple
+       ; ,Twin,maple
+      """,
+    history_rows: """
+      2024-03-10,Old Red,heavy prune
+      2025-03-25,Old Red,repot
+      2026-11-02,Old Red,wire
+      2026-03-28,Twin,repot
+      2025-03-10,Twin,heavy prune
+      2026-11-02,Twin,wire
+      """,
+  }
+
+  garden.expect_calendar("""
+    Bonsai calendar, 2027-01-06 to 2028-01-05
+
+    Date        Tree     Job    Recovering through  Note
+    2027-03-25  Old Red  repot  2027-05-19
+    2027-11-02  Twin     wire
+
+    """)
+}
+
+test "a tree can skip all its jobs" with scenarios {
+  garden = Garden {
+    rule_rows: """
+      maple,repot,2 years,spring - 28 days to spring + 7 days,8 weeks
+      maple,heavy prune,3 years,spring - 42 days to spring,4 months
+      """,
+    tree_columns: "tree,species,skip",
+    tree_rows: "Old Red,maple,repot; heavy prune",
+    history_rows: "2020-03-25,Old Red,repot",
+  }
+
+  garden.expect_calendar("""
+    Bonsai calendar, 2027-01-06 to 2028-01-05
+
+    Nothing to do.
+
+    """)
+}
+
+test "a skipped job has no row in the second table either" with scenarios {
+  garden = Garden {
+    rule_rows: """
+      maple,repot,2 years,spring - 28 days to spring + 7 days,8 weeks
+      maple,wire,1 years,fall to spring - 28 days,none
+      """,
+    tree_columns: "tree,species,skip",
+    tree_rows: """
+      Old Red,maple,repot
+      Twin,maple,wire
+      """,
+    history_rows: """
+      2024-03-25,Old Red,repot
+      2026-11-02,Old Red,wire
+      2024-03-25,Twin,repot
+      2026-11-02,Twin,wire
+      """,
+    options: "--today 2027-06-01 --months 6",
+  }
+
+  garden.expect_calendar("""
+    Bonsai calendar, 2027-06-01 to 2027-11-30
+
+    Date        Tree     Job   Recovering through  Note
+    2027-11-02  Old Red  wire
+
+    Due by 2027-11-30, but has to wait until later
+
+    Date        Tree  Job    Recovering through  Note
+    2028-03-18  Twin  repot  2028-05-12          overdue since 2026-03-25, waits for its season
+
+    """)
+}
+
+test "a skipped job that only another species has is refused" with scenarios {
+  garden = Garden {
+    rule_rows: """
+      maple,repot,2 years,spring - 28 days to spring + 7 days,8 weeks
+      maple,heavy prune,3 years,spring - 42 days to spring,4 months
+      juniper,wire,1 years,fall to spring - 28 days,none
+      """,
+    tree_columns: "tree,species,skip",
+    tree_rows: """
+      Cascade,juniper,wire
+      Old Red,maple,heavy prune; wire
+      """,
+    history_rows: "",
+  }
+
+  garden.expect_result(
+    refusal(1, "trees.csv, line 3: skip has \"wire\", and rules.csv has no such rule for \"maple\"")
+  )
+}
+
+test "two skip columns are refused" with scenarios {
+  garden = Garden {
+    rule_rows: """
+      maple,repot,2 years,spring - 28 days to spring + 7 days,8 weeks
+      maple,heavy prune,3 years,spring - 42 days to spring,4 months
+      """,
+    tree_columns: "tree,species,skip,Skip",
+    tree_rows: "Old Red,maple,repot,heavy prune",
+    history_rows: "",
+  }
+
+  garden.expect_result(refusal(1, "trees.csv, line 1: two columns have the same name"))
+}
+
+test "work that was done keeps its recovery and today's minutes, though it's now skipped"
+    with scenarios {
+  garden = Garden {
+    rule_rows: """
+      maple,repot,2 years,all year,8 weeks,30
+      maple,heavy prune,3 years,all year,4 months,90
+      maple,wire,1 year,all year,none,30
+      """,
+    tree_columns: "tree,species,skip",
+    tree_rows: "Old Red,maple,heavy prune",
+    history_rows: "2027-01-09,Old Red,heavy prune",
+    time_rows: "Saturday,90",
+    options: "--today 2027-01-09",
+  }
+
+  garden.expect_calendar("""
+    Bonsai calendar, 2027-01-09 to 2028-01-08
+
+    Date        Tree     Job    Recovering through  Note
+    2027-01-16  Old Red  wire                       not done before, waits for free time
+    2027-05-15  Old Red  repot  2027-07-09          postponed, see below
+
+    Postponed for recovery
+
+    Old Red: repot, not done before, moves to 2027-05-15
+      2027-01-09 to 2027-05-08: recovering through 2027-05-08 from the heavy prune done on 2027-01-09
+      2027-05-09 to 2027-05-14: not enough free time
+
+    """)
+}
+
+test "a rule is checked even if every tree skips it" with scenarios {
+  garden = Garden {
+    rule_rows: "maple,wire,1 year,all year,none,121",
+    tree_columns: "tree,species,skip",
+    tree_rows: "Old Red,maple,wire",
+    history_rows: "",
+    time_rows: "Saturday,120",
+  }
+
+  message = "\"wire\" takes 121 minutes, and time.csv has no weekday with that much time"
+  garden.expect_result(refusal(1, "rules.csv, line 2: {message}"))
+}
+
+test "a job with a semicolon in its name can't be skipped" with scenarios {
+  garden = Garden {
+    rule_rows: "maple,wire; bend,1 year,all year,none",
+    tree_columns: "tree,species,skip",
+    tree_rows: "Old Red,maple,wire; bend",
+    history_rows: "",
+  }
+
+  message = "skip has \"wire\", and rules.csv has no such rule for \"maple\""
+  garden.expect_result(refusal(1, "trees.csv, line 2: {message}"))
 }
 
 // The example's rules, for a grower who has this time.csv.
