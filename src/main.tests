@@ -874,6 +874,14 @@ const weekends: [u8] = """
 
   """
 
+const skip_trees: [u8] = """
+  tree,species,skip
+  Old Red,Japanese maple,heavy prune; feed
+  Twin,Japanese maple,
+  Cascade,Juniper,Wire;trunk bend;
+
+  """
+
 table Part    | file: Str     | original: [u8] | has_time: Bool {
   frost       | "frost.csv"   | frost          | false
   rules       | "rules.csv"   | rules          | false
@@ -881,6 +889,7 @@ table Part    | file: Str     | original: [u8] | has_time: Bool {
   history     | "history.csv" | history        | false
   timed_rules | "rules.csv"   | timed_rules    | true
   weekends    | "time.csv"    | weekends       | true
+  skip_trees  | "trees.csv"   | skip_trees     | false
 }
 
 // Replaces one byte, or with none, cuts the file off there.
@@ -894,6 +903,7 @@ fn example_with(part: Part, text: Str) -> files.Contents {
   texts =
     Part.all.map(other => if other == part { Text(text) } else { other.original.utf8_lossy() })
   plain = files.Contents { frost: texts[0], rules: texts[1], trees: texts[2], history: texts[3] }
+  if part is :skip_trees { return files.Contents { ..plain, trees: text } }
   if part.has_time { files.Contents { ..plain, rules: texts[4], time: texts[5] } } else { plain }
 }
 
@@ -989,6 +999,23 @@ test "a note of several lines changes nothing, in any column of any file" {
   }
 }
 
+test "a skip column that skips nothing changes nothing, wherever it is" {
+  cell = each("", " ; ")
+  text = Part.trees.with_column(each(0..=2), [(0, "Skip"), (1, cell), (2, cell)])
+  today = day("2027-01-06")
+  expect files.read_collection(example_with(:trees, text), today)
+    == files.read_collection(example_with(:trees, trees.utf8_lossy()), today)
+}
+
+test "a ditto mark in the skip column doesn't hide a tree" {
+  text = Part.trees.with_column(each(0..=2), [(0, "skip"), (1, `"`), (2, `"`)])
+  expect files.read_collection(example_with(:trees, text), day("2027-01-06")) fails files.Mistake {
+    file: "trees.csv",
+    line: 2,
+    ..,
+  }
+}
+
 // Adds a column on each side, and some blank lines above the header.
 fn Part.between_columns(self, left: Str, right: Str, blank_lines: Size) -> Text {
   lines = @original.utf8_lossy().lines()
@@ -1022,6 +1049,7 @@ test "a needed column that's missing or repeated is refused on the header's line
         "there's no \"{column}\" column",
       ),
     ] {
+      if column == "skip" and message.starts_with("there's no") { continue }  // It isn't needed.
       expect files.read_collection(
         example_with(part, text),
         day("2027-01-06"),

@@ -94,7 +94,10 @@ pub fn read(contents: Contents, today: Day) -> Collection? {
 
   log = try sheet(contents.history, ["date", "tree", "job"])
   var trees = List<Tree>()
-  for row in try sheet(contents.trees, ["tree", "species"]) {
+  var tree_columns: List<Str> = ["tree", "species"]
+  heading = try contents.trees.lines().first_where(line => not line.is_empty())
+  if heading.split(',').any(name => name_key(name) == "skip") { tree_columns.push("skip") }
+  for row in try sheet(contents.trees, tree_columns) {
     key = name_key(row["tree"])
     own = rules.filter_map((names, rule) => if names.0 == name_key(row["species"]) {
       some(copy rule)
@@ -112,7 +115,16 @@ pub fn read(contents: Contents, today: Day) -> Collection? {
 
     if history.any(work => work.day > today) { return none }
     if history.any(work => days.date(work.day).year + 100 < days.date(today).year) { return none }
-    trees.push(Tree { name: row["tree"], rules: own, history })
+
+    skipped = (row.get("skip") else "").split(';').map(name => name_key(name))
+    jobs = own.map(rule => name_key(rule.name))
+    if skipped.any(name => name != "" and not jobs.has(name)) { return none }
+    kept = own.map(rule => Rule {
+      ..rule,
+      interval: if skipped.has(name_key(rule.name)) { none } else { rule.interval },
+    })
+
+    trees.push(Tree { name: row["tree"], rules: kept, history })
   }
 
   if trees.sum(tree => tree.history.size) == log.size { Collection { trees, free } } else { none }
