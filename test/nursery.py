@@ -95,7 +95,18 @@ def rule_line(number, job, rule):
     return f"species {number},{job},{every},{rule.season},{recovery},{rule.minutes}"
 
 
-def write_nursery(size, frosts, minutes=None):
+def write_skips(rules):
+    """Adds a skip column to trees.csv. Returns each tree's rules, where a skipped job is never due."""
+    skips = {tree: rng.choices(JOBS, k=rng.choice([0, 0, 1, 2, 12])) for tree in rules}
+    with open("trees.csv") as file:
+        header, *lines = file.read().splitlines()
+    write("trees.csv", [f"{header},skip"]
+          + [f"{line},{'; '.join(skips[tree]).title()}" for line, tree in zip(lines, rules)])
+    return {tree: {job: rule._replace(every=None) if job in skips[tree] else rule for job, rule in jobs.items()}
+            for tree, jobs in rules.items()}
+
+
+def write_nursery(size, frosts, has_skips, minutes=None):
     """Returns each tree's rules, and each tree's history."""
     species = [{job: random_rule(job, frosts) for job in JOBS} for _ in range(50)]
     if minutes:
@@ -115,7 +126,7 @@ def write_nursery(size, frosts, minutes=None):
     write("trees.csv", ["tree,species"] + [f"tree {n},species {n % len(species)}" for n in range(size)])
     write("history.csv", ["date,tree,job"]
           + [f"{day},{tree},{job}" for tree in history for day, job in history[tree]])
-    return rules, history
+    return write_skips(rules) if has_skips else rules, history
 
 
 def write_time():
@@ -201,6 +212,7 @@ def check_reason(reason, days, row, jobs, work):
         assert cause == f"recovering through {through} from", (row, reason)
         assert other_day <= days[0] and days[-1] <= through, (row, reason)
         seen[status] += 1
+        seen["done, and now skipped"] += other != "trunk chop" and not jobs[other].every
     return "r"
 
 
@@ -251,8 +263,8 @@ def check_job(job, jobs, history, rows, explanations):
     assert due > LAST, f"the {job} that's due {due} has disappeared from {rows}"
 
 
-def check_nursery(size, frosts):
-    rules, history = write_nursery(size, frosts)
+def check_nursery(size, frosts, has_skips=False):
+    rules, history = write_nursery(size, frosts, has_skips)
     rows, blocks = read_calendar([RECOVERY])
     explanations = match_up([row for row in rows if row.note == "postponed, see below"], blocks[RECOVERY])
     by_tree = defaultdict(list)
@@ -300,9 +312,9 @@ def replay(rules, history, minutes_left):
         yield Row(day, tree, job, through, note), heading, due, reasons
 
 
-def check_weekend_nursery(size, frosts):
+def check_weekend_nursery(size, frosts, has_skips=False):
     """Checks a nursery that has a time.csv, where s, r and t stand for season, recovery and time."""
-    rules, history = write_nursery(size, frosts, minutes=[0, 5, 15, 30, 45, 60, 120])
+    rules, history = write_nursery(size, frosts, has_skips, minutes=[0, 5, 15, 30, 45, 60, 120])
     dated, weekdays = write_time()
     free = {day: dated.get(day, weekdays[day.weekday()])
             for day in days_from(date(TODAY.year - 7, 1, 1), date(LAST.year + 20, 1, 1))}
@@ -329,7 +341,11 @@ def check_weekend_nursery(size, frosts):
 check_nursery(300, {"spring": (9, 25), "fall": (2, 28)})  # in the south, and beside the leap day
 check_nursery(2000, {"spring": (4, 15), "fall": (10, 20)})
 check_weekend_nursery(300, {"spring": (4, 15), "fall": (10, 20)})
-for kind in ["out of season", "too close", "done on", "planned for", "one day", "several days"]:
+os.remove("time.csv")
+check_nursery(300, {"spring": (4, 15), "fall": (10, 20)}, has_skips=True)
+check_weekend_nursery(300, {"spring": (4, 15), "fall": (10, 20)}, has_skips=True)
+for kind in ["out of season", "too close", "done on", "done, and now skipped", "planned for", "one day",
+             "several days"]:
     assert seen[kind], f"no explanation had a line of this kind: {kind}"
 assert seen["due early"], "no job fell due early"
 assert seen["due early, in season"], "no job fell due early to find free time"
