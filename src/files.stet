@@ -217,7 +217,7 @@ fn read_rules(text: Str, frosts: Frosts, free: FreeTime? = none) -> Map<Text, Li
   }
 
   claim if succeeds {
-    every _, rules in result { has_needed_recoveries(rules) }
+    every _, rules in result { has_needed_recoveries(rules) and has_distinct_jobs(rules) }
   }
 
   var by_species = Map<Text, List<Rule>>()
@@ -233,6 +233,7 @@ fn read_rules(text: Str, frosts: Frosts, free: FreeTime? = none) -> Map<Text, Li
 
     invariant every key, listed in by_species { has_rules(listed, key, found[.._at]) }
     invariant every _, listed in by_species { has_needed_recoveries(listed) }
+    invariant every _, listed in by_species { has_distinct_jobs(listed) }
 
     [species, name, interval, season, recovery, ..] = cells else panic("there's a cell per column")
     if species.is_empty() or name.is_empty() {
@@ -277,13 +278,26 @@ fn read_rules(text: Str, frosts: Frosts, free: FreeTime? = none) -> Map<Text, Li
 }
 
 fn tree_rows(text: Str) -> List<(Place, List<Text>)> {
+  claim if succeeds {
+    result == rows("trees.csv", text, ["tree", "species", "skip"], optional: ["skip"])
+  }
+
   rows("trees.csv", text, ["tree", "species", "skip"], optional: ["skip"])
 }
 
 // Returns the rules for a tree that has this `skip` cell. A skipped job only loses its interval, so
 // it's never planned, but work that was done still has its recovery and its minutes.
 fn apply_skip(place: Place, species: Str, take rules: List<Rule>, skip: Str) -> List<Rule> {
-  for part in skip.split(';') {
+  proved require has_distinct_jobs(rules)
+  claim if succeeds { follows_skip(result, old rules, skip) }
+
+  // It only refuses a cell that has a name with no rule.
+  claim if fails { not are_known(skip.split(';').list(), old rules) }
+
+  parts = skip.split(';').list()
+  for _at, part in parts {
+    invariant are_known(parts[.._at], old rules), skips_just(rules, old rules, parts[.._at])
+
     name = unicode.trim(part)
     if name.is_empty() { continue }
     job = find_job(rules, name) else fail place.mistake(
@@ -300,6 +314,7 @@ type Listed { name: Text, rules: List<Rule>, history: List<Work> = [] }
 
 // Returns the trees by the keys of their names.
 fn read_trees(text: Str, by_species: Map<Text, List<Rule>>) -> Map<Text, Listed> {
+  proved require every _, rules in by_species { has_distinct_jobs(rules) }
   claim if succeeds {
     is_keyed_by_name(result) and every _, tree in result { tree.history.is_empty() }
   }
@@ -405,13 +420,15 @@ fn read_whole_trees(contents: Contents, frosts: Frosts, free: FreeTime?, today: 
   }
 
   // Each row of trees.csv is a tree, and it has every rule that rules.csv gives its species.
+  // Each name in its skip cell has a rule, and just those rules have lost their intervals.
   claim if succeeds
       and tree_rows(contents.trees) returns listed_trees
       and rule_rows(contents.rules, free is not none) returns listed_rules {
     result.size == listed_trees.size and every i, tree in result {
-      listed_trees[i].1 is [name, species, _]
-        and tree.name == name
-        and has_rules(tree.rules, unicode.name_key(species), listed_rules)
+      listed_trees[i].1 is [name, species, skip] and tree.name == name and any all: List<Rule> {
+        has_rules(all, unicode.name_key(species), listed_rules)
+          and follows_skip(tree.rules, all, skip)
+      }
     }
   }
 

@@ -110,16 +110,51 @@ spec fn has_needed_recoveries(rules: [Rule]) -> Bool {
   every rule in rules { not always_weakens(rule.name) or rule.recovery is not none }
 }
 
-// Says whether there's a tree for each row of trees.csv, in order, with its species' rules.
+spec fn has_distinct_jobs(rules: [Rule]) -> Bool {
+  every i in 0..rules.size {
+    every k in 0..i { not is_same_name(rules[k].name, rules[i].name) }
+  }
+}
+
+// Says whether this part of a skip cell, which is between semicolons, names the rule's job.
+spec fn names_job(part: Str, rule: Rule) -> Bool {
+  not unicode.trim(part).is_empty() and is_same_name(unicode.trim(part), rule.name)
+}
+
+// Says whether each part of a skip cell is blank, or names one of these jobs.
+spec fn are_known(parts: [Str], rules: [Rule]) -> Bool {
+  every part in parts {
+    unicode.trim(part).is_empty() or any rule in rules { names_job(part, rule) }
+  }
+}
+
+// Says whether `own` is the same as `all`, except that the jobs which are named have no interval.
+spec fn skips_just(own: [Rule], all: [Rule], parts: [Str]) -> Bool {
+  own.size == all.size and every i, rule in all {
+    if any part in parts { names_job(part, rule) } {
+      own[i] == Rule { ..rule, interval: none }
+    } else {
+      own[i] == rule
+    }
+  }
+}
+
+spec fn follows_skip(own: [Rule], all: [Rule], skip: Str) -> Bool {
+  are_known(skip.split(';').list(), all) and skips_just(own, all, skip.split(';').list())
+}
+
+// Says whether there's a tree for each row of trees.csv, in order, with its species' rules and
+// without the intervals of the jobs that it skips.
 spec fn has_trees(
   trees: Map<Text, Listed>,
   found: [(Place, List<Text>)],
   by_species: Map<Text, List<Rule>>,
 ) -> Bool {
   trees.size == found.size and every i, entry in trees.entry_list() {
-    found[i].1 is [name, species, _]
+    found[i].1 is [name, species, skip]
       and entry.value.name == name
-      and by_species.get(unicode.name_key(species)) == entry.value.rules
+      and by_species.get(unicode.name_key(species)) is some(all)
+      and follows_skip(entry.value.rules, all, skip)
   }
 }
 

@@ -182,6 +182,11 @@ pub fn plan(trees: [Tree], today: Day, last: Day, free: FreeTime = FreeTime {}) 
   // No day is given more work than there's time for, counting what has been done today.
   claim if succeeds { fits(trees, free, result, today) }
 
+  // A job that has no interval, because it's skipped or as needed, is never planned.
+  claim if succeeds {
+    every entry in result { trees[entry.tree].rules[entry.job].interval is not none }
+  }
+
   // Each entry is a job that's due, on the earliest day that the entries before it left free.
   claim if succeeds {
     every i in 0..result.size {

@@ -60,6 +60,8 @@ spec fn falls_due_on(rule: Rule, done: Day, counted: Day, due: Day) -> Bool {
 
 // When the job is due, once the history and what's `planned` have been done.
 spec fn due_after(tree: Tree, planned: [Entry], job: Size) -> Due {
+  claim if tree.rules.get(job)?.interval is none { result is :not_again }
+
   rule = tree.rules.get(job) else return :not_again
   latest = planned.last() else return next_due(rule, last_done(tree.history, job))
   if latest.job == job { return next_due(rule, latest.day) }
