@@ -1,10 +1,7 @@
 # Notes
 
 ## Open questions
-- A skipped job "takes none of my time, and doesn't hold up the tree's other jobs". Is that meant of
-  work that was already done, too? It's taken to be about planning only, as rules 1 and 8 need. So a
-  heavy prune that's in history.csv holds up a repot until the tree has recovered, and is named in
-  that repot's explanation. If it was done today, it uses today's minutes.
+None.
 
 ## Rules that must always hold
 1. No tree is given a stressful job while it's recovering from another, whether that one was done or
