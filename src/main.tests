@@ -85,6 +85,7 @@ data Garden {
   rule_rows: Text,
   tree_columns: Text = "tree,species",
   tree_rows: Text,
+  history_columns: Text = "date,tree,job",
   history_rows: Text,
   time_rows: Text? = none,  // With these, the rules have a minutes column.
   options: Text = "--today 2027-01-06",
@@ -97,7 +98,7 @@ fn Garden.expect_result(self, expected: CommandResult) {
     write_file("example/rules.csv", "species,job,every,season,recovery{minutes}\n{@rule_rows}\n")
     if @time_rows is some(rows) { write_file("example/time.csv", "when,minutes\n{rows}\n") }
     write_file("example/trees.csv", "{@tree_columns}\n{@tree_rows}\n")
-    write_file("example/history.csv", "date,tree,job\n{@history_rows}\n")
+    write_file("example/history.csv", "{@history_columns}\n{@history_rows}\n")
     expect run_command("example {@options}") == expected
   })
 }
@@ -850,6 +851,64 @@ test "a job with a semicolon in its name can't be skipped" with scenarios {
 
   message = "skip has \"wire\", and rules.csv has no such rule for \"maple\""
   garden.expect_result(refusal(1, "trees.csv, line 2: {message}"))
+}
+
+const maple_rules = """
+  Japanese maple,repot,2 years,spring - 28 days to spring + 7 days,8 weeks
+  Japanese maple,heavy prune,3 years,fall + 7 days to fall + 35 days,6 months
+  """
+
+const juniper_rules = """
+  Juniper,repot,3 years,spring - 14 days to spring + 28 days,3 months
+  Juniper,wire,12 months,fall to spring - 28 days,none
+  """
+
+const open_quote = "a quote isn't closed, and every cell has to stay on one line"
+
+test "stray quotes don't hide a heavy prune after a name that has a comma" with scenarios {
+  garden = Garden {
+    rule_rows: "{maple_rules}\n{juniper_rules}",
+    tree_rows: "Old Red,Japanese maple\n\"Juniper, cascade\",Juniper",
+    history_columns: "date,tree,job,notes",
+    history_rows: """
+      2025-03-25,Old Red,repot,
+      2026-04-10,"Juniper, cascade",repot,"new pot, more grit
+      2026-11-08,Old Red,heavy prune,cut back to 6"
+      """,
+  }
+
+  garden.expect_result(refusal(1, "history.csv, line 3: {open_quote}"))
+}
+
+test "a note of two lines that isn't closed doesn't hide a heavy prune" with scenarios {
+  garden = Garden {
+    rule_rows: "{maple_rules}\n{juniper_rules}",
+    tree_rows: "Old Red,Japanese maple\nCascade,Juniper",
+    history_columns: "date,notes,tree,job",
+    history_rows: """
+      2025-03-25,,Old Red,repot
+      2026-11-08,"took off the top
+      sealed the cuts,Old Red,heavy prune
+      2026-11-15,lowered by 2",Cascade,wire
+      """,
+  }
+
+  garden.expect_result(refusal(1, "history.csv, line 3: {open_quote}"))
+}
+
+test "a note of two lines is refused, even if it's properly quoted" with scenarios {
+  garden = Garden {
+    rule_rows: "{maple_rules}\n{juniper_rules}",
+    tree_columns: "tree,species,notes",
+    tree_rows: """
+      Old Red,Japanese maple,
+      Cascade,Juniper,"from the nursery
+      keep in full sun"
+      """,
+    history_rows: "",
+  }
+
+  garden.expect_result(refusal(1, "trees.csv, line 3: {open_quote}"))
 }
 
 // The example's rules, for a grower who has this time.csv.
