@@ -267,6 +267,42 @@ test "stray quotes don't hide a heavy prune, in a note with a comma or in a head
   }
 }
 
+table Note     | cell: Str        | is_sound: Bool {
+  plain        | "pale"           | true
+  quoted_comma | `"top, left"`    | true
+  doubled      | `"cut to 6"""`   | true
+  left_open    | `"new pot, grit` | false
+  inch_mark    | `cut to 6"`      | false
+  ditto        | `"`              | false
+}
+
+// Reads a history that has a line for each note, and counts the jobs that were found.
+fn count_history(notes: [Note]) -> Int {
+  ending = each("\n", "\r\n")
+  var history = "date,tree,job,notes"
+  for note in notes {
+    history += "{ending}2026-09-10,{each("Ken", `"Elm, old"`)},wire,{note.cell}"
+  }
+
+  contents = Contents {
+    frost: "spring,fall\nApril 15,October 20",
+    rules: "{rules_header}elm,wire,as needed,,none",
+    trees: "tree,species\nKen,elm\n\"Elm, old\",elm",
+    history,
+  }
+
+  read_collection(contents, day("2027-01-06")).trees.sum(tree => tree.history.size)
+}
+
+test "each line is read as a row of its own, or the files are refused" {
+  notes = [each(Note.all), each(Note.all), each(Note.all)]
+  if notes.all(note => note.is_sound) {
+    expect count_history(notes) == notes.size
+  } else {
+    expect count_history(notes) fails Mistake { file: "history.csv", .. }
+  }
+}
+
 test "other columns are ignored, even if they share a name" {
   text = "notes,job,{each("notes", "Notes ")}\npale,feed,dry\n"
   expect rows("history.csv", text, ["job"]).map(((_, cells)) => cells[0]) == ["feed"]

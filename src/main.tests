@@ -1022,6 +1022,15 @@ fn Part.line_count(self) -> Size { @original.utf8_lossy().lines().size }
 
 fn Part.column_count(self) -> Size { @original.utf8_lossy().lines()[0].count(",") + 1 }
 
+fn Part.expect_refused(self, text: Str, line: Int) {
+  file = @file
+  expect files.read_collection(example_with(self, text), day("2027-01-06")) fails files.Mistake {
+    file,
+    line,
+    ..,
+  }
+}
+
 test "stray quotes on any two lines of a file are refused, whatever the notes say" {
   part = each(Part.all)
   opening = each(`"`, `"big`, `"pale, dry`, `"a,b,c,d,e,f`)
@@ -1040,19 +1049,46 @@ test "stray quotes on any two lines of a file are refused, whatever the notes sa
   }
 }
 
-test "a note of several lines changes nothing, in any column of any file" {
+test "a cell that has a line break is refused where it starts, in any column of any file" {
   part = each(Part.all)
   note = each(
     "pale\ndry",
+    "pale\rdry",
     "Mix:\r\nakadama, pumice, lava, bark, grit, moss\r\nwatered",
     "Juniper, from Kew\n2026-04-01, fine\n2 years",
   )
 
+  for position in 0..=part.column_count() {
+    for line in 0..part.line_count() {
+      part.expect_refused(part.with_column(position, [(line, "\"{note}\"")]), line + 1)
+    }
+  }
+}
+
+test "a line break is refused even where it would be trimmed off, or its row is otherwise blank" {
+  part = each(Part.all)
+  line_break = each("\n", "\r\n", "\r")
+  is_blank = each(false, true)
+  for at in 0..part.line_count() {
+    for position in 0..part.column_count() {
+      var lines = part.original.utf8_lossy().lines().map(line => Text(line))
+      var cells = lines[at].split(',').map(cell => if is_blank { "" } else { Text(cell) })
+      cells[position] = "\"{cells[position]}{line_break}\""
+      lines[at] = cells.join(",")
+      part.expect_refused(lines.join("\n"), at + 1)
+    }
+  }
+}
+
+test "quoted commas, doubled quotes and Windows line endings change nothing, in any file" {
+  part = each(Part.all)
+  note = each(`"pale, dry"`, `"cut back to 6"""`, `""""`, `""`)
+  ending = each("\n", "\r\n")
   today = day("2027-01-06")
   plain = files.read_collection(example_with(part, part.original.utf8_lossy()), today)
   for position in 0..=part.column_count() {
     for line in 0..part.line_count() {
-      text = part.with_column(position, [(line, "\"{note}\"")])
+      text = part.with_column(position, [(line, note)]).replace("\n", ending)
       expect files.read_collection(example_with(part, text), today) == plain
     }
   }
