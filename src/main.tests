@@ -911,6 +911,22 @@ test "a note of two lines is refused, even if it's properly quoted" with scenari
   garden.expect_result(refusal(1, "trees.csv, line 3: {open_quote}"))
 }
 
+test "a quote that's left open is blamed on its own line, and not on the next quote"
+    with scenarios {
+  garden = Garden {
+    rule_rows: "{maple_rules}\n{juniper_rules}",
+    tree_rows: "Old Red,Japanese maple\nCascade,Juniper",
+    history_columns: "date,tree,job,notes",
+    history_rows: """
+      2025-03-25,Old Red,repot,"new pot
+      2026-04-10,Cascade,repot,
+      2026-11-08,Old Red,heavy prune,"top, left side"
+      """,
+  }
+
+  garden.expect_result(refusal(1, "history.csv, line 2: {open_quote}"))
+}
+
 // The example's rules, for a grower who has this time.csv.
 const timed_rules: [u8] = """
   species,job,every,season,recovery,minutes
