@@ -294,12 +294,12 @@ fn count_history(notes: [Note]) -> Int {
   read_collection(contents, day("2027-01-06")).trees.sum(tree => tree.history.size)
 }
 
-test "each line is read as a row of its own, or the files are refused" {
+test "each line is read as a row of its own, or the first bad one is named, whatever follows" {
   notes = [each(Note.all), each(Note.all), each(Note.all)]
-  if notes.all(note => note.is_sound) {
-    expect count_history(notes) == notes.size
+  if notes.find_where(note => not note.is_sound) is some(at) {
+    expect count_history(notes) fails Mistake { file: "history.csv", line: at + 2, .. }
   } else {
-    expect count_history(notes) fails Mistake { file: "history.csv", .. }
+    expect count_history(notes) == notes.size
   }
 }
 

@@ -1056,10 +1056,7 @@ test "stray quotes on any two lines of a file are refused, whatever the notes sa
     for last in 1..part.line_count() {
       for first in 0..last {
         text = part.with_column(position, [(first, opening), (last, closing)], comma)
-        expect files.read_collection(
-          example_with(part, text),
-          day("2027-01-06"),
-        ) fails files.Mistake { file: part.file, .. }
+        part.expect_refused(text, first + 1)
       }
     }
   }
