@@ -21,6 +21,7 @@ None.
 9. A job is never planned for a tree that skips it.
 10. A mistyped name in `skip` is always reported.
 11. If nothing is skipped, the `skip` column changes no answer.
+12. Every line of my files that isn't blank is read as a row of its own, or the files are refused.
 
 ## Other rules
 - A recovery starts on the day of the job. After one week's recovery from a Monday, the next Monday
@@ -38,11 +39,6 @@ None.
 - History is taken as it happened, even if it was out of season or during a recovery.
 - A tree, species or job that isn't known is refused. One mistake is reported with its file and line,
   and no calendar is printed.
-- A quoted cell can have several lines, but not lines that look like rows, since two stray quotes (")
-  would hide the rows between them. So a row is refused if two of its lines have a known tree
-  (history.csv), a known species (trees.csv), a recovery (rules.csv), a date (frost.csv) or minutes
-  (time.csv), in that column or further right. So is a header that runs on into such a line, and a
-  cell whose first and last lines each have exactly the commas of a whole row.
 - A file that links to one outside the folder is refused. A time.csv that links to nothing is
   unreadable, and not absent.
 - A time.csv with only a header gives no free time at all.
@@ -51,7 +47,7 @@ None.
   skips it, or a date has enough time for it.
 - A column that's needed can't be repeated, and nor can `skip` in trees.csv. Other columns can share a
   name.
-- Only a semicolon separates the names in `skip`. A comma or a line break between two doesn't.
+- Only a semicolon separates the names in `skip`. A comma between two doesn't.
 - Two trees can't share a name, and a species can't have two rules for one job.
 - A job has to have a recovery time if its name has "repot" anywhere, or has "prun" with "heavy" or
   "heavi". Only letters count, but a "repot" that's split has to begin a word: "spring re-pot" is

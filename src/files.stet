@@ -7,7 +7,6 @@ import unicode
 import ./care { Rule, Tree, Work }
 import ./days { Day, Period }
 import ./free_time { FreeTime, Minutes, Override, When }
-import ./quotes
 import ./seasons { Frosts, Season, YearlyDate }
 
 pub data Mistake { file: Text, line: Int, message: Text }
@@ -35,66 +34,69 @@ fn find_column(place: Place, header: [Text], column: Str, is_optional: Bool) -> 
   position
 }
 
+// Each line is parsed by itself, so that a stray quote can't make one cell of several rows.
+fn split_line(place: Place, line: Str) -> List<Text> {
+  claim if succeeds and not line.is_empty() {
+    csv.is_next_row(result, line, ',', true) and not line.has('\r')
+  }
+
+  // Unlike csv.reader, this keeps a byte-order mark, which is only dropped at the start of a file.
+  var reader = csv.reader_with_blank_lines(line, ',')
+  _ = reader.next() catch e {
+    if e.kind is :unclosed_quote {
+      fail place.mistake("a quote isn't closed, and every cell has to stay on one line")
+    }
+
+    fail place.mistake("{e.kind.message()}")
+  }
+
+  if line.has('\r') {
+    fail place.mistake("a cell has a carriage return, and every cell has to stay on one line")
+  }
+
+  reader.row
+}
+
 // Returns each row's place and its trimmed cells, in the order of `columns`. Other columns are the
 // grower's own notes. Those of `columns` that are `optional` can be left out, and are then blank.
 fn rows(file: Str, text: Str, columns: [Str], optional: [Str] = []) -> List<(Place, List<Text>)> {
-  // No row is skipped or made up, and each cell is from the right column.
-  claim if succeeds and csv.rows(text, ',') returns sheet {
-    has_rows(result, sheet, columns, optional)
-  }
-
-  {
-    var reader = csv.reader(text, ',')
-    spec whole = csv.table_of(csv.without_bom(text, true), ',')
-    header: List<Text> = if reader.next() { reader.row } else { [] }
-    top = Place { file, line: reader.line }
-    positions = columns.map(column => find_column(top, header, column, optional.has(column)))
-
-    var found = List<(Place, List<Text>)>()
-    spec var seen = min(whole.size, 1)
-    while reader.next() {
-      invariant reader.separator_byte() == ',' and not reader.is_exact()
-      invariant min(whole.size, 1) <= seen <= whole.size
-      invariant csv.table_of(reader.remaining(), ',') == whole[seen..]
-      invariant if csv.rows(text, ',') returns sheet {
-        has_rows(found, sheet[..seen], columns, optional)
-      }
-
-      prove if csv.rows(text, ',') returns sheet {
-        sheet[0] == header and sheet[seen] == reader.row
-      }
-
-      spec seen += 1
-      place = Place { file, line: reader.line }
-      if reader.row.size != header.size {
-        fail place.mistake("a row has a different number of cells than the header")
-      }
-
-      if reader.row.all(cell => cell.is_blank()) { continue }
-      cells = positions.map(position => {
-        if position is some(at) { Text(unicode.trim(reader.row[at])) } else { "" }
-      })
-
-      found.push((place, cells))
-    }
-
-    found
-  } catch csv.ParseError(e) {
-    fail Mistake { file, line: e.line, message: "{e.kind.message()}" }
-  }
-}
-
-// Refuses a file if its quotes hide a row. It's for a file that `rows` has accepted. `is_value`
-// recognizes what a good row has in `column`.
-fn check_quotes(file: Str, text: Str, column: Str, is_value: fn(Str) -> Bool) {
-  stray = quotes.find_stray(text, column, is_value) catch _ { panic("the file is valid CSV") }
-  if stray is some(line) {
-    fail Mistake {
-      file,
-      line,
-      message: "a quoted cell seems to hold other rows: close its quote, or put it on one line",
+  // No line is skipped or made up, and each cell is from the right column.
+  spec all = text.lines()
+  claim if succeeds {
+    if all.find_where(line => not line.is_empty()) is some(at) {
+      split_line(Place { file, line: at + 1 }, all[at]) returns headings
+        and has_rows(result, file, all, at + 1, headings, columns, optional)
+    } else {
+      result.is_empty()
     }
   }
+
+  lines = text.lines()
+  first = lines.find_where(line => not line.is_empty())
+  top = Place { file, line: (first else 0) + 1 }
+  header: List<Text> = if first is some(at) { split_line(top, lines[at]) } else { [] }
+  positions = columns.map(column => find_column(top, header, column, optional.has(column)))
+
+  var found = List<(Place, List<Text>)>()
+  for index, line in lines {
+    invariant has_rows(found, file, lines[..index], top.line, header, columns, optional)
+
+    if index < top.line or line.is_empty() { continue }
+    place = Place { file, line: index + 1 }
+    row = split_line(place, line)
+    if row.size != header.size {
+      fail place.mistake("a row has a different number of cells than the header")
+    }
+
+    if row.all(cell => cell.is_blank()) { continue }
+    cells = positions.map(position => {
+      if position is some(at) { Text(unicode.trim(row[at])) } else { "" }
+    })
+
+    found.push((place, cells))
+  }
+
+  found
 }
 
 fn frost_date(place: Place, text: Str) -> YearlyDate {
@@ -104,7 +106,6 @@ fn frost_date(place: Place, text: Str) -> YearlyDate {
 
 fn read_frosts(text: Str) -> Frosts {
   found = rows("frost.csv", text, ["spring", "fall"])
-  check_quotes("frost.csv", text, "fall", cell => YearlyDate.parse(cell) is not none)
   [(place, cells)] = found else {
     line = found.get(1)?.0.line else 1
     fail Mistake { file: "frost.csv", line, message: "there has to be exactly one row of dates" }
@@ -127,7 +128,6 @@ fn read_free_time(text: Str) -> FreeTime {
   }
 
   found = rows("time.csv", text, ["when", "minutes"])
-  check_quotes("time.csv", text, "minutes", cell => free_time.parse_minutes(cell) is not none)
   var free = FreeTime {}, is_listed = [false; 7]
   for _at, (place, cells) in found {
     invariant has_free_time(free, found[.._at])
@@ -222,10 +222,6 @@ fn read_rules(text: Str, frosts: Frosts, free: FreeTime? = none) -> Map<Text, Li
 
   var by_species = Map<Text, List<Rule>>()
   found = rule_rows(text, free is not none)
-  check_quotes("rules.csv", text, "recovery", cell => {
-    cell.equals_no_case_ascii("none") or Period.parse(cell) is not none
-  })
-
   for _at, (place, cells) in found {
     invariant every (_, earlier) in found[.._at] {
       earlier is [first, ..] and by_species.has(unicode.name_key(first))
@@ -323,7 +319,6 @@ fn read_trees(text: Str, by_species: Map<Text, List<Rule>>) -> Map<Text, Listed>
 
   var trees = Map<Text, Listed>()
   found = tree_rows(text)
-  check_quotes("trees.csv", text, "species", cell => by_species.has(unicode.name_key(cell)))
   for _at, (place, cells) in found {
     // Each row so far is a tree, in order.
     invariant has_trees(trees, found[.._at], by_species)
@@ -373,7 +368,6 @@ fn read_history(text: Str, edit trees: Map<Text, Listed>, today: Day) {
   }
 
   found = rows("history.csv", text, ["date", "tree", "job"])
-  check_quotes("history.csv", text, "tree", cell => trees.has(unicode.name_key(cell)))
   for _at, (place, cells) in found {
     invariant is_keyed_by_name(trees), differ_only_in_history(trees, old trees)
     invariant has_history(trees, found[.._at])

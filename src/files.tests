@@ -1,7 +1,7 @@
 import ./helpers { day, north, period, repot, season }
 
 const rules_header = "species,job,every,season,recovery\n"
-const hidden_rows = "a quoted cell seems to hold other rows: close its quote, or put it on one line"
+const open_quote = "a quote isn't closed, and every cell has to stay on one line"
 
 test "frost dates are read, as a spreadsheet might save them" {
   expect read_frosts("\u{feff}Town, Fall ,Spring\r\nHome,20 Oct, April 15\r\n,,\r\n") == north
@@ -37,29 +37,24 @@ test "rows between two stray quotes aren't lost" {
     "notes,job\n{opening},feed{between}{closing},repot\n",
   )
 
-  // The commas are enough, even if no job is recognized.
-  expect check_quotes("history.csv", text, "job", _ => false) fails Mistake {
+  expect rows("history.csv", text, ["job"]) fails Mistake {
     file: "history.csv",
     line: 2,
-    message: hidden_rows,
+    message: open_quote,
   }
 }
 
-test "a real note that has the commas of two rows is refused, with a way out" {
-  text = "date,tree,job,notes\n2026-04-01,Ken,repot,\"New pot\nakadama, pumice, lava, bark\"\n"
-  expect check_quotes("history.csv", text, "tree", cell => cell == "Ken") fails Mistake {
-    line: 2,
-    message: hidden_rows,
-    ..,
-  }
+test "a note of two lines is refused, and is accepted on one" {
+  (line_break, message) = each(
+    ("\n", open_quote),
+    ("\r\n", open_quote),
+    ("\r", "a cell has a carriage return, and every cell has to stay on one line"),
+  )
 
-  check_quotes("history.csv", text.replace("pot\n", "pot: "), "tree", cell => cell == "Ken")
-}
+  text = "job,notes\nfeed,\"pale, dry{line_break}so fed, well\"\n\nrepot,\n"
+  expect rows("history.csv", text, ["job"]) fails Mistake { line: 2, message, .. }
 
-test "a note can have several lines" {
-  text = "job,notes\nfeed,\"pale, dry\nso fed, well\"\nrepot,\n"
-  check_quotes("history.csv", text, "job", cell => cell is "feed" | "repot")
-  found = rows("history.csv", text, ["job"])
+  found = rows("history.csv", text.replace("dry{line_break}", "dry: "), ["job"])
   expect found.map(((place, cells)) => "{place.line} {cells[0]}") == ["2 feed", "4 repot"]
 }
 
@@ -188,7 +183,7 @@ fn skipping(cell: Str) -> List<Tree> {
 
 test "a tree skips a job however its name is spaced, capitalized or repeated" {
   trees = skipping(
-    each("repot", " REPOT ", ";repot;;Repot;", "\u{a0};\trepot\u{a0}; ", "\"repot;\r\nrepot\"")
+    each("repot", " REPOT ", ";repot;;Repot;", "\u{a0};\trepot\u{a0}; ", "\"repot; repot\"")
   )
   expect trees.map(tree => copy tree.rules) == [[Rule { ..repot(), interval: none }], [repot()]]
 }
@@ -198,12 +193,17 @@ test "a skip cell that has no names skips nothing" {
 }
 
 test "a name in skip that the species has no rule for is reported, wherever it is in the cell" {
-  name = each("repto", "re pot", "wire", "repot, repot", "repot\nrepot", "none")
+  name = each("repto", "re pot", "wire", "repot, repot", "none")
   expect skipping("\"{each("", "repot; ", ";;")}{name}{each("", " ;repot")}\"") fails Mistake {
     file: "trees.csv",
     line: 2,
     message: "skip has \"{name}\", and rules.csv has no such rule for \"pine\"",
   }
+}
+
+test "a line break in a skip cell is refused" {
+  cell = each("repot;\r\nrepot", "repot\nrepot")
+  expect skipping("\"{cell}\"") fails Mistake { file: "trees.csv", line: 2, message: open_quote }
 }
 
 table BadWork | row: Str                | message: Str {
@@ -263,7 +263,7 @@ test "stray quotes don't hide a heavy prune, in a note with a comma or in a head
   expect read_collection(contents, day("2027-01-06")) fails Mistake {
     file: "history.csv",
     line,
-    message: hidden_rows,
+    message: open_quote,
   }
 }
 

@@ -26,20 +26,30 @@ spec fn is_blank_row(row: [Text]) -> Bool {
   every cell in row { cell.is_blank() }
 }
 
-// Says whether `found` has each row below the header that isn't blank, and no other.
+// Says whether `found` has one row for each line below the header that isn't blank, in order, and
+// no other. Lines are numbered from 1.
 spec fn has_rows(
   found: [(Place, List<Text>)],
-  sheet: [List<Text>],
+  file: Str,
+  lines: [Str],
+  header_line: Int,
+  header: [Text],
   columns: [Str],
   optional: [Str],
 ) -> Bool {
-  (every i in 1..sheet.size {
-    is_blank_row(sheet[i])
-      or any (_, cells) in found { has_columns(cells, sheet[i], sheet[0], columns, optional) }
+  (every i, line in lines {
+    i < header_line
+      or line.is_empty()
+      or (split_line(Place { file, line: i + 1 }, line) returns row and is_blank_row(row))
+      or any (place, _) in found { place.line == i + 1 }
   })
-    and every (_, cells) in found {
-      any i in 1..sheet.size { has_columns(cells, sheet[i], sheet[0], columns, optional) }
-    }
+    and (every (place, cells) in found {
+      place.line > header_line
+        and lines.get(place.line - 1) is some(line)
+        and split_line(place, line) returns row
+        and has_columns(cells, row, header, columns, optional)
+    })
+    and every i in 1..found.size { found[i - 1].0.line < found[i].0.line }
 }
 
 // Says whether this row of history.csv records `work`, on the tree that has this name and rules.
