@@ -927,6 +927,43 @@ test "a quote that's left open is blamed on its own line, and not on the next qu
   garden.expect_result(refusal(1, "history.csv, line 2: {open_quote}"))
 }
 
+fn no_tree_warning(line: Int, species: Str) -> Text {
+  "bonsai: rules.csv, line {line}: warning: no tree has the species \"{species}\"\n"
+}
+
+test "a mistyped species gets a warning, and the calendar is still printed" with scenarios {
+  garden = Garden {
+    rule_rows: """
+      {maple_rules}
+      Japanese mapel,shelter,12 months,fall - 7 days to fall + 7 days,none
+      """,
+    tree_rows: "Old Red,Japanese maple",
+    history_columns: "date,tree,job,notes\r",
+    history_rows: "2025-03-25,Old Red,repot,\"new pot, more grit\"\r\n"
+      + "2026-11-08,Old Red,heavy prune,\"cut back to 6\"\"\"\r",
+  }
+
+  stdout = """
+    Bonsai calendar, 2027-01-06 to 2028-01-05
+
+    Nothing to do.
+
+    Due by 2028-01-05, but has to wait until later
+
+    Date        Tree     Job    Recovering through  Note
+    2028-03-18  Old Red  repot  2028-05-12          postponed, see below
+
+    Postponed for recovery
+
+    Old Red: repot, due 2027-03-25, moves to 2028-03-18
+      2027-03-25 to 2027-04-22: recovering through 2027-05-07 from the heavy prune done on 2026-11-08
+      2027-04-23 to 2028-03-17: out of season
+
+    """
+
+  garden.expect_result(CommandResult { stdout, stderr: no_tree_warning(4, "Japanese mapel") })
+}
+
 // The example's rules, for a grower who has this time.csv.
 const timed_rules: [u8] = """
   species,job,every,season,recovery,minutes
