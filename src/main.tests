@@ -964,6 +964,71 @@ test "a mistyped species gets a warning, and the calendar is still printed" with
   garden.expect_result(CommandResult { stdout, stderr: no_tree_warning(4, "Japanese mapel") })
 }
 
+// Spellings that have the same number are the same species.
+table Spelling | text: Str        | species: Int {
+  plain        | "Red maple"      | 1
+  capitals     | "RED MAPLE"      | 1
+  mistyped     | "Red mapel"      | 2
+  no_break     | "Red\u{a0}maple" | 3
+  accented     | "Érable"         | 4
+  decomposed   | "e\u{301}rable"  | 4
+}
+
+type Owned = no_tree | tree | tree_that_skips_all
+type SampleRules = List<(Spelling, Owned)> where it.size <= 6
+
+test "each species that has rules has either a tree or one warning" (samples: SampleRules)
+    with scenarios {
+  var garden = Garden {
+    rule_rows: "",
+    tree_columns: "tree,species,skip",
+    tree_rows: "",
+    history_rows: "",
+  }
+
+  var stderr = ""
+  for i, (spelling, owned) in samples {
+    // Blank lines count towards a row's line.
+    garden.rule_rows += " {spelling.text} ,job {i},as needed,,none\n\n"
+    same =
+      List.filled_by(samples.size, k => k).filter(k => samples[k].0.species == spelling.species)
+    skip = if owned is :tree_that_skips_all { same.map(k => "job {k}").join(";") } else { "" }
+    if owned is not :no_tree { garden.tree_rows += "tree {i},{spelling.text},{skip}\n" }
+    if same[0] == i and same.all(k => samples[k].1 is :no_tree) {
+      stderr += no_tree_warning(2 + 2 * i, spelling.text)
+    }
+  }
+
+  stdout = "Bonsai calendar, 2027-01-06 to 2028-01-05\n\nNothing to do.\n"
+  garden.expect_result(CommandResult { stdout, stderr })
+}
+
+test "a warning can't send control characters to the terminal" with scenarios {
+  garden = Garden {
+    rule_rows: "elm\u{1b}[31m,wire,as needed,,none",
+    tree_rows: "",
+    history_rows: "",
+  }
+
+  stdout = "Bonsai calendar, 2027-01-06 to 2028-01-05\n\nNothing to do.\n"
+  garden.expect_result(CommandResult { stdout, stderr: no_tree_warning(2, `elm\x1b[31m`) })
+}
+
+test "a refusal comes with no warnings, whether it's from reading or from planning" with scenarios {
+  (history_rows, message) = each(
+    ("2026-04-01,Kenn,chop", "history.csv, line 2: trees.csv has no tree called \"Kenn\""),
+    ("2026-04-01,Ken,chop", "\"Ken\" has no clear day for \"chop\" before the year 10000"),
+  )
+
+  garden = Garden {
+    rule_rows: "fig,wire,as needed,,none\nelm,chop,1 year,spring to spring,9000 years",
+    tree_rows: "Ken,elm",
+    history_rows,
+  }
+
+  garden.expect_result(refusal(1, message))
+}
+
 // The example's rules, for a grower who has this time.csv.
 const timed_rules: [u8] = """
   species,job,every,season,recovery,minutes
