@@ -22,6 +22,7 @@ None.
 10. A mistyped name in `skip` is always reported.
 11. If nothing is skipped, the `skip` column changes no answer.
 12. Every line of my files that isn't blank is read as a row of its own, or the files are refused.
+13. Every species that has rules either has a tree or is named in a warning.
 
 ## Other rules
 - A recovery starts on the day of the job. After one week's recovery from a Monday, the next Monday
@@ -37,8 +38,9 @@ None.
 - A day's reason is the first that applied when the job picked its day. A recovery from a job that
   picked later doesn't replace "not enough free time".
 - History is taken as it happened, even if it was out of season or during a recovery.
-- A tree, species or job that isn't known is refused. One mistake is reported with its file and line,
-  and no calendar is printed.
+- In trees.csv and history.csv, a tree, species or job that isn't known is refused. One mistake is
+  reported with its file and line, and no calendar is printed.
+- Warnings follow the calendar, so there are none if it couldn't be written in full.
 - A file that links to one outside the folder is refused. A time.csv that links to nothing is
   unreadable, and not absent.
 - A time.csv with only a header gives no free time at all.

@@ -452,7 +452,36 @@ fn read_whole_trees(contents: Contents, frosts: Frosts, free: FreeTime?, today: 
   all
 }
 
-pub data Collection { trees: List<Tree>, free: FreeTime? }
+// A species as it's spelled on its first row of rules.csv, and that row's line.
+pub data Species { name: Text, line: Int }
+
+// A species that has rules but no tree may be mistyped, or the grower may not have one yet.
+fn find_treeless(rules: [(Place, List<Text>)], trees: [(Place, List<Text>)]) -> List<Species> {
+  claim lists_treeless(result, rules, trees)
+
+  var seen = Set<Text>()
+  for _at, (_, cells) in trees {
+    invariant every key: Text { seen.has(key) == has_tree(trees[.._at], key) }
+
+    [_, species, _] = cells else panic("there's a cell per column")
+    seen.add(unicode.name_key(species))
+  }
+
+  var treeless = List<Species>()
+  for _at, (place, cells) in rules {
+    invariant lists_treeless(treeless, rules[.._at], trees)
+    invariant every key: Text {
+      seen.has(key) == (has_tree(trees, key) or is_among(treeless, key))
+    }
+
+    [name, ..] = cells else panic("there's a cell per column")
+    if seen.add(unicode.name_key(name)) { treeless.push(Species { name, line: place.line }) }
+  }
+
+  treeless
+}
+
+pub data Collection { trees: List<Tree>, free: FreeTime?, treeless: List<Species> }
 
 pub fn read_collection(contents: Contents, today: Day) -> Collection {
   // The free time is what time.csv says, if there is one.
@@ -468,7 +497,18 @@ pub fn read_collection(contents: Contents, today: Day) -> Collection {
     result.trees == read_whole_trees(contents, read_frosts(contents.frost), result.free, today)
   }
 
+  // Every species that has rules either has a tree or is listed as having none.
+  claim if succeeds {
+    lists_treeless(
+      result.treeless,
+      rule_rows(contents.rules, contents.time is not none),
+      tree_rows(contents.trees),
+    )
+  }
+
   frosts = read_frosts(contents.frost)
   free = contents.time.map(text => read_free_time(text))
-  Collection { trees: read_whole_trees(contents, frosts, free, today), free }
+  trees = read_whole_trees(contents, frosts, free, today)
+  treeless = find_treeless(rule_rows(contents.rules, free is not none), tree_rows(contents.trees))
+  Collection { trees, free, treeless }
 }

@@ -168,6 +168,36 @@ spec fn has_trees(
   }
 }
 
+// Says whether a row of trees.csv has this species.
+spec fn has_tree(trees: [(Place, List<Text>)], species_key: Str) -> Bool {
+  any (_, cells) in trees {
+    cells is [_, species, _] and unicode.name_key(species) == species_key
+  }
+}
+
+spec fn is_among(listed: [Species], species_key: Str) -> Bool {
+  any species in listed { unicode.name_key(species.name) == species_key }
+}
+
+// Says whether `listed` has each species of these rules that has no tree, once, and no other.
+spec fn lists_treeless(
+  listed: [Species],
+  rules: [(Place, List<Text>)],
+  trees: [(Place, List<Text>)],
+) -> Bool {
+  (every (_, cells) in rules {
+    cells is [name, ..]
+      and (has_tree(trees, unicode.name_key(name)) or is_among(listed, unicode.name_key(name)))
+  })
+    and every i, species in listed {
+      not has_tree(trees, unicode.name_key(species.name))
+        and (every k in 0..i { not is_same_name(listed[k].name, species.name) })
+        and any (place, cells) in rules {
+          place.line == species.line and cells.first() == species.name
+        }
+    }
+}
+
 spec fn differ_only_in_history(a: Map<Text, Listed>, b: Map<Text, Listed>) -> Bool {
   a.size == b.size and every i, entry in a.entry_list() {
     entry.value.name == b.entry_list()[i].value.name

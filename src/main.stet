@@ -88,36 +88,63 @@ fn plan_trees(collection: files.Collection, today: Day, last: Day) -> List<TreeP
   collection.trees.flat_map(tree => plan_together([tree], today, last, FreeTime {}))
 }
 
-fn build_calendar(contents: files.Contents, today: Day, last: Day) -> Text {
+data Output { calendar: Text, treeless: List<files.Species> }
+
+fn build_output(contents: files.Contents, today: Day, last: Day) -> Output {
   // Nothing is lost between reading, planning and reporting, so their claims join up.
   claim if succeeds {
-    result == report.calendar(
+    result.calendar == report.calendar(
       plan_trees(files.read_collection(contents, today), today, last),
       today,
       last,
     )
   }
 
+  claim if succeeds {
+    result.treeless == files.read_collection(contents, today).treeless
+  }
+
   collection = files.read_collection(contents, today) catch e {
     fail Failure.bad_data("{e.file}, line {e.line}: {e.message}")
   }
 
-  report.calendar(plan_trees(collection, today, last), today, last)
+  Output {
+    calendar: report.calendar(plan_trees(collection, today, last), today, last),
+    treeless: collection.treeless,
+  }
+}
+
+fn warn_of_treeless(treeless: [files.Species]) {
+  for species in treeless {
+    message = "no tree has the species \"{species.name}\""
+    Log.line("bonsai: rules.csv, line {species.line}: warning: {system.unquoted_line(message)}")
+  }
 }
 
 fn run(options: Options) {
   // It prints the whole calendar once, and nothing else.
   claim if succeeds {
-    any build_calendar(_, _, _) returned text { io.printed() == text.bytes }
+    any build_output(_, _, _) returned built { io.printed() == built.calendar.bytes }
+  }
+
+  // The species that have no tree get their warnings, but a refusal comes with none.
+  claim if succeeds {
+    any build_output(_, _, _) returned built { warn_of_treeless(built.treeless) called }
+  } else {
+    warn_of_treeless never called
   }
 
   today = (options.today else local_today()).day_number()
   end = Period.months(options.months).after(today)
     else fail Failure.cannot_run("the calendar would reach the year 10000")
   contents = read_folder(options.folder.path()) catch e { fail Failure.cannot_run(e.unquoted()) }
-  io.write_stdout(build_calendar(contents, today, end - 1)) catch io.Error(e) {
+  output = build_output(contents, today, end - 1)
+  io.write_stdout(output.calendar) catch e {
     fail Failure.cannot_run("the calendar is incomplete: {e}")
   }
+
+  // These come last, so that a long calendar doesn't scroll them out of sight.
+  warn_of_treeless(output.treeless)
 }
 
 fn main() -> u8 {

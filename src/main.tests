@@ -1099,8 +1099,10 @@ test "a damaged file is planned from in full, or refused" (part: Part, position:
     if damaged.utf8() is none {
       expect ran.exit_code == 2 and ran.stdout == ""
     } else if plain_reader.read(example_with(part, damaged.utf8_lossy()), today) is some(all) {
-      expect ran
-        == CommandResult { stdout: report.calendar(plan_trees(all, today, last), today, last) }
+      expect ran == CommandResult {
+        stdout: report.calendar(plan_trees(all, today, last), today, last),
+        stderr: all.treeless.map(species => no_tree_warning(species.line, species.name)).join(""),
+      }
     } else {
       expect ran.exit_code == 1 and ran.stdout == "" and ran.stderr.contains(".csv, line ")
     }

@@ -3,23 +3,26 @@
 import unicode { name_key }
 import ./care { Rule, Tree, Work }
 import ./days { Day, Period }
-import ./files { Collection, Contents }
+import ./files { Collection, Contents, Species }
 import ./free_time { FreeTime, Minutes, Override }
 import ./seasons { Frosts, Season, YearlyDate }
 
 fn sheet(text: Str, columns: [Str]) -> List<Map<Text, Text>>? {
   plain = text.replace("\r\n", "\n")
   if plain.has('"') or plain.has('\r') { return none }
-  lines = plain.lines().filter(line => not line.is_empty())
-  header = (try lines.first()).split(',').map(name => name_key(name))
+  lines = plain.lines()
+  top = try lines.find_where(line => not line.is_empty())
+  header = lines[top].split(',').map(name => name_key(name))
   if not columns.all(column => header.count(name => name == column) == 1) { return none }
 
   var found = List<Map<Text, Text>>()
-  for line in lines[1..] {
+  for at, line in lines {
+    if at == top or line.is_empty() { continue }
     cells = line.split(',').list()
     if cells.size != header.size { return none }
     var row = Map<Text, Text>()
     for i, cell in cells { row[header[i]] = unicode.trim(cell) }
+    row["line"] = "{at + 1}"
     if not line.replace(",", "").is_blank() { found.push(row) }
   }
 
@@ -127,5 +130,15 @@ pub fn read(contents: Contents, today: Day) -> Collection? {
     trees.push(Tree { name: row["tree"], rules: kept, history })
   }
 
-  if trees.sum(tree => tree.history.size) == log.size { Collection { trees, free } } else { none }
+  if trees.sum(tree => tree.history.size) != log.size { return none }
+
+  owned = (try sheet(contents.trees, tree_columns)).map(row => name_key(row["species"]))
+  var treeless = List<Species>()
+  for row in try sheet(contents.rules, columns) {
+    key = name_key(row["species"])
+    if owned.has(key) or treeless.any(species => name_key(species.name) == key) { continue }
+    treeless.push(Species { name: row["species"], line: try row["line"].to_int() })
+  }
+
+  Collection { trees, free, treeless }
 }
