@@ -312,6 +312,22 @@ def replay(rules, history, minutes_left):
         yield Row(day, tree, job, through, note), heading, due, reasons
 
 
+def with_warnings(picks, rules, history):
+    """Tries each job on each day that only lacked time, and has its note warn of any clash."""
+    work = {tree: list(done) for tree, done in history.items()}
+    for row, *_ in picks:
+        work[row.tree].append((row.day, row.job))
+    for row, heading, due, reasons in picks:
+        jobs, others = rules[row.tree], list(work[row.tree])
+        others.remove((row.day, row.job))
+        recoveries = [(day, after(day, jobs[job].recovery)) for day, job in others if jobs[job].recovery]
+        sooner = [day for day, reason in zip(days_from(max(due, TODAY), row.day), reasons) if reason == "t"]
+        if any(clashes(jobs[row.job], day, recoveries) for day in sooner):
+            row = row._replace(note=f"{row.note}; sooner may clash with a recovery")
+            seen["warned", heading] += 1
+        yield row, heading, due, reasons
+
+
 def check_weekend_nursery(size, frosts, has_skips=False):
     """Checks a nursery that has a time.csv, where s, r and t stand for season, recovery and time."""
     rules, history = write_nursery(size, frosts, has_skips, minutes=[0, 5, 15, 30, 45, 60, 120])
@@ -321,7 +337,8 @@ def check_weekend_nursery(size, frosts, has_skips=False):
     rows, blocks = read_calendar([RECOVERY, LACK_OF_TIME])
     picks = sorted(replay(rules, history, dict(free)),
                    key=lambda pick: (pick[0].day, int(pick[0].tree.split()[1])))
-    assert rows == [pick[0] for pick in picks]
+    picks = list(with_warnings(picks, rules, history))
+    assert rows == [pick[0] for pick in picks], "the rows differ from the replay's"
 
     given, planned = Counter(), defaultdict(list)
     for row in rows:
@@ -347,6 +364,8 @@ check_weekend_nursery(300, {"spring": (4, 15), "fall": (10, 20)}, has_skips=True
 for kind in ["out of season", "too close", "done on", "done, and now skipped", "planned for", "one day",
              "several days"]:
     assert seen[kind], f"no explanation had a line of this kind: {kind}"
+for heading in [RECOVERY, LACK_OF_TIME, None]:
+    assert seen["warned", heading], f"no note had a warning, among jobs with this heading: {heading}"
 assert seen["due early"], "no job fell due early"
 assert seen["due early, in season"], "no job fell due early to find free time"
 
