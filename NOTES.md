@@ -23,6 +23,8 @@ None.
 11. If nothing is skipped, the `skip` column changes no answer.
 12. Every line of my files that isn't blank is read as a row of its own, or the files are refused.
 13. Every species that has rules either has a tree or is named in a warning.
+14. Unless its note warns me, doing one stressful job sooner, on a day that only lacked time, clashes
+    with no recovery in the calendar.
 
 ## Other rules
 - A recovery starts on the day of the job. After one week's recovery from a Monday, the next Monday
@@ -36,7 +38,7 @@ None.
 - Files that leave a job no day before the year 10000 get exit code 1, naming the tree and the job.
 - A job that would follow one that's dated after the calendar's end isn't listed.
 - A day's reason is the first that applied when the job picked its day. A recovery from a job that
-  picked later doesn't replace "not enough free time".
+  picked later doesn't replace "not enough free time" in an explanation. Only the note warns of it.
 - History is taken as it happened, even if it was out of season or during a recovery.
 - In trees.csv and history.csv, a tree, species or job that isn't known is refused. One mistake is
   reported with its file and line, and no calendar is printed.

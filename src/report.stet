@@ -7,7 +7,7 @@ import ./planner { Entry }
 
 pub data TreePlan { tree: Tree, entries: List<Entry> }
 
-type Row { tree: read Tree, entry: read Entry }
+type Row { tree: read Tree, entry: read Entry, may_clash_sooner: Bool }
 
 fn Row.job_name(self) -> Str { @tree.rules[@entry.job].name }
 
@@ -48,7 +48,7 @@ fn Row.when_due(self, today: Day) -> Text {
   }
 }
 
-fn Row.note(self, today: Day) -> Text {
+fn Row.timing(self, today: Day) -> Text {
   if @postponed_for() is not none { return "postponed, see below" }
   if @entry.delays.any(delay => delay.obstacle is :not_enough_time) {
     return "{@when_due(today)}, waits for free time"
@@ -58,13 +58,18 @@ fn Row.note(self, today: Day) -> Text {
   if @entry.due == :on(@entry.day) { "" } else { @when_due(today) }
 }
 
+fn Row.note(self, today: Day) -> Text {
+  @timing(today) + if @may_clash_sooner { "; sooner may clash with a recovery" } else { "" }
+}
+
 fn Row.cells(self, today: Day) -> List<Text> {
   spec rule = @tree.rules[@entry.job]
-  claim result is [day, tree, job, through, _]
+  claim result is [day, tree, job, through, note]
     and days.parse_day(day) == @entry.day
     and tree == @tree.name
     and job == rule.name
     and days.parse_day(through) == rule.recovery_end(@entry.day)
+    and (not @may_clash_sooner or note.ends_with("; sooner may clash with a recovery"))
 
   end = @tree.rules[@entry.job].recovery_end(@entry.day)
   recovery = if end is some(day) { "{date(day)}" } else { "" }
@@ -142,7 +147,11 @@ fn heading(rows: [Row], cause: Cause) -> Text {
 }
 
 spec fn all_rows(plans: [TreePlan]) -> [Row] {
-  plans.flat_map(plan => plan.entries.map(entry => Row { tree: plan.tree, entry }))
+  plans.flat_map(plan => plan.entries.map(entry => Row {
+    tree: plan.tree,
+    entry,
+    may_clash_sooner: planner.clashes_sooner(plan.tree, plan.entries, entry),
+  }))
 }
 
 // Jobs on the same day are in the order of their trees.
@@ -155,7 +164,11 @@ fn rows_by_date(plans: [TreePlan]) -> List<Row> {
 
   var rows = List<Row>()
   for plan in plans {
-    for entry in plan.entries { rows.push(Row { tree: plan.tree, entry }) }
+    recoveries = planner.planned_recoveries(plan.tree, plan.entries)
+    for entry in plan.entries {
+      may_clash_sooner = planner.may_clash_sooner(plan.tree, entry, recoveries)
+      rows.push(Row { tree: plan.tree, entry, may_clash_sooner })
+    }
   }
 
   rows.sort_by_int(row => row.entry.day)

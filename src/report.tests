@@ -1,5 +1,5 @@
 import ./care { Rule, Work }
-import ./free_time { FreeTime }
+import ./free_time { FreeTime, Override }
 import ./helpers { day, repot, rule }
 
 fn tree_with(name: Str, rules: [Rule], history: [(Size, Str)] = []) -> Tree {
@@ -84,6 +84,18 @@ test "a job that a recovery held up has its lack of time among the same lines" {
       2027-04-23 to 2028-03-17: out of season
 
     """
+}
+
+test "a note warns of a job in either table, and never of the job's own recovery" {
+  chop = Rule { ..rule("chop", "2 years", ["all year"], "1 week"), minutes: 60 }
+  prune = rule("prune", "2 years", ["spring to spring"], "1 day")
+  (away_until, warning) =
+    each(("2027-04-07", ""), ("2027-04-15", "; sooner may clash with a recovery"))
+  away = Override { first: day("2027-01-01"), last: day(away_until), minutes: 0 }
+  free = FreeTime { weekdays: [60; 7], overrides: [away] }
+  last = each("2027-01-31", "2027-04-15", "2027-12-31")
+  expect printed([tree_with("Ken", [chop, prune])], "2027-01-06", last, free)
+    .contains("not done before, waits for free time{warning}\n")
 }
 
 test "a name can't send control characters to the terminal" {
