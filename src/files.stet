@@ -384,6 +384,17 @@ fn read_history(text: Str, edit trees: Map<Text, Listed>, today: Day) {
   }
 }
 
+fn in_order(trees: Map<Text, Listed>) -> List<Tree> {
+  spec listed = trees.entry_list()
+  claim result.size == listed.size and every i in 0..result.size {
+    result[i].name == listed[i].value.name
+      and result[i].rules == listed[i].value.rules
+      and result[i].history == listed[i].value.history
+  }
+
+  trees.map((_, tree) => Tree { name: tree.name, rules: tree.rules, history: tree.history })
+}
+
 // The text of each file.
 pub data Contents { frost: Text, rules: Text, trees: Text, history: Text, time: Text? = none }
 
@@ -440,16 +451,7 @@ fn read_whole_trees(contents: Contents, frosts: Frosts, free: FreeTime?, today: 
 
   var trees = read_trees(contents.trees, read_rules(contents.rules, frosts, free))
   read_history(contents.history, edit trees, today)
-  all = trees.map((_, tree) => Tree { name: tree.name, rules: tree.rules, history: tree.history })
-  spec listed = trees.entry_list()
-  prove all.size == listed.size
-  prove every i in 0..all.size {
-    all[i].name == listed[i].value.name
-      and all[i].rules == listed[i].value.rules
-      and all[i].history == listed[i].value.history
-  }
-
-  all
+  in_order(trees)
 }
 
 // A species as it's spelled on its first row of rules.csv, and that row's line.
