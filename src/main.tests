@@ -1092,6 +1092,33 @@ test "a note warns if the tree wouldn't recover in time, even by a day" with sce
     """)
 }
 
+test "a name that ends in a right-to-left mark isn't garbled in its explanation" with scenarios {
+  name = "\u{5d0}\u{5d5}\u{5e8}\u{5df}"
+  garden = Garden {
+    rule_rows: maple_rules,
+    tree_rows: "{name}\u{200f},Japanese maple",
+    history_rows: "2025-03-25,{name}\u{200f},repot\n2026-11-08,{name}\u{200f},heavy prune",
+  }
+
+  garden.expect_calendar("""
+    Bonsai calendar, 2027-01-06 to 2028-01-05
+
+    Nothing to do.
+
+    Due by 2028-01-05, but has to wait until later
+
+    Date        Tree  Job    Recovering through  Note
+    2028-03-18  {name}  repot  2028-05-12          postponed, see below
+
+    Postponed for recovery
+
+    {name}: repot, due 2027-03-25, moves to 2028-03-18
+      2027-03-25 to 2027-04-22: recovering through 2027-05-07 from the heavy prune done on 2026-11-08
+      2027-04-23 to 2028-03-17: out of season
+
+    """)
+}
+
 // The example's rules, for a grower who has this time.csv.
 const timed_rules: [u8] = """
   species,job,every,season,recovery,minutes

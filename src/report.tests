@@ -98,6 +98,20 @@ test "a note warns of a job in either table, and never of the job's own recovery
     .contains("not done before, waits for free time{warning}\n")
 }
 
+test "explanations print names as the table does, whatever invisible character they have" {
+  for code in 0..0x10000 {
+    char = Char.of(u32(code)) else continue
+    if not (char.is_unsafe_to_print() or unicode.is_default_ignorable(char)) { continue }
+    job = Rule { ..repot(), name: "<{char}>" }
+    text = printed([tree_with("<{char}>", [job, job])], "2027-01-06", "2027-12-31")
+
+    // Two rows have a tree and a job, and the explanation has a tree and two jobs.
+    shown = text.split('<').list()[1..].map(rest => Text(rest.cut('>').0))
+    expect shown == List.filled(7, shown[0])
+    expect not shown[0].char_list().any(each_one => each_one.is_unsafe_to_print())
+  }
+}
+
 test "a name can't send control characters to the terminal" {
   text = printed([tree_with("a\u{1b}[2J\nb", [repot(), repot()])], "2027-01-06", "2027-12-31")
   expect text.count("a\u{fffd}[2J\u{fffd}b") == 3
