@@ -52,6 +52,8 @@ None.
 - A column that's needed can't be repeated, and nor can `skip` in trees.csv. Other columns can share a
   name.
 - Only a semicolon separates the names in `skip`. A comma between two doesn't.
+- Tables and explanations print a name alike. They leave out its invisible direction marks, and show a
+  control character or a direction override as U+FFFD. Refusals and warnings show all those as escapes.
 - Two trees can't share a name, and a species can't have two rules for one job.
 - A job has to have a recovery time if its name has "repot" anywhere, or has "prun" with "heavy" or
   "heavi". Only letters count, but a "repot" that's split has to begin a word: "spring re-pot" is

@@ -1,5 +1,4 @@
 // Prints the calendar, and explains what was postponed.
-import printf
 import unicode
 import ./care { Delay, Recovery, Tree }
 import ./days { Day, date }
@@ -116,7 +115,9 @@ fn explanation(row: Row, today: Day) -> Text {
   ]
 
   for delay in row.entry.delays { lines.push("  {describe_delay(row.tree, delay)}") }
-  lines.map(line => "{printf.replace_control_chars(line)}\n").join("")
+
+  // A table of one column makes names safe to print, in the same way as the calendar's tables.
+  unicode.format_table(lines.map(line => [line]), [])
 }
 
 fn explanations(rows: [Row], cause: Cause, today: Day) -> Text {
