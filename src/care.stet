@@ -115,13 +115,6 @@ pub fn Rule.clashes_during(self, delay: Delay, other: Recovery) -> Bool {
   latest = min(delay.last, other.last)
   if latest < delay.first { return false }
   end = @recovery_end(latest) else return false
-  prove every day in delay.first..=latest {
-    if @is_recovering(day, other.first) { other.first <= end }
-  } by {
-    if @recovery is some(period) { days.after_keeps_order(period, day, latest) }
-  }
-
-  prove if other.first <= other.last and other.first <= end { not @is_clear_of(other, latest) }
   other.first <= end
 }
 

@@ -65,18 +65,3 @@ pub fn Period.after(self, start: Day) -> Day? {
     :months(count) => (try date(start).plus_months(count)).day_number()
   }
 }
-
-// A period that starts later never ends sooner.
-pub proof fn after_keeps_order(period: Period, early: Day, late: Day) {
-  require early <= late
-  claim if period.after(late) is some(end) { period.after(early) is some(other) and other <= end }
-
-  time.date_round_trip_from_day(early)
-  time.date_round_trip_from_day(late)
-  time.epoch_day_is_monotonic(date(late), date(early))
-  if period.after(late) is some(end) and period.after(early) is some(other) {
-    time.date_round_trip_from_day(end)
-    time.date_round_trip_from_day(other)
-    time.epoch_day_is_monotonic(date(end), date(other))
-  }
-}

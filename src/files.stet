@@ -371,7 +371,6 @@ fn read_history(text: Str, edit trees: Map<Text, Listed>, today: Day) {
   for _at, (place, cells) in found {
     invariant is_keyed_by_name(trees), differ_only_in_history(trees, old trees)
     invariant has_history(trees, found[.._at])
-    invariant every _, tree in trees { is_believable(tree.history, today) }
 
     [date, name, job_name] = cells else panic("there's a cell per column")
     day = work_day(place, date, today)

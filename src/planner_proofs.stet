@@ -147,22 +147,11 @@ proof fn queue_keeps_up(
 
   prove every tree: Size {
     every job: Size {
-      times_listed(after, tree, job) == times_listed(rest + [again], tree, job)
-    }
-  }
-
-  prove every tree: Size {
-    every job: Size {
       times_listed(rest + [first], tree, job) == times_listed(rest + [again], tree, job)
     }
   }
 
-  prove every waiting in rest { is_current(trees, planned, waiting) }
   prove every waiting in rest { is_current(trees, planned + [entry], waiting) }
-
-  prove every waiting in rest + [again] { is_current(trees, planned + [entry], waiting) }
-  prove total_days_left(before) == total_days_left(rest + [first])
-  prove total_days_left(after) == total_days_left(rest + [again])
 }
 
 // The recoveries.
