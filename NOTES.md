@@ -5,26 +5,24 @@ None.
 
 ## Rules that must always hold
 1. No tree is given a stressful job while it's recovering from another, whether that one was done or
-   is only planned, and wherever lack of time moves a job.
-2. A job is only put on a day that's in its season, and never before it's due or in the past.
-3. A job that has to wait gets the earliest suitable day that's clear and has enough minutes left,
-   even in a later year.
-4. No job disappears. Each one that falls due in the calendar's period is printed with a date,
-   however little time I have, and no job can crowd another out for good. A job that a tree skips
-   doesn't fall due. Files that leave a job no day before the year 10000 are refused.
-5. Every postponement is explained, and every reason that's given is true.
-6. A mistake in my files is reported, and never skipped, since a skipped line could hide a recovery.
-7. A job only falls due before its interval is up as README.md describes: in its season, and never by
-   more than 28 days. Rule 1 holds for it all the same.
-8. No day is given more work than I have time for. All trees share a day's minutes, and what I've
-   already done today counts.
-9. A job is never planned for a tree that skips it.
-10. A mistyped name in `skip` is always reported.
-11. If nothing is skipped, the `skip` column changes no answer.
-12. Every line of my files that isn't blank is read as a row of its own, or the files are refused.
-13. Every species that has rules either has a tree or is named in a warning.
-14. Unless its note warns me, doing one stressful job sooner, on a day that only lacked time, clashes
-    with no recovery in the calendar.
+   is only planned.
+2. A job is only put on a day that's in its season, and never before it's due or in the past. It only
+   falls due before its interval is up as README.md describes: in its season, and by at most 28 days.
+3. A job that has to wait gets the earliest day that's in season, is clear of recoveries and has
+   enough minutes left, even in a later year.
+4. No job disappears. Each one that falls due in the calendar's period is printed with a date, however
+   little free time there is, and no job can crowd another out for good. Files that leave a job no day
+   before the year 10000 are refused.
+5. A job that a tree skips never falls due for that tree, so it's never planned.
+6. No day is given more work than it has minutes for. All trees share a day's minutes, and the work
+   that has already been done today counts.
+7. Every postponement is explained, and every reason that's given is true.
+8. Unless its note warns of it, doing one stressful job sooner, on a day that only lacked time, clashes
+   with no recovery in the calendar.
+9. Nothing in the files is passed over, since that could hide a recovery. Every line that isn't blank is
+   read as a row of its own, or the files are refused, and a mistake is always reported, including a
+   mistyped name in `skip`.
+10. Every species that has rules either has a tree or is named in a warning.
 
 ## Other rules
 - A recovery starts on the day of the job. After one week's recovery from a Monday, the next Monday
