@@ -7,27 +7,43 @@ import unicode
 import ./care { Rule, Tree, Work }
 import ./days { Day, Period }
 import ./free_time { FreeTime, Minutes, Override, When }
+import ./layouts { Column, Layout }
 import ./seasons { Frosts, Season, YearlyDate }
 
 pub data Mistake { file: Text, line: Int, message: Text }
 
-type Place { file: Text, line: Int }
+// A line of one of the files, counted from 1.
+type Place { layout: Layout, line: Int }
 
-fn Place.mistake(self, message: Str) -> Mistake { Mistake { file: @file, line: @line, message } }
+fn Place.mistake(self, message: Str) -> Mistake {
+  Mistake { file: @layout.file, line: @line, message }
+}
+
+// A line below the header, with a trimmed cell for each of its layout's columns.
+type Row { place: Place, cells: List<Text> }
+
+// Returns none if the row's layout has no such column.
+fn Row.get(self, column: Column) -> Str? { @cells.get(try @place.layout.columns.find(column)) }
+
+fn Row.cell(self, column: Column) -> Str {
+  @get(column) else panic("a file is only asked for the columns in its layout")
+}
+
+fn Row.mistake(self, message: Str) -> Mistake { @place.mistake(message) }
 
 // Only a column that's read has to have a name of its own.
-fn find_column(place: Place, header: [Text], column: Str, is_optional: Bool) -> Size? {
+fn find_column(place: Place, header: [Text], column: Column) -> Size? {
   claim if succeeds {
-    (if result is some(at) { at < header.size } else { is_optional })
-      and every i, name in header { (unicode.name_key(name) == column) == (result == i) }
+    (if result is some(at) { at < header.size } else { column.is_optional })
+      and every i, name in header { (unicode.name_key(name) == column.heading) == (result == i) }
   }
 
-  position = header.find_where(name => unicode.name_key(name) == column) else {
-    if is_optional { return none }
-    fail place.mistake("there's no \"{column}\" column")
+  position = header.find_where(name => unicode.name_key(name) == column.heading) else {
+    if column.is_optional { return none }
+    fail place.mistake("there's no \"{column.heading}\" column")
   }
 
-  if header[position + 1..].any(name => unicode.name_key(name) == column) {
+  if header[position + 1..].any(name => unicode.name_key(name) == column.heading) {
     fail place.mistake("two columns have the same name")
   }
 
@@ -57,15 +73,15 @@ fn split_line(place: Place, line: Str) -> List<Text> {
   reader.row
 }
 
-// Returns each row's place and its trimmed cells, in the order of `columns`. Other columns are the
-// grower's own notes. Those of `columns` that are `optional` can be left out, and are then blank.
-fn rows(file: Str, text: Str, columns: [Str], optional: [Str] = []) -> List<(Place, List<Text>)> {
+// Returns a row for each line below the header that isn't blank. An optional column that's left out
+// is blank in every row.
+fn rows(layout: Layout, text: Str) -> List<Row> {
   // No line is skipped or made up, and each cell is from the right column.
   spec all = text.lines()
   claim if succeeds {
     if all.find_where(line => not line.is_empty()) is some(at) {
-      split_line(Place { file, line: at + 1 }, all[at]) returns headings
-        and has_rows(result, file, all, at + 1, headings, columns, optional)
+      split_line(Place { layout, line: at + 1 }, all[at]) returns headings
+        and has_rows(result, layout, all, at + 1, headings)
     } else {
       result.is_empty()
     }
@@ -73,84 +89,84 @@ fn rows(file: Str, text: Str, columns: [Str], optional: [Str] = []) -> List<(Pla
 
   lines = text.lines()
   first = lines.find_where(line => not line.is_empty())
-  top = Place { file, line: (first else 0) + 1 }
+  top = Place { layout, line: (first else 0) + 1 }
   header: List<Text> = if first is some(at) { split_line(top, lines[at]) } else { [] }
-  positions = columns.map(column => find_column(top, header, column, optional.has(column)))
+  positions = layout.columns.map(column => find_column(top, header, column))
 
-  var found = List<(Place, List<Text>)>()
+  var found = List<Row>()
   for index, line in lines {
-    invariant has_rows(found, file, lines[..index], top.line, header, columns, optional)
+    invariant has_rows(found, layout, lines[..index], top.line, header)
 
     if index < top.line or line.is_empty() { continue }
-    place = Place { file, line: index + 1 }
-    row = split_line(place, line)
-    if row.size != header.size {
+    place = Place { layout, line: index + 1 }
+    written = split_line(place, line)
+    if written.size != header.size {
       fail place.mistake("a row has a different number of cells than the header")
     }
 
-    if row.all(cell => cell.is_blank()) { continue }
+    if written.all(cell => cell.is_blank()) { continue }
     cells = positions.map(position => {
-      if position is some(at) { Text(unicode.trim(row[at])) } else { "" }
+      if position is some(at) { Text(unicode.trim(written[at])) } else { "" }
     })
 
-    found.push((place, cells))
+    found.push(Row { place, cells })
   }
 
   found
 }
 
-fn frost_date(place: Place, text: Str) -> YearlyDate {
+fn frost_date(row: Row, column: Column) -> YearlyDate {
+  text = row.cell(column)
   YearlyDate.parse(text)
-    else fail place.mistake("\"{text}\" isn't a date that comes every year, such as April 15")
+    else fail row.mistake("\"{text}\" isn't a date that comes every year, such as April 15")
 }
 
 fn read_frosts(text: Str) -> Frosts {
-  found = rows("frost.csv", text, ["spring", "fall"])
-  [(place, cells)] = found else {
-    line = found.get(1)?.0.line else 1
-    fail Mistake { file: "frost.csv", line, message: "there has to be exactly one row of dates" }
+  found = rows(:frost, text)
+  [row] = found else {
+    place = Place { layout: :frost, line: found.get(1)?.place.line else 1 }
+    fail place.mistake("there has to be exactly one row of dates")
   }
 
-  frosts = Frosts { spring: frost_date(place, cells[0]), fall: frost_date(place, cells[1]) }
-  if frosts.spring == frosts.fall { fail place.mistake("the two frosts are on the same date") }
+  frosts = Frosts { spring: frost_date(row, :spring), fall: frost_date(row, :fall) }
+  if frosts.spring == frosts.fall { fail row.mistake("the two frosts are on the same date") }
   frosts
 }
 
-fn read_minutes(place: Place, text: Str) -> Minutes {
+fn read_minutes(row: Row) -> Minutes {
+  text = row.cell(:minutes)
   free_time.parse_minutes(text)
-    else fail place.mistake("minutes is \"{text}\", and should be a whole number from 0 to 1440")
+    else fail row.mistake("minutes is \"{text}\", and should be a whole number from 0 to 1440")
 }
 
 fn read_free_time(text: Str) -> FreeTime {
   // Every row counts, and there's no other free time.
-  claim if succeeds {
-    has_free_time(result, rows("time.csv", text, ["when", "minutes"]))
-  }
+  claim if succeeds { has_free_time(result, rows(:time, text)) }
 
-  found = rows("time.csv", text, ["when", "minutes"])
+  found = rows(:time, text)
   var free = FreeTime {}, is_listed = [false; 7]
-  for _at, (place, cells) in found {
+  for _at, row in found {
     invariant has_free_time(free, found[.._at])
-    invariant every (_, earlier) in found[.._at] {
+    invariant every earlier in found[.._at] {
       every weekday in 0..7 {
         is_listed[weekday] or not offers(earlier, :weekday(weekday), free.weekdays[weekday])
       }
     }
 
-    [when, amount] = cells else panic("there's a cell per column")
-    parsed = When.parse(when) else fail place.mistake(
+    when = row.cell(:when)
+    parsed = When.parse(when) else fail row.mistake(
       "when is \"{when}\", and should be like Saturday, 2027-04-02 or 2027-04-03 to 2027-04-11"
     )
 
-    minutes = read_minutes(place, amount)
+    minutes = read_minutes(row)
     match parsed {
       :weekday(weekday) => {
-        if is_listed[weekday] { fail place.mistake("{when} is already listed") }
+        if is_listed[weekday] { fail row.mistake("{when} is already listed") }
         is_listed[weekday] = true
         free.weekdays[weekday] = minutes
       }
       :dates(first, last) => {
-        if last < first { fail place.mistake("\"{when}\" ends before it starts") }
+        if last < first { fail row.mistake("\"{when}\" ends before it starts") }
         free.overrides.push(Override { first, last, minutes })
       }
     }
@@ -160,17 +176,20 @@ fn read_free_time(text: Str) -> FreeTime {
 }
 
 // Reads a period, or the word that means there's none. A blank cell is likelier to be an oversight.
-fn period_or(word: Str, place: Place, column: Str, text: Str) -> Period? {
+fn period_or(word: Str, row: Row, column: Column) -> Period? {
+  text = row.cell(column)
   if text.equals_no_case_ascii(word) { return none }
-  period = Period.parse(text)
-    else fail place.mistake("{column} is \"{text}\", and should be like \"6 weeks\", or \"{word}\"")
+  period = Period.parse(text) else fail row.mistake(
+    "{column.heading} is \"{text}\", and should be like \"6 weeks\", or \"{word}\""
+  )
   period
 }
 
-fn read_seasons(place: Place, text: Str, frosts: Frosts) -> List<Season> {
+fn read_seasons(row: Row, frosts: Frosts) -> List<Season> {
+  text = row.cell(:season)
   if text.is_empty() { return [] }
   text.lower_ascii().split_text(" or ").map(part => {
-    Season.parse(part, frosts) catch e { fail place.mistake("the season \"{part}\" {e.message}") }
+    Season.parse(part, frosts) catch e { fail row.mistake("the season \"{part}\" {e.message}") }
   })
 }
 
@@ -192,28 +211,10 @@ fn find_job(rules: [Rule], name: Str) -> Size? {
   rules.find_where(rule => unicode.name_key(rule.name) == key)
 }
 
-// The minutes column is only read if there's a time.csv.
-fn rule_rows(text: Str, has_time: Bool) -> List<(Place, List<Text>)> {
-  claim if succeeds {
-    result
-      == if has_time {
-        rows("rules.csv", text, ["species", "job", "every", "season", "recovery", "minutes"])
-      } else {
-        rows("rules.csv", text, ["species", "job", "every", "season", "recovery"])
-      }
-  }
-
-  if not has_time {
-    return rows("rules.csv", text, ["species", "job", "every", "season", "recovery"])
-  }
-
-  rows("rules.csv", text, ["species", "job", "every", "season", "recovery", "minutes"])
-}
-
 // Returns the rules of each species, by the key of its name.
 fn read_rules(text: Str, frosts: Frosts, free: FreeTime? = none) -> Map<Text, List<Rule>> {
-  claim if succeeds and rule_rows(text, free is not none) returns listed {
-    every key, rules in result { has_rules(rules, key, listed) }
+  claim if succeeds and rows(layouts.for_rules(free is not none), text) returns listed {
+    every key, rules in result { has_rules(rules, key, listed, free is not none) }
   }
 
   claim if succeeds {
@@ -221,35 +222,37 @@ fn read_rules(text: Str, frosts: Frosts, free: FreeTime? = none) -> Map<Text, Li
   }
 
   var by_species = Map<Text, List<Rule>>()
-  found = rule_rows(text, free is not none)
-  for _at, (place, cells) in found {
-    invariant every (_, earlier) in found[.._at] {
-      earlier is [first, ..] and by_species.has(unicode.name_key(first))
+  has_time_csv = free is not none
+  found = rows(layouts.for_rules(has_time_csv), text)
+  for _at, row in found {
+    invariant every earlier in found[.._at] {
+      earlier.get(:species) is some(first) and by_species.has(unicode.name_key(first))
     }
 
-    invariant every key, listed in by_species { has_rules(listed, key, found[.._at]) }
+    invariant every key, listed in by_species { has_rules(listed, key, found[.._at], has_time_csv) }
     invariant every _, listed in by_species { has_needed_recoveries(listed) }
     invariant every _, listed in by_species { has_distinct_jobs(listed) }
 
-    [species, name, interval, season, recovery, ..] = cells else panic("there's a cell per column")
+    species = row.cell(:species)
+    name = row.cell(:job)
     if species.is_empty() or name.is_empty() {
-      fail place.mistake("a rule needs a species and a job")
+      fail row.mistake("a rule needs a species and a job")
     }
 
     rule = Rule {
       name,
-      interval: period_or("as needed", place, "every", interval),
-      seasons: read_seasons(place, season, frosts),
-      recovery: period_or("none", place, "recovery", recovery),
-      minutes: if cells.get(5) is some(amount) { read_minutes(place, amount) } else { 0 },
+      interval: period_or("as needed", row, :interval),
+      seasons: read_seasons(row, frosts),
+      recovery: period_or("none", row, :recovery),
+      minutes: if has_time_csv { read_minutes(row) } else { 0 },
     }
 
     if rule.interval is not none and rule.seasons.is_empty() {
-      fail place.mistake("\"{name}\" needs a season")
+      fail row.mistake("\"{name}\" needs a season")
     }
 
     if always_weakens(name) and rule.recovery is none {
-      fail place.mistake("\"{name}\" weakens a tree, so it needs a recovery time")
+      fail row.mistake("\"{name}\" weakens a tree, so it needs a recovery time")
     }
 
     // The dates in time.csv come to an end, so only a weekday can promise the job a day.
@@ -257,14 +260,12 @@ fn read_rules(text: Str, frosts: Frosts, free: FreeTime? = none) -> Map<Text, Li
         and free is some(week)
         and week.weekdays.all(minutes => minutes < rule.minutes) {
       needed = rule.minutes.with_noun("minute", "minutes")
-      fail place.mistake(
-        "\"{name}\" takes {needed}, and time.csv has no weekday with that much time"
-      )
+      fail row.mistake("\"{name}\" takes {needed}, and time.csv has no weekday with that much time")
     }
 
     edit rules = by_species.get_or_insert(unicode.name_key(species), [])
     if find_job(rules, name) is not none {
-      fail place.mistake("\"{species}\" already has a rule for \"{name}\"")
+      fail row.mistake("\"{species}\" already has a rule for \"{name}\"")
     }
 
     rules.push(rule)
@@ -273,31 +274,23 @@ fn read_rules(text: Str, frosts: Frosts, free: FreeTime? = none) -> Map<Text, Li
   by_species
 }
 
-fn tree_rows(text: Str) -> List<(Place, List<Text>)> {
-  claim if succeeds {
-    result == rows("trees.csv", text, ["tree", "species", "skip"], optional: ["skip"])
-  }
-
-  rows("trees.csv", text, ["tree", "species", "skip"], optional: ["skip"])
-}
-
-// Returns the rules for a tree that has this `skip` cell. A skipped job only loses its interval, so
+// Returns the rules for the tree on this row. A job in its `skip` cell only loses its interval, so
 // it's never planned, but work that was done still has its recovery and its minutes.
-fn apply_skip(place: Place, species: Str, take rules: List<Rule>, skip: Str) -> List<Rule> {
+fn apply_skip(row: Row, take rules: List<Rule>) -> List<Rule> {
   proved require has_distinct_jobs(rules)
-  claim if succeeds { follows_skip(result, old rules, skip) }
+  claim if succeeds { follows_skip(result, old rules, row.cell(:skip)) }
 
   // It only refuses a cell that has a name with no rule.
-  claim if fails { not are_known(skip.split(';').list(), old rules) }
+  claim if fails { not are_known(row.cell(:skip).split(';').list(), old rules) }
 
-  parts = skip.split(';').list()
+  parts = row.cell(:skip).split(';').list()
   for _at, part in parts {
     invariant are_known(parts[.._at], old rules), skips_just(rules, old rules, parts[.._at])
 
     name = unicode.trim(part)
     if name.is_empty() { continue }
-    job = find_job(rules, name) else fail place.mistake(
-      "skip has \"{name}\", and rules.csv has no such rule for \"{species}\""
+    job = find_job(rules, name) else fail row.mistake(
+      "skip has \"{name}\", and rules.csv has no such rule for \"{row.cell(:species)}\""
     )
     rules[job].interval = none
   }
@@ -315,24 +308,23 @@ fn read_trees(text: Str, by_species: Map<Text, List<Rule>>) -> Map<Text, Listed>
     is_keyed_by_name(result) and every _, tree in result { tree.history.is_empty() }
   }
 
-  claim if succeeds { has_trees(result, tree_rows(text), by_species) }
+  claim if succeeds { has_trees(result, rows(:trees, text), by_species) }
 
   var trees = Map<Text, Listed>()
-  found = tree_rows(text)
-  for _at, (place, cells) in found {
+  found = rows(:trees, text)
+  for _at, row in found {
     // Each row so far is a tree, in order.
     invariant has_trees(trees, found[.._at], by_species)
 
-    [name, species, skip] = cells else panic("there's a cell per column")
-    if name.is_empty() { fail place.mistake("a tree needs a name") }
+    name = row.cell(:tree)
+    species = row.cell(:species)
+    if name.is_empty() { fail row.mistake("a tree needs a name") }
     key = unicode.name_key(name)
-    if trees.has(key) {
-      fail place.mistake("there's already a tree called \"{name}\"")
-    }
+    if trees.has(key) { fail row.mistake("there's already a tree called \"{name}\"") }
 
     rules = by_species.get(unicode.name_key(species))
-      else fail place.mistake("rules.csv has no rules for \"{species}\"")
-    trees[key] = Listed { name, rules: apply_skip(place, species, rules, skip) }
+      else fail row.mistake("rules.csv has no rules for \"{species}\"")
+    trees[key] = Listed { name, rules: apply_skip(row, rules) }
   }
 
   trees
@@ -341,16 +333,15 @@ fn read_trees(text: Str, by_species: Map<Text, List<Rule>>) -> Map<Text, Listed>
 const max_years_back = 100
 
 // A year that's mistyped in either direction could hide a recovery that's under way.
-fn work_day(place: Place, date: Str, today: Day) -> Day {
-  day = days.parse_day(date) else fail place.mistake("\"{date}\" isn't a date like 2026-03-28")
+fn work_day(row: Row, today: Day) -> Day {
+  date = row.cell(:date)
+  day = days.parse_day(date) else fail row.mistake("\"{date}\" isn't a date like 2026-03-28")
   if day > today {
-    fail place.mistake("{date} is after today, {days.date(today)}")
+    fail row.mistake("{date} is after today, {days.date(today)}")
   }
 
   if days.date(today).year - days.date(day).year > max_years_back {
-    fail place.mistake(
-      "{date} is more than {max_years_back} years before today, {days.date(today)}"
-    )
+    fail row.mistake("{date} is more than {max_years_back} years before today, {days.date(today)}")
   }
 
   day
@@ -359,26 +350,25 @@ fn work_day(place: Place, date: Str, today: Day) -> Day {
 fn read_history(text: Str, edit trees: Map<Text, Listed>, today: Day) {
   proved require is_keyed_by_name(trees), every _, tree in trees { tree.history.is_empty() }
   claim is_keyed_by_name(trees), differ_only_in_history(trees, old trees)
-  claim if succeeds {
-    has_history(trees, rows("history.csv", text, ["date", "tree", "job"]))
-  }
+  claim if succeeds { has_history(trees, rows(:history, text)) }
 
   claim if succeeds {
     every _, tree in trees { is_believable(tree.history, today) }
   }
 
-  found = rows("history.csv", text, ["date", "tree", "job"])
-  for _at, (place, cells) in found {
+  found = rows(:history, text)
+  for _at, row in found {
     invariant is_keyed_by_name(trees), differ_only_in_history(trees, old trees)
     invariant has_history(trees, found[.._at])
 
-    [date, name, job_name] = cells else panic("there's a cell per column")
-    day = work_day(place, date, today)
+    name = row.cell(:tree)
+    job_name = row.cell(:job)
+    day = work_day(row, today)
     edit tree = trees.get(unicode.name_key(name))
-      else fail place.mistake("trees.csv has no tree called \"{name}\"")
+      else fail row.mistake("trees.csv has no tree called \"{name}\"")
     job = find_job(tree.rules, job_name)
-      else fail place.mistake("rules.csv has no \"{job_name}\" rule for the species of \"{name}\"")
-    prove records(cells, tree.name, tree.rules, Work { job, day })
+      else fail row.mistake("rules.csv has no \"{job_name}\" rule for the species of \"{name}\"")
+    prove records(row, tree.name, tree.rules, Work { job, day })
     tree.history.push(Work { job, day })
   }
 }
@@ -401,19 +391,18 @@ pub data Contents { frost: Text, rules: Text, trees: Text, history: Text, time: 
 fn read_whole_trees(contents: Contents, frosts: Frosts, free: FreeTime?, today: Day) -> List<Tree> {
   // Every row of history.csv reaches the tree that it names, with its date and its job.
   claim if succeeds {
-    every (_, cells) in rows("history.csv", contents.history, ["date", "tree", "job"]) {
+    every row in rows(:history, contents.history) {
       any tree in result {
-        any work in tree.history { records(cells, tree.name, tree.rules, work) }
+        any work in tree.history { records(row, tree.name, tree.rules, work) }
       }
     }
   }
 
   // No tree has any other history.
-  claim if succeeds
-      and rows("history.csv", contents.history, ["date", "tree", "job"]) returns found {
+  claim if succeeds and rows(:history, contents.history) returns found {
     every tree in result {
       every work in tree.history {
-        any (_, cells) in found { records(cells, tree.name, tree.rules, work) }
+        any row in found { records(row, tree.name, tree.rules, work) }
       }
     }
   }
@@ -426,13 +415,16 @@ fn read_whole_trees(contents: Contents, frosts: Frosts, free: FreeTime?, today: 
   // Each row of trees.csv is a tree, and it has every rule that rules.csv gives its species.
   // Each name in its skip cell has a rule, and just those rules have lost their intervals.
   claim if succeeds
-      and tree_rows(contents.trees) returns listed_trees
-      and rule_rows(contents.rules, free is not none) returns listed_rules {
+      and rows(:trees, contents.trees) returns listed_trees
+      and rows(layouts.for_rules(free is not none), contents.rules) returns listed_rules {
     result.size == listed_trees.size and every i, tree in result {
-      listed_trees[i].1 is [name, species, skip] and tree.name == name and any all: List<Rule> {
-        has_rules(all, unicode.name_key(species), listed_rules)
-          and follows_skip(tree.rules, all, skip)
-      }
+      listed_trees[i].get(:tree) == tree.name
+        and listed_trees[i].get(:species) is some(species)
+        and listed_trees[i].get(:skip) is some(skip)
+        and any all: List<Rule> {
+          has_rules(all, unicode.name_key(species), listed_rules, free is not none)
+            and follows_skip(tree.rules, all, skip)
+        }
     }
   }
 
@@ -457,26 +449,25 @@ fn read_whole_trees(contents: Contents, frosts: Frosts, free: FreeTime?, today: 
 pub data Species { name: Text, line: Int }
 
 // A species that has rules but no tree may be mistyped, or the grower may not have one yet.
-fn find_treeless(rules: [(Place, List<Text>)], trees: [(Place, List<Text>)]) -> List<Species> {
+fn find_treeless(rules: [Row], trees: [Row]) -> List<Species> {
   claim lists_treeless(result, rules, trees)
 
   var seen = Set<Text>()
-  for _at, (_, cells) in trees {
+  for _at, row in trees {
     invariant every key: Text { seen.has(key) == has_tree(trees[.._at], key) }
 
-    [_, species, _] = cells else panic("there's a cell per column")
-    seen.add(unicode.name_key(species))
+    seen.add(unicode.name_key(row.cell(:species)))
   }
 
   var treeless = List<Species>()
-  for _at, (place, cells) in rules {
+  for _at, row in rules {
     invariant lists_treeless(treeless, rules[.._at], trees)
     invariant every key: Text {
       seen.has(key) == (has_tree(trees, key) or is_among(treeless, key))
     }
 
-    [name, ..] = cells else panic("there's a cell per column")
-    if seen.add(unicode.name_key(name)) { treeless.push(Species { name, line: place.line }) }
+    name = row.cell(:species)
+    if seen.add(unicode.name_key(name)) { treeless.push(Species { name, line: row.place.line }) }
   }
 
   treeless
@@ -488,7 +479,7 @@ pub fn read_collection(contents: Contents, today: Day) -> Collection {
   // The free time is what time.csv says, if there is one.
   claim if succeeds {
     if contents.time is some(text) {
-      result.free is some(free) and has_free_time(free, rows("time.csv", text, ["when", "minutes"]))
+      result.free is some(free) and has_free_time(free, rows(:time, text))
     } else {
       result.free is none
     }
@@ -502,14 +493,17 @@ pub fn read_collection(contents: Contents, today: Day) -> Collection {
   claim if succeeds {
     lists_treeless(
       result.treeless,
-      rule_rows(contents.rules, contents.time is not none),
-      tree_rows(contents.trees),
+      rows(layouts.for_rules(contents.time is not none), contents.rules),
+      rows(:trees, contents.trees),
     )
   }
 
   frosts = read_frosts(contents.frost)
   free = contents.time.map(text => read_free_time(text))
   trees = read_whole_trees(contents, frosts, free, today)
-  treeless = find_treeless(rule_rows(contents.rules, free is not none), tree_rows(contents.trees))
+  treeless = find_treeless(
+    rows(layouts.for_rules(free is not none), contents.rules),
+    rows(:trees, contents.trees),
+  )
   Collection { trees, free, treeless }
 }

@@ -31,17 +31,13 @@ test "a row with a missing cell is reported" {
 
 test "rows between two stray quotes aren't lost" {
   (opening, closing) = each((`"`, `"`), (`"big`, `12"`))
-  between = each("\n", "\r\n", "\n\n", "\nwire,wire\n")
+  between = each("\n", "\r\n", "\n\n", "\nSunday,5,5\n")
   text = each(
-    "job,notes\nfeed,{opening}{between}repot,{closing}\n",
-    "notes,job\n{opening},feed{between}{closing},repot\n",
+    "when,minutes,notes\nMonday,5,{opening}{between}Friday,5,{closing}\n",
+    "notes,when,minutes\n{opening},Monday,5{between}{closing},Friday,5\n",
   )
 
-  expect rows("history.csv", text, ["job"]) fails Mistake {
-    file: "history.csv",
-    line: 2,
-    message: open_quote,
-  }
+  expect rows(:time, text) fails Mistake { file: "time.csv", line: 2, message: open_quote }
 }
 
 test "a note of two lines is refused, and is accepted on one" {
@@ -51,11 +47,11 @@ test "a note of two lines is refused, and is accepted on one" {
     ("\r", "a cell has a carriage return, and every cell has to stay on one line"),
   )
 
-  text = "job,notes\nfeed,\"pale, dry{line_break}so fed, well\"\n\nrepot,\n"
-  expect rows("history.csv", text, ["job"]) fails Mistake { line: 2, message, .. }
+  text = "tree,species,notes\nKen,elm,\"pale, dry{line_break}so fed, well\"\n\nMori,elm,\n"
+  expect rows(:trees, text) fails Mistake { line: 2, message, .. }
 
-  found = rows("history.csv", text.replace("dry{line_break}", "dry: "), ["job"])
-  expect found.map(((place, cells)) => "{place.line} {cells[0]}") == ["2 feed", "4 repot"]
+  found = rows(:trees, text.replace("dry{line_break}", "dry: "))
+  expect found.map(row => "{row.place.line} {row.cell(:tree)}") == ["2 Ken", "4 Mori"]
 }
 
 test "rules are grouped by species" {
@@ -303,27 +299,27 @@ test "each line is read as a row of its own, or the first bad one is named, what
   }
 }
 
-test "other columns are ignored, even if they share a name" {
-  text = "notes,job,{each("notes", "Notes ")}\npale,feed,dry\n"
-  expect rows("history.csv", text, ["job"]).map(((_, cells)) => cells[0]) == ["feed"]
+fn tree_and_skip(text: Str) -> List<Text> {
+  rows(:trees, text).map(row => "{row.cell(:tree)}: {row.cell(:skip)}")
 }
 
-fn tree_and_pot(text: Str) -> List<Text> {
-  rows("trees.csv", text, ["tree", "pot"], optional: ["pot"])[0].1
+test "other columns are ignored, even if they share a name" {
+  expect tree_and_skip("notes,tree,species,{each("notes", "Notes ")}\npale,Ken,elm,dry\n")
+    == ["Ken: "]
 }
 
 test "an optional column is blank if it's left out, and can't be repeated" {
-  expect tree_and_pot(" Pot,tree\n oval ,Ken") == ["Ken", "oval"]
-  expect tree_and_pot("notes,tree\noval,Ken") == ["Ken", ""]
-  expect tree_and_pot("pot\noval") fails Mistake { message: "there's no \"tree\" column", .. }
-  expect tree_and_pot("pot,tree,POT\n,Ken,") fails Mistake {
+  expect tree_and_skip(" Skip,tree,species\n feed ,Ken,elm") == ["Ken: feed"]
+  expect tree_and_skip("notes,tree,species\nfeed,Ken,elm") == ["Ken: "]
+  expect tree_and_skip("skip\nfeed") fails Mistake { message: "there's no \"tree\" column", .. }
+  expect tree_and_skip("skip,tree,species,SKIP\n,Ken,elm,") fails Mistake {
     message: "two columns have the same name",
     ..,
   }
 }
 
 test "a mistake in the header is reported on the header's line" {
-  expect rows("history.csv", "\n\ndate,tree\n", ["job"]) fails Mistake { line: 3, .. }
+  expect rows(:history, "\n\ndate,tree\n") fails Mistake { line: 3, .. }
 }
 
 const time_header = "when,minutes\n"

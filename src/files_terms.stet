@@ -3,58 +3,54 @@ part of files
 
 spec fn is_same_name(a: Str, b: Str) -> Bool { unicode.name_key(a) == unicode.name_key(b) }
 
-// Says whether `cells` has what `row` has under each of these headings, and a blank for an
+// Says whether the row has what's `written` under each of its layout's headings, and a blank for an
 // optional one that the header doesn't have.
-spec fn has_columns(
-  cells: [Text],
-  row: [Text],
-  header: [Text],
-  columns: [Str],
-  optional: [Str],
-) -> Bool {
-  cells.size == columns.size and every i in 0..columns.size {
-    (any at in 0..min(header.size, row.size) {
-      unicode.name_key(header[at]) == columns[i] and cells[i] == unicode.trim(row[at])
+spec fn has_columns(row: Row, written: [Text], header: [Text]) -> Bool {
+  every column in row.place.layout.columns {
+    (any at in 0..min(header.size, written.size) {
+      unicode.name_key(header[at]) == column.heading
+        and row.get(column) == unicode.trim(written[at])
     })
-      or (optional.has(columns[i])
-        and cells[i] == ""
-        and every name in header { unicode.name_key(name) != columns[i] })
+      or (column.is_optional
+        and row.get(column) == ""
+        and every name in header { unicode.name_key(name) != column.heading })
   }
 }
 
-spec fn is_blank_row(row: [Text]) -> Bool {
-  every cell in row { cell.is_blank() }
+spec fn is_blank(written: [Text]) -> Bool {
+  every cell in written { cell.is_blank() }
 }
 
 // Says whether `found` has one row for each line below the header that isn't blank, in order, and
 // no other. Lines are numbered from 1.
 spec fn has_rows(
-  found: [(Place, List<Text>)],
-  file: Str,
+  found: [Row],
+  layout: Layout,
   lines: [Str],
   header_line: Int,
   header: [Text],
-  columns: [Str],
-  optional: [Str],
 ) -> Bool {
   (every i, line in lines {
     i < header_line
       or line.is_empty()
-      or (split_line(Place { file, line: i + 1 }, line) returns row and is_blank_row(row))
-      or any (place, _) in found { place.line == i + 1 }
+      or (split_line(Place { layout, line: i + 1 }, line) returns written and is_blank(written))
+      or any row in found { row.place.line == i + 1 }
   })
-    and (every (place, cells) in found {
-      place.line > header_line
-        and lines.get(place.line - 1) is some(line)
-        and split_line(place, line) returns row
-        and has_columns(cells, row, header, columns, optional)
+    and (every row in found {
+      row.place.layout == layout
+        and row.place.line > header_line
+        and lines.get(row.place.line - 1) is some(line)
+        and split_line(row.place, line) returns written
+        and has_columns(row, written, header)
     })
-    and every i in 1..found.size { found[i - 1].0.line < found[i].0.line }
+    and every i in 1..found.size { found[i - 1].place.line < found[i].place.line }
 }
 
 // Says whether this row of history.csv records `work`, on the tree that has this name and rules.
-spec fn records(cells: [Text], name: Str, rules: [Rule], work: Work) -> Bool {
-  cells is [date, tree, job]
+spec fn records(row: Row, name: Str, rules: [Rule], work: Work) -> Bool {
+  row.get(:date) is some(date)
+    and row.get(:tree) is some(tree)
+    and row.get(:job) is some(job)
     and days.parse_day(date) == work.day
     and is_same_name(name, tree)
     and rules.get(work.job) is some(rule)
@@ -71,48 +67,49 @@ spec fn is_keyed_by_name(trees: Map<Text, Listed>) -> Bool {
   every key, tree in trees { key == unicode.name_key(tree.name) }
 }
 
-spec fn has_history(trees: Map<Text, Listed>, found: [(Place, List<Text>)]) -> Bool {
-  (every (_, cells) in found {
-    cells is [_, name, _]
+spec fn has_history(trees: Map<Text, Listed>, found: [Row]) -> Bool {
+  (every row in found {
+    row.get(:tree) is some(name)
       and trees.get(unicode.name_key(name)) is some(tree)
-      and any work in tree.history { records(cells, tree.name, tree.rules, work) }
+      and any work in tree.history { records(row, tree.name, tree.rules, work) }
   })
     and every _, tree in trees {
       every work in tree.history {
-        any (_, cells) in found { records(cells, tree.name, tree.rules, work) }
+        any row in found { records(row, tree.name, tree.rules, work) }
       }
     }
 }
 
 // Says whether a cell gives this period, or has the word that means there's none.
-spec fn gives(cell: Str, period: Period?, word: Str) -> Bool {
-  if period is none { cell.equals_no_case_ascii(word) } else { Period.parse(cell) == period }
+spec fn gives(cell: Str?, period: Period?, word: Str) -> Bool {
+  text = cell else return false
+  if period is none { text.equals_no_case_ascii(word) } else { Period.parse(text) == period }
 }
 
 // Says whether this row of rules.csv gives the rule's name, interval, recovery and minutes.
-spec fn states(cells: [Text], rule: Rule) -> Bool {
-  cells is [_, name, interval, _, recovery, ..]
-    and rule.name == name
-    and gives(interval, rule.interval, "as needed")
-    and gives(recovery, rule.recovery, "none")
-    and if cells.size > 5 {
-      free_time.parse_minutes(cells[5]) == rule.minutes
-    } else {
-      rule.minutes == 0
-    }
+spec fn states(row: Row, rule: Rule, has_time_csv: Bool) -> Bool {
+  row.get(:job) == rule.name
+    and gives(row.get(:interval), rule.interval, "as needed")
+    and gives(row.get(:recovery), rule.recovery, "none")
+    and if has_time_csv { gives_minutes(row, rule.minutes) } else { rule.minutes == 0 }
 }
 
-spec fn is_for(cells: [Text], species_key: Str) -> Bool {
-  cells is [species, ..] and unicode.name_key(species) == species_key
+spec fn gives_minutes(row: Row, minutes: Minutes) -> Bool {
+  row.get(:minutes) is some(amount) and free_time.parse_minutes(amount) == minutes
+}
+
+// Says whether this row of rules.csv or trees.csv has the species.
+spec fn is_for(row: Row, species_key: Str) -> Bool {
+  row.get(:species) is some(species) and unicode.name_key(species) == species_key
 }
 
 // Says whether these are the rules that the rows of rules.csv give a species, and no others.
-spec fn has_rules(rules: [Rule], species_key: Str, found: [(Place, List<Text>)]) -> Bool {
-  (every (_, cells) in found {
-    not is_for(cells, species_key) or any rule in rules { states(cells, rule) }
+spec fn has_rules(rules: [Rule], species_key: Str, found: [Row], has_time_csv: Bool) -> Bool {
+  (every row in found {
+    not is_for(row, species_key) or any rule in rules { states(row, rule, has_time_csv) }
   })
     and every rule in rules {
-      any (_, cells) in found { is_for(cells, species_key) and states(cells, rule) }
+      any row in found { is_for(row, species_key) and states(row, rule, has_time_csv) }
     }
 }
 
@@ -157,22 +154,21 @@ spec fn follows_skip(own: [Rule], all: [Rule], skip: Str) -> Bool {
 // without the intervals of the jobs that it skips.
 spec fn has_trees(
   trees: Map<Text, Listed>,
-  found: [(Place, List<Text>)],
+  found: [Row],
   by_species: Map<Text, List<Rule>>,
 ) -> Bool {
   trees.size == found.size and every i, entry in trees.entry_list() {
-    found[i].1 is [name, species, skip]
-      and entry.value.name == name
+    found[i].get(:tree) == entry.value.name
+      and found[i].get(:species) is some(species)
+      and found[i].get(:skip) is some(skip)
       and by_species.get(unicode.name_key(species)) is some(all)
       and follows_skip(entry.value.rules, all, skip)
   }
 }
 
 // Says whether a row of trees.csv has this species.
-spec fn has_tree(trees: [(Place, List<Text>)], species_key: Str) -> Bool {
-  any (_, cells) in trees {
-    cells is [_, species, _] and unicode.name_key(species) == species_key
-  }
+spec fn has_tree(trees: [Row], species_key: Str) -> Bool {
+  any row in trees { is_for(row, species_key) }
 }
 
 spec fn is_among(listed: [Species], species_key: Str) -> Bool {
@@ -180,20 +176,16 @@ spec fn is_among(listed: [Species], species_key: Str) -> Bool {
 }
 
 // Says whether `listed` has each species of these rules that has no tree, once, and no other.
-spec fn lists_treeless(
-  listed: [Species],
-  rules: [(Place, List<Text>)],
-  trees: [(Place, List<Text>)],
-) -> Bool {
-  (every (_, cells) in rules {
-    cells is [name, ..]
+spec fn lists_treeless(listed: [Species], rules: [Row], trees: [Row]) -> Bool {
+  (every row in rules {
+    row.get(:species) is some(name)
       and (has_tree(trees, unicode.name_key(name)) or is_among(listed, unicode.name_key(name)))
   })
     and every i, species in listed {
       not has_tree(trees, unicode.name_key(species.name))
         and (every k in 0..i { not is_same_name(listed[k].name, species.name) })
-        and any (place, cells) in rules {
-          place.line == species.line and cells.first() == species.name
+        and any row in rules {
+          row.place.line == species.line and row.get(:species) == species.name
         }
     }
 }
@@ -206,27 +198,21 @@ spec fn differ_only_in_history(a: Map<Text, Listed>, b: Map<Text, Listed>) -> Bo
 }
 
 // Says whether this row of time.csv gives these minutes to these days.
-spec fn offers(cells: [Text], when: When, minutes: Minutes) -> Bool {
-  cells is [written, amount]
-    and When.parse(written) == when
-    and free_time.parse_minutes(amount) == minutes
+spec fn offers(row: Row, when: When, minutes: Minutes) -> Bool {
+  row.get(:when) is some(written) and When.parse(written) == when and gives_minutes(row, minutes)
 }
 
 // Says whether `free` has each row of time.csv, and no other time.
-spec fn has_free_time(free: FreeTime, found: [(Place, List<Text>)]) -> Bool {
-  (every (_, cells) in found {
-    (any weekday in 0..7 { offers(cells, :weekday(weekday), free.weekdays[weekday]) })
-      or any other in free.overrides {
-        offers(cells, :dates(other.first, other.last), other.minutes)
-      }
+spec fn has_free_time(free: FreeTime, found: [Row]) -> Bool {
+  (every row in found {
+    (any weekday in 0..7 { offers(row, :weekday(weekday), free.weekdays[weekday]) })
+      or any other in free.overrides { offers(row, :dates(other.first, other.last), other.minutes) }
   })
     and (every weekday in 0..7 {
       free.weekdays[weekday] == 0
-        or any (_, cells) in found { offers(cells, :weekday(weekday), free.weekdays[weekday]) }
+        or any row in found { offers(row, :weekday(weekday), free.weekdays[weekday]) }
     })
     and every other in free.overrides {
-      any (_, cells) in found {
-        offers(cells, :dates(other.first, other.last), other.minutes)
-      }
+      any row in found { offers(row, :dates(other.first, other.last), other.minutes) }
     }
 }
