@@ -2,118 +2,13 @@
 // could hide a recovery.
 part files_terms
 
-import csv
 import unicode
 import ./care { Rule, Tree, Work }
 import ./days { Day, Period }
 import ./free_time { FreeTime, Minutes, Override, When }
-import ./layouts { Column, Layout }
+import ./layouts { Column }
 import ./seasons { Frosts, Season, YearlyDate }
-
-pub data Mistake { file: Text, line: Int, message: Text }
-
-// A line of one of the files, counted from 1.
-type Place { layout: Layout, line: Int }
-
-fn Place.mistake(self, message: Str) -> Mistake {
-  Mistake { file: @layout.file, line: @line, message }
-}
-
-// A line below the header, with a trimmed cell for each of its layout's columns.
-type Row { place: Place, cells: List<Text> }
-
-// Returns none if the row's layout has no such column.
-fn Row.get(self, column: Column) -> Str? { @cells.get(try @place.layout.columns.find(column)) }
-
-fn Row.cell(self, column: Column) -> Str {
-  @get(column) else panic("a file is only asked for the columns in its layout")
-}
-
-fn Row.mistake(self, message: Str) -> Mistake { @place.mistake(message) }
-
-// Only a column that's read has to have a name of its own.
-fn find_column(place: Place, header: [Text], column: Column) -> Size? {
-  claim if succeeds {
-    (if result is some(at) { at < header.size } else { column.is_optional })
-      and every i, name in header { (unicode.name_key(name) == column.heading) == (result == i) }
-  }
-
-  position = header.find_where(name => unicode.name_key(name) == column.heading) else {
-    if column.is_optional { return none }
-    fail place.mistake("there's no \"{column.heading}\" column")
-  }
-
-  if header[position + 1..].any(name => unicode.name_key(name) == column.heading) {
-    fail place.mistake("two columns have the same name")
-  }
-
-  position
-}
-
-// Each line is parsed by itself, so that a stray quote can't make one cell of several rows.
-fn split_line(place: Place, line: Str) -> List<Text> {
-  claim if succeeds and not line.is_empty() {
-    csv.is_next_row(result, line, ',', true) and not line.has('\r')
-  }
-
-  // Unlike csv.reader, this keeps a byte-order mark, which is only dropped at the start of a file.
-  var reader = csv.reader_with_blank_lines(line, ',')
-  _ = reader.next() catch e {
-    if e.kind is :unclosed_quote {
-      fail place.mistake("a quote isn't closed, and every cell has to stay on one line")
-    }
-
-    fail place.mistake("{e.kind.message()}")
-  }
-
-  if line.has('\r') {
-    fail place.mistake("a cell has a carriage return, and every cell has to stay on one line")
-  }
-
-  reader.row
-}
-
-// Returns a row for each line below the header that isn't blank. An optional column that's left out
-// is blank in every row.
-fn rows(layout: Layout, text: Str) -> List<Row> {
-  // No line is skipped or made up, and each cell is from the right column.
-  spec all = text.lines()
-  claim if succeeds {
-    if all.find_where(line => not line.is_empty()) is some(at) {
-      split_line(Place { layout, line: at + 1 }, all[at]) returns headings
-        and has_rows(result, layout, all, at + 1, headings)
-    } else {
-      result.is_empty()
-    }
-  }
-
-  lines = text.lines()
-  first = lines.find_where(line => not line.is_empty())
-  top = Place { layout, line: (first else 0) + 1 }
-  header: List<Text> = if first is some(at) { split_line(top, lines[at]) } else { [] }
-  positions = layout.columns.map(column => find_column(top, header, column))
-
-  var found = List<Row>()
-  for index, line in lines {
-    invariant has_rows(found, layout, lines[..index], top.line, header)
-
-    if index < top.line or line.is_empty() { continue }
-    place = Place { layout, line: index + 1 }
-    written = split_line(place, line)
-    if written.size != header.size {
-      fail place.mistake("a row has a different number of cells than the header")
-    }
-
-    if written.all(cell => cell.is_blank()) { continue }
-    cells = positions.map(position => {
-      if position is some(at) { Text(unicode.trim(written[at])) } else { "" }
-    })
-
-    found.push(Row { place, cells })
-  }
-
-  found
-}
+import ./sheet { Place, Row, rows }
 
 fn frost_date(row: Row, column: Column) -> YearlyDate {
   text = row.cell(column)

@@ -1,4 +1,5 @@
 import ./helpers { day, north, period, repot, season }
+import ./sheet { Mistake }
 
 const rules_header = "species,job,every,season,recovery\n"
 const open_quote = "a quote isn't closed, and every cell has to stay on one line"

@@ -3,49 +3,6 @@ part of files
 
 spec fn is_same_name(a: Str, b: Str) -> Bool { unicode.name_key(a) == unicode.name_key(b) }
 
-// Says whether the row has what's `written` under each of its layout's headings, and a blank for an
-// optional one that the header doesn't have.
-spec fn has_columns(row: Row, written: [Text], header: [Text]) -> Bool {
-  every column in row.place.layout.columns {
-    (any at in 0..min(header.size, written.size) {
-      unicode.name_key(header[at]) == column.heading
-        and row.get(column) == unicode.trim(written[at])
-    })
-      or (column.is_optional
-        and row.get(column) == ""
-        and every name in header { unicode.name_key(name) != column.heading })
-  }
-}
-
-spec fn is_blank(written: [Text]) -> Bool {
-  every cell in written { cell.is_blank() }
-}
-
-// Says whether `found` has one row for each line below the header that isn't blank, in order, and
-// no other. Lines are numbered from 1.
-spec fn has_rows(
-  found: [Row],
-  layout: Layout,
-  lines: [Str],
-  header_line: Int,
-  header: [Text],
-) -> Bool {
-  (every i, line in lines {
-    i < header_line
-      or line.is_empty()
-      or (split_line(Place { layout, line: i + 1 }, line) returns written and is_blank(written))
-      or any row in found { row.place.line == i + 1 }
-  })
-    and (every row in found {
-      row.place.layout == layout
-        and row.place.line > header_line
-        and lines.get(row.place.line - 1) is some(line)
-        and split_line(row.place, line) returns written
-        and has_columns(row, written, header)
-    })
-    and every i in 1..found.size { found[i - 1].place.line < found[i].place.line }
-}
-
 // Says whether this row of history.csv records `work`, on the tree that has this name and rules.
 spec fn records(row: Row, name: Str, rules: [Rule], work: Work) -> Bool {
   row.get(:date) is some(date)

@@ -2,6 +2,7 @@
 import server/scenarios { CommandResult, move_clock, run_command, write_file }
 import ./helpers { day }
 import ./plain_reader
+import ./sheet { Mistake }
 
 const frost: [u8] = embed "../example/frost.csv"
 const rules: [u8] = embed "../example/rules.csv"
@@ -1208,7 +1209,7 @@ test "damage at any byte of any file is read as the plain reader reads it" {
     if plain_reader.read(contents, today) is some(all) {
       expect files.read_collection(contents, today) == all
     } else {
-      expect files.read_collection(contents, today) fails files.Mistake { .. }
+      expect files.read_collection(contents, today) fails Mistake { .. }
     }
   }
 }
@@ -1234,7 +1235,7 @@ fn Part.column_count(self) -> Size { @original.utf8_lossy().lines()[0].count(","
 
 fn Part.expect_refused(self, text: Str, line: Int) {
   file = @file
-  expect files.read_collection(example_with(self, text), day("2027-01-06")) fails files.Mistake {
+  expect files.read_collection(example_with(self, text), day("2027-01-06")) fails Mistake {
     file,
     line,
     ..,
@@ -1311,7 +1312,7 @@ test "a skip column that skips nothing changes nothing, wherever it is" {
 
 test "a ditto mark in the skip column doesn't hide a tree" {
   text = Part.trees.with_column(each(0..=2), [(0, "skip"), (1, `"`), (2, `"`)])
-  expect files.read_collection(example_with(:trees, text), day("2027-01-06")) fails files.Mistake {
+  expect files.read_collection(example_with(:trees, text), day("2027-01-06")) fails Mistake {
     file: "trees.csv",
     line: 2,
     ..,
@@ -1352,10 +1353,11 @@ test "a needed column that's missing or repeated is refused on the header's line
       ),
     ] {
       if column == "skip" and message.starts_with("there's no") { continue }  // It isn't needed.
-      expect files.read_collection(
-        example_with(part, text),
-        day("2027-01-06"),
-      ) fails files.Mistake { file: part.file, line: blank_lines + 1, message }
+      expect files.read_collection(example_with(part, text), day("2027-01-06")) fails Mistake {
+        file: part.file,
+        line: blank_lines + 1,
+        message,
+      }
     }
   }
 }
