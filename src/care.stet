@@ -17,6 +17,13 @@ pub data Work { job: Size, day: Day }
 pub data Tree { name: Text, rules: List<Rule>, history: List<Work> }
   where every work in history { work.job < rules.size }
 
+// The `require` spares the type from checking the whole history again for each piece of work.
+pub fn Tree.record(edit self, work: Work) {
+  require work.job < @rules.size
+
+  @history.push(work)
+}
+
 // The days that a tree spends recovering from a job, starting with the day of the job.
 pub data Recovery { job: Size, first: Day, last: Day }
 

@@ -193,11 +193,8 @@ fn apply_skip(row: Row, take rules: List<Rule>) -> List<Rule> {
   rules
 }
 
-// A tree whose history is still being read.
-type Listed { name: Text, rules: List<Rule>, history: List<Work> = [] }
-
 // Returns the trees by the keys of their names.
-fn read_trees(text: Str, by_species: Map<Text, List<Rule>>) -> Map<Text, Listed> {
+fn read_trees(text: Str, by_species: Map<Text, List<Rule>>) -> Map<Text, Tree> {
   proved require every _, rules in by_species { has_distinct_jobs(rules) }
   claim if succeeds {
     is_keyed_by_name(result) and every _, tree in result { tree.history.is_empty() }
@@ -205,7 +202,7 @@ fn read_trees(text: Str, by_species: Map<Text, List<Rule>>) -> Map<Text, Listed>
 
   claim if succeeds { has_trees(result, rows(:trees, text), by_species) }
 
-  var trees = Map<Text, Listed>()
+  var trees = Map<Text, Tree>()
   found = rows(:trees, text)
   for _at, row in found {
     // Each row so far is a tree, in order.
@@ -219,7 +216,7 @@ fn read_trees(text: Str, by_species: Map<Text, List<Rule>>) -> Map<Text, Listed>
 
     rules = by_species.get(unicode.name_key(species))
       else fail row.mistake("rules.csv has no rules for \"{species}\"")
-    trees[key] = Listed { name, rules: apply_skip(row, rules) }
+    trees[key] = Tree { name, rules: apply_skip(row, rules), history: [] }
   }
 
   trees
@@ -242,7 +239,7 @@ fn work_day(row: Row, today: Day) -> Day {
   day
 }
 
-fn read_history(text: Str, edit trees: Map<Text, Listed>, today: Day) {
+fn read_history(text: Str, edit trees: Map<Text, Tree>, today: Day) {
   proved require is_keyed_by_name(trees), every _, tree in trees { tree.history.is_empty() }
   claim is_keyed_by_name(trees), differ_only_in_history(trees, old trees)
   claim if succeeds { has_history(trees, rows(:history, text)) }
@@ -264,19 +261,8 @@ fn read_history(text: Str, edit trees: Map<Text, Listed>, today: Day) {
     job = find_job(tree.rules, job_name)
       else fail row.mistake("rules.csv has no \"{job_name}\" rule for the species of \"{name}\"")
     prove records(row, tree.name, tree.rules, Work { job, day })
-    tree.history.push(Work { job, day })
+    tree.record(Work { job, day })
   }
-}
-
-fn in_order(trees: Map<Text, Listed>) -> List<Tree> {
-  spec listed = trees.entry_list()
-  claim result.size == listed.size and every i in 0..result.size {
-    result[i].name == listed[i].value.name
-      and result[i].rules == listed[i].value.rules
-      and result[i].history == listed[i].value.history
-  }
-
-  trees.map((_, tree) => Tree { name: tree.name, rules: tree.rules, history: tree.history })
 }
 
 // The text of each file.
@@ -337,7 +323,7 @@ fn read_whole_trees(contents: Contents, frosts: Frosts, free: FreeTime?, today: 
 
   var trees = read_trees(contents.trees, read_rules(contents.rules, frosts, free))
   read_history(contents.history, edit trees, today)
-  in_order(trees)
+  trees.values()
 }
 
 // A species as it's spelled on its first row of rules.csv, and that row's line.

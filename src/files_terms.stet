@@ -20,11 +20,11 @@ spec fn is_believable(history: [Work], today: Day) -> Bool {
   }
 }
 
-spec fn is_keyed_by_name(trees: Map<Text, Listed>) -> Bool {
+spec fn is_keyed_by_name(trees: Map<Text, Tree>) -> Bool {
   every key, tree in trees { key == unicode.name_key(tree.name) }
 }
 
-spec fn has_history(trees: Map<Text, Listed>, found: [Row]) -> Bool {
+spec fn has_history(trees: Map<Text, Tree>, found: [Row]) -> Bool {
   (every row in found {
     row.get(:tree) is some(name)
       and trees.get(unicode.name_key(name)) is some(tree)
@@ -109,11 +109,7 @@ spec fn follows_skip(own: [Rule], all: [Rule], skip: Str) -> Bool {
 
 // Says whether there's a tree for each row of trees.csv, in order, with its species' rules and
 // without the intervals of the jobs that it skips.
-spec fn has_trees(
-  trees: Map<Text, Listed>,
-  found: [Row],
-  by_species: Map<Text, List<Rule>>,
-) -> Bool {
+spec fn has_trees(trees: Map<Text, Tree>, found: [Row], by_species: Map<Text, List<Rule>>) -> Bool {
   trees.size == found.size and every i, entry in trees.entry_list() {
     found[i].get(:tree) == entry.value.name
       and found[i].get(:species) is some(species)
@@ -147,7 +143,7 @@ spec fn lists_treeless(listed: [Species], rules: [Row], trees: [Row]) -> Bool {
     }
 }
 
-spec fn differ_only_in_history(a: Map<Text, Listed>, b: Map<Text, Listed>) -> Bool {
+spec fn differ_only_in_history(a: Map<Text, Tree>, b: Map<Text, Tree>) -> Bool {
   a.size == b.size and every i, entry in a.entry_list() {
     entry.value.name == b.entry_list()[i].value.name
       and entry.value.rules == b.entry_list()[i].value.rules
