@@ -16,8 +16,7 @@ fn frost_date(row: Row, column: Column) -> YearlyDate {
     else fail row.mistake("\"{text}\" isn't a date that comes every year, such as April 15")
 }
 
-fn read_frosts(text: Str) -> Frosts {
-  found = rows(:frost, text)
+fn read_frosts(found: [Row]) -> Frosts {
   [row] = found else {
     place = Place { layout: :frost, line: found.get(1)?.place.line else 1 }
     fail place.mistake("there has to be exactly one row of dates")
@@ -34,11 +33,10 @@ fn read_minutes(row: Row) -> Minutes {
     else fail row.mistake("minutes is \"{text}\", and should be a whole number from 0 to 1440")
 }
 
-fn read_free_time(text: Str) -> FreeTime {
+fn read_free_time(found: [Row]) -> FreeTime {
   // Every row counts, and there's no other free time.
-  claim if succeeds { has_free_time(result, rows(:time, text)) }
+  claim if succeeds { has_free_time(result, found) }
 
-  found = rows(:time, text)
   var free = FreeTime {}, is_listed = [false; 7]
   for _at, row in found {
     invariant has_free_time(free, found[.._at])
@@ -107,9 +105,9 @@ fn find_job(rules: [Rule], name: Str) -> Size? {
 }
 
 // Returns the rules of each species, by the key of its name.
-fn read_rules(text: Str, frosts: Frosts, free: FreeTime? = none) -> Map<Text, List<Rule>> {
-  claim if succeeds and rows(layouts.for_rules(free is not none), text) returns listed {
-    every key, rules in result { has_rules(rules, key, listed, free is not none) }
+fn read_rules(found: [Row], frosts: Frosts, free: FreeTime?) -> Map<Text, List<Rule>> {
+  claim if succeeds {
+    every key, rules in result { has_rules(rules, key, found, free is not none) }
   }
 
   claim if succeeds {
@@ -118,7 +116,6 @@ fn read_rules(text: Str, frosts: Frosts, free: FreeTime? = none) -> Map<Text, Li
 
   var by_species = Map<Text, List<Rule>>()
   has_time_csv = free is not none
-  found = rows(layouts.for_rules(has_time_csv), text)
   for _at, row in found {
     invariant every earlier in found[.._at] {
       earlier.get(:species) is some(first) and by_species.has(unicode.name_key(first))
@@ -163,22 +160,23 @@ fn read_rules(text: Str, frosts: Frosts, free: FreeTime? = none) -> Map<Text, Li
       fail row.mistake("\"{species}\" already has a rule for \"{name}\"")
     }
 
+    prove states(row, rule, has_time_csv)
     rules.push(rule)
   }
 
   by_species
 }
 
-// Returns the rules for the tree on this row. A job in its `skip` cell only loses its interval, so
+// Returns the rules for a tree that has this `skip` cell. A skipped job only loses its interval, so
 // it's never planned, but work that was done still has its recovery and its minutes.
-fn apply_skip(row: Row, take rules: List<Rule>) -> List<Rule> {
+fn apply_skip(row: Row, take rules: List<Rule>, skip: Str) -> List<Rule> {
   proved require has_distinct_jobs(rules)
-  claim if succeeds { follows_skip(result, old rules, row.cell(:skip)) }
+  claim if succeeds { follows_skip(result, old rules, skip) }
 
   // It only refuses a cell that has a name with no rule.
-  claim if fails { not are_known(row.cell(:skip).split(';').list(), old rules) }
+  claim if fails { not are_known(skip.split(';').list(), old rules) }
 
-  parts = row.cell(:skip).split(';').list()
+  parts = skip.split(';').list()
   for _at, part in parts {
     invariant are_known(parts[.._at], old rules), skips_just(rules, old rules, parts[.._at])
 
@@ -194,19 +192,24 @@ fn apply_skip(row: Row, take rules: List<Rule>) -> List<Rule> {
 }
 
 // Returns the trees by the keys of their names.
-fn read_trees(text: Str, by_species: Map<Text, List<Rule>>) -> Map<Text, Tree> {
-  proved require every _, rules in by_species { has_distinct_jobs(rules) }
-  claim if succeeds {
-    is_keyed_by_name(result) and every _, tree in result { tree.history.is_empty() }
+fn read_trees(found: [Row], by_species: Map<Text, List<Rule>>) -> Map<Text, Tree> {
+  proved require every _, rules in by_species {
+    has_needed_recoveries(rules) and has_distinct_jobs(rules)
   }
 
-  claim if succeeds { has_trees(result, rows(:trees, text), by_species) }
+  claim if succeeds {
+    is_keyed_by_name(result) and every _, tree in result {
+      tree.history.is_empty() and has_needed_recoveries(tree.rules)
+    }
+  }
+
+  claim if succeeds { has_trees(result.values(), found, by_species) }
 
   var trees = Map<Text, Tree>()
-  found = rows(:trees, text)
   for _at, row in found {
     // Each row so far is a tree, in order.
-    invariant has_trees(trees, found[.._at], by_species)
+    invariant has_trees(trees.values(), found[.._at], by_species)
+    invariant every _, listed in trees { has_needed_recoveries(listed.rules) }
 
     name = row.cell(:tree)
     species = row.cell(:species)
@@ -216,7 +219,9 @@ fn read_trees(text: Str, by_species: Map<Text, List<Rule>>) -> Map<Text, Tree> {
 
     rules = by_species.get(unicode.name_key(species))
       else fail row.mistake("rules.csv has no rules for \"{species}\"")
-    trees[key] = Tree { name, rules: apply_skip(row, rules), history: [] }
+    tree = Tree { name, rules: apply_skip(row, rules, row.cell(:skip)), history: [] }
+    prove describes(row, tree.name, tree.rules, by_species)
+    trees[key] = tree
   }
 
   trees
@@ -239,16 +244,15 @@ fn work_day(row: Row, today: Day) -> Day {
   day
 }
 
-fn read_history(text: Str, edit trees: Map<Text, Tree>, today: Day) {
+fn read_history(found: [Row], edit trees: Map<Text, Tree>, today: Day) {
   proved require is_keyed_by_name(trees), every _, tree in trees { tree.history.is_empty() }
   claim is_keyed_by_name(trees), differ_only_in_history(trees, old trees)
-  claim if succeeds { has_history(trees, rows(:history, text)) }
+  claim if succeeds { has_history(trees, found) }
 
   claim if succeeds {
     every _, tree in trees { is_believable(tree.history, today) }
   }
 
-  found = rows(:history, text)
   for _at, row in found {
     invariant is_keyed_by_name(trees), differ_only_in_history(trees, old trees)
     invariant has_history(trees, found[.._at])
@@ -263,67 +267,6 @@ fn read_history(text: Str, edit trees: Map<Text, Tree>, today: Day) {
     prove records(row, tree.name, tree.rules, Work { job, day })
     tree.record(Work { job, day })
   }
-}
-
-// The text of each file.
-pub data Contents { frost: Text, rules: Text, trees: Text, history: Text, time: Text? = none }
-
-// Returns the trees in the order that they're listed, each with its rules and history.
-fn read_whole_trees(contents: Contents, frosts: Frosts, free: FreeTime?, today: Day) -> List<Tree> {
-  // Every row of history.csv reaches the tree that it names, with its date and its job.
-  claim if succeeds {
-    every row in rows(:history, contents.history) {
-      any tree in result {
-        any work in tree.history { records(row, tree.name, tree.rules, work) }
-      }
-    }
-  }
-
-  // No tree has any other history.
-  claim if succeeds and rows(:history, contents.history) returns found {
-    every tree in result {
-      every work in tree.history {
-        any row in found { records(row, tree.name, tree.rules, work) }
-      }
-    }
-  }
-
-  // No history is after today, or has a year that's more than 100 below today's.
-  claim if succeeds {
-    every tree in result { is_believable(tree.history, today) }
-  }
-
-  // Each row of trees.csv is a tree, and it has every rule that rules.csv gives its species.
-  // Each name in its skip cell has a rule, and just those rules have lost their intervals.
-  claim if succeeds
-      and rows(:trees, contents.trees) returns listed_trees
-      and rows(layouts.for_rules(free is not none), contents.rules) returns listed_rules {
-    result.size == listed_trees.size and every i, tree in result {
-      listed_trees[i].get(:tree) == tree.name
-        and listed_trees[i].get(:species) is some(species)
-        and listed_trees[i].get(:skip) is some(skip)
-        and any all: List<Rule> {
-          has_rules(all, unicode.name_key(species), listed_rules, free is not none)
-            and follows_skip(tree.rules, all, skip)
-        }
-    }
-  }
-
-  // A job that's recognized as repotting or heavy pruning has a recovery time.
-  claim if succeeds {
-    every tree in result { has_needed_recoveries(tree.rules) }
-  }
-
-  // A name means just one tree.
-  claim if succeeds {
-    every i in 0..result.size {
-      every k in 0..i { not is_same_name(result[k].name, result[i].name) }
-    }
-  }
-
-  var trees = read_trees(contents.trees, read_rules(contents.rules, frosts, free))
-  read_history(contents.history, edit trees, today)
-  trees.values()
 }
 
 // A species as it's spelled on its first row of rules.csv, and that row's line.
@@ -354,37 +297,90 @@ fn find_treeless(rules: [Row], trees: [Row]) -> List<Species> {
   treeless
 }
 
+// The text of each file.
+pub data Contents { frost: Text, rules: Text, trees: Text, history: Text, time: Text? = none }
+
+// The trees are in the order of trees.csv, and `free` is none if there's no time.csv.
 pub data Collection { trees: List<Tree>, free: FreeTime?, treeless: List<Species> }
 
 pub fn read_collection(contents: Contents, today: Day) -> Collection {
+  spec has_time_csv = contents.time is not none
+
   // The free time is what time.csv says, if there is one.
   claim if succeeds {
     if contents.time is some(text) {
-      result.free is some(free) and has_free_time(free, rows(:time, text))
+      result.free is some(offered) and has_free_time(offered, rows(:time, text))
     } else {
       result.free is none
     }
   }
 
+  // Each row of trees.csv is a tree, and it has every rule that rules.csv gives its species, read
+  // with the frosts of frost.csv. Each name in its skip cell has a rule, and just those rules have
+  // lost their intervals.
+  claim if succeeds and rows(layouts.for_rules(has_time_csv), contents.rules) returns found {
+    read_rules(found, read_frosts(rows(:frost, contents.frost)), result.free) returns all
+      and (every key, rules in all { has_rules(rules, key, found, has_time_csv) })
+      and has_trees(result.trees, rows(:trees, contents.trees), all)
+  }
+
+  // A job that's recognized as repotting or heavy pruning has a recovery time.
   claim if succeeds {
-    result.trees == read_whole_trees(contents, read_frosts(contents.frost), result.free, today)
+    every tree in result.trees { has_needed_recoveries(tree.rules) }
+  }
+
+  // A name means just one tree.
+  claim if succeeds {
+    every i in 0..result.trees.size {
+      every k in 0..i { not is_same_name(result.trees[k].name, result.trees[i].name) }
+    }
+  }
+
+  // Every row of history.csv reaches the tree that it names, with its date and its job.
+  claim if succeeds {
+    every row in rows(:history, contents.history) {
+      any tree in result.trees {
+        any work in tree.history { records(row, tree.name, tree.rules, work) }
+      }
+    }
+  }
+
+  // No tree has any other history.
+  claim if succeeds and rows(:history, contents.history) returns found {
+    every tree in result.trees {
+      every work in tree.history {
+        any row in found { records(row, tree.name, tree.rules, work) }
+      }
+    }
+  }
+
+  // No history is after today, or has a year that's more than 100 below today's.
+  claim if succeeds {
+    every tree in result.trees { is_believable(tree.history, today) }
   }
 
   // Every species that has rules either has a tree or is listed as having none.
   claim if succeeds {
     lists_treeless(
       result.treeless,
-      rows(layouts.for_rules(contents.time is not none), contents.rules),
+      rows(layouts.for_rules(has_time_csv), contents.rules),
       rows(:trees, contents.trees),
     )
   }
 
-  frosts = read_frosts(contents.frost)
-  free = contents.time.map(text => read_free_time(text))
-  trees = read_whole_trees(contents, frosts, free, today)
-  treeless = find_treeless(
-    rows(layouts.for_rules(free is not none), contents.rules),
-    rows(:trees, contents.trees),
-  )
-  Collection { trees, free, treeless }
+  // Each file is finished before the next is split, which settles whose mistake is reported.
+  frosts = read_frosts(rows(:frost, contents.frost))
+  free = contents.time.map(text => read_free_time(rows(:time, text)))
+  rule_rows = rows(layouts.for_rules(free is not none), contents.rules)
+  by_species = read_rules(rule_rows, frosts, free)
+  tree_rows = rows(:trees, contents.trees)
+  var trees = read_trees(tree_rows, by_species)
+  treeless = find_treeless(rule_rows, tree_rows)
+  read_history(rows(:history, contents.history), edit trees, today)
+
+  // This step carries what's known of the map over to the list.
+  spec entries = trees.entry_list()
+  prove trees.values().size == entries.size
+    and every i in 0..entries.size { trees.values()[i] == entries[i].value }
+  Collection { trees: trees.values(), free, treeless }
 }

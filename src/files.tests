@@ -4,8 +4,16 @@ import ./sheet { Mistake }
 const rules_header = "species,job,every,season,recovery\n"
 const open_quote = "a quote isn't closed, and every cell has to stay on one line"
 
+fn frosts_in(text: Str) -> Frosts { read_frosts(rows(:frost, text)) }
+
+fn free_time_in(text: Str) -> FreeTime { read_free_time(rows(:time, text)) }
+
+fn rules_in(text: Str, free: FreeTime? = none) -> Map<Text, List<Rule>> {
+  read_rules(rows(layouts.for_rules(free is not none), text), north, free)
+}
+
 test "frost dates are read, as a spreadsheet might save them" {
-  expect read_frosts("\u{feff}Town, Fall ,Spring\r\nHome,20 Oct, April 15\r\n,,\r\n") == north
+  expect frosts_in("\u{feff}Town, Fall ,Spring\r\nHome,20 Oct, April 15\r\n,,\r\n") == north
 }
 
 table BadFrosts | text: Str                  | line: Int | message: Str {
@@ -19,7 +27,7 @@ table BadFrosts | text: Str                  | line: Int | message: Str {
 
 test "a mistake in the frost dates is reported with its line" {
   bad = each(BadFrosts.all)
-  expect read_frosts(bad.text) fails Mistake {
+  expect frosts_in(bad.text) fails Mistake {
     file: "frost.csv",
     line: bad.line,
     message: bad.message,
@@ -27,7 +35,7 @@ test "a mistake in the frost dates is reported with its line" {
 }
 
 test "a row with a missing cell is reported" {
-  expect read_frosts("spring,fall\nApril 15") fails Mistake { line: 2, .. }
+  expect frosts_in("spring,fall\nApril 15") fails Mistake { line: 2, .. }
 }
 
 test "rows between two stray quotes aren't lost" {
@@ -56,13 +64,12 @@ test "a note of two lines is refused, and is accepted on one" {
 }
 
 test "rules are grouped by species" {
-  by_species = read_rules(
+  by_species = rules_in(
     rules_header + """
       Maple, repot, 2 years, spring - 4 weeks to spring + 1 week, 6 weeks
       Pine, feed, 1 month, spring to spring + 6 weeks OR fall - 6 weeks to fall, None
       MAPLE, trunk chop, as needed, , 1 year
-      """,
-    north,
+      """
   )
 
   chop = Rule { name: "trunk chop", interval: none, seasons: [], recovery: period("1 year") }
@@ -81,7 +88,7 @@ test "rules are grouped by species" {
 test "\"all year\" can be written wherever a season can" {
   interval = each("1 month", "as needed")
   cell = each("All Year", "all year or fall to fall", "fall to fall OR ALL YEAR")
-  by_species = read_rules("{rules_header}elm,wire,{interval},{cell},none", north)
+  by_species = rules_in("{rules_header}elm,wire,{interval},{cell},none")
   expect by_species["elm"][0].seasons.has(season("all year"))
 }
 
@@ -97,7 +104,7 @@ table BadRule | row: Str                                   | message: Str {
 
 test "a mistake in a rule is reported with its line" {
   bad = each(BadRule.all)
-  expect read_rules("{rules_header}elm,wire,as needed,,none\n{bad.row}", north) fails Mistake {
+  expect rules_in("{rules_header}elm,wire,as needed,,none\n{bad.row}") fails Mistake {
     file: "rules.csv",
     line: 3,
     message: bad.message,
@@ -108,7 +115,7 @@ test "repotting and heavy pruning have to have a recovery time" {
   name = each("repot", "Repotting", "re-pot", "heavy prune", "Heavy_Pruning", "prune (heavy)")
   job = each("", "spring ", "full ", "2nd-") + name + each("", " in fall")
   message = "\"{job}\" weakens a tree, so it needs a recovery time"
-  expect read_rules("{rules_header}elm,{job},1 year,spring to fall,none", north) fails Mistake {
+  expect rules_in("{rules_header}elm,{job},1 year,spring to fall,none") fails Mistake {
     file: "rules.csv",
     line: 2,
     message,
@@ -328,12 +335,12 @@ const timed_rules_header = "species,job,every,season,recovery,minutes\n"
 
 test "free time is read, as a spreadsheet might save it" {
   text = "\u{feff}Minutes,Why, WHEN\r\n90,, sunday \r\n,,\r\n0,away,0226-04-03 To 2027-04-11\r\n"
-  expect read_free_time(text) == FreeTime {
+  expect free_time_in(text) == FreeTime {
     weekdays: [0, 0, 0, 0, 0, 0, 90],
     overrides: [Override { first: day("0226-04-03"), last: day("2027-04-11"), minutes: 0 }],
   }
 
-  expect read_free_time(time_header) == FreeTime {}
+  expect free_time_in(time_header) == FreeTime {}
 }
 
 table BadTime | row: Str                     | message: Str {
@@ -346,7 +353,7 @@ table BadTime | row: Str                     | message: Str {
 
 test "a mistake in the free time is reported with its line" {
   bad = each(BadTime.all)
-  expect read_free_time("{time_header}Saturday,{each(0, 60)}\n{bad.row}") fails Mistake {
+  expect free_time_in("{time_header}Saturday,{each(0, 60)}\n{bad.row}") fails Mistake {
     file: "time.csv",
     line: 3,
     message: bad.message,
@@ -362,15 +369,15 @@ test "a rule's minutes are needed with time.csv, and ignored without it" {
   )
 
   free = FreeTime { weekdays: [1440; 7] }
-  expect read_rules(text, north, free) fails Mistake { file: "rules.csv", line, .. }
-  expect read_rules(text, north)["elm"][0].minutes == 0
+  expect rules_in(text, free) fails Mistake { file: "rules.csv", line, .. }
+  expect rules_in(text)["elm"][0].minutes == 0
 }
 
 test "a rule that's planned has to fit some weekday, whatever the dates offer" {
-  free = read_free_time("{time_header}Monday,30\nSunday,120\n2027-02-06,480")
+  free = free_time_in("{time_header}Monday,30\nSunday,120\n2027-02-06,480")
   text = "{timed_rules_header}elm,wire,1 year,all year,none,120\nelm,carve,as needed,,none,600\n"
-  expect read_rules(text, north, free)["elm"].map(rule => rule.minutes) == [120, 600]
-  expect read_rules("{text}fig,trim,1 year,all year,none,121", north, free) fails Mistake {
+  expect rules_in(text, free)["elm"].map(rule => rule.minutes) == [120, 600]
+  expect rules_in("{text}fig,trim,1 year,all year,none,121", free) fails Mistake {
     file: "rules.csv",
     line: 4,
     message: "\"trim\" takes 121 minutes, and time.csv has no weekday with that much time",

@@ -1,10 +1,14 @@
 // The terms that the claims about the files use. None of this runs.
+//
+// What one row says is `opaque`, and is proved in a step of its own where the row is read.
+// Otherwise the proofs about whole files take minutes.
 part of files
 
 spec fn is_same_name(a: Str, b: Str) -> Bool { unicode.name_key(a) == unicode.name_key(b) }
 
 // Says whether this row of history.csv records `work`, on the tree that has this name and rules.
 spec fn records(row: Row, name: Str, rules: [Rule], work: Work) -> Bool {
+  opaque
   row.get(:date) is some(date)
     and row.get(:tree) is some(tree)
     and row.get(:job) is some(job)
@@ -45,6 +49,7 @@ spec fn gives(cell: Str?, period: Period?, word: Str) -> Bool {
 
 // Says whether this row of rules.csv gives the rule's name, interval, recovery and minutes.
 spec fn states(row: Row, rule: Rule, has_time_csv: Bool) -> Bool {
+  opaque
   row.get(:job) == rule.name
     and gives(row.get(:interval), rule.interval, "as needed")
     and gives(row.get(:recovery), rule.recovery, "none")
@@ -107,16 +112,21 @@ spec fn follows_skip(own: [Rule], all: [Rule], skip: Str) -> Bool {
   are_known(skip.split(';').list(), all) and skips_just(own, all, skip.split(';').list())
 }
 
-// Says whether there's a tree for each row of trees.csv, in order, with its species' rules and
+// Says whether this row of trees.csv gives a tree this name and these rules, which are its species'
 // without the intervals of the jobs that it skips.
-spec fn has_trees(trees: Map<Text, Tree>, found: [Row], by_species: Map<Text, List<Rule>>) -> Bool {
-  trees.size == found.size and every i, entry in trees.entry_list() {
-    found[i].get(:tree) == entry.value.name
-      and found[i].get(:species) is some(species)
-      and found[i].get(:skip) is some(skip)
-      and by_species.get(unicode.name_key(species)) is some(all)
-      and follows_skip(entry.value.rules, all, skip)
-  }
+spec fn describes(row: Row, name: Str, rules: [Rule], by_species: Map<Text, List<Rule>>) -> Bool {
+  opaque
+  row.get(:tree) == name
+    and row.get(:species) is some(species)
+    and row.get(:skip) is some(skip)
+    and by_species.get(unicode.name_key(species)) is some(all)
+    and follows_skip(rules, all, skip)
+}
+
+// Says whether there's a tree for each row of trees.csv, in order.
+spec fn has_trees(trees: [Tree], found: [Row], by_species: Map<Text, List<Rule>>) -> Bool {
+  trees.size == found.size
+    and every i, tree in trees { describes(found[i], tree.name, tree.rules, by_species) }
 }
 
 // Says whether a row of trees.csv has this species.

@@ -103,7 +103,9 @@ pub fn rows(layout: Layout, text: Str) -> List<Row> {
       if position is some(at) { Text(unicode.trim(written[at])) } else { "" }
     })
 
-    found.push(Row { place, cells })
+    row = Row { place, cells }
+    prove has_columns(row, written, header)
+    found.push(row)
   }
 
   found
@@ -112,8 +114,10 @@ pub fn rows(layout: Layout, text: Str) -> List<Row> {
 // The terms that the claim on `rows` uses. None of this runs.
 
 // Says whether the row has what's `written` under each of its layout's headings, and a blank for an
-// optional one that the header doesn't have.
+// optional one that the header doesn't have. It's opaque to keep the proof about all the rows
+// quick.
 spec fn has_columns(row: Row, written: [Text], header: [Text]) -> Bool {
+  opaque
   every column in row.place.layout.columns {
     (any at in 0..min(header.size, written.size) {
       unicode.name_key(header[at]) == column.heading
