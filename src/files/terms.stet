@@ -6,40 +6,33 @@ part of files
 
 spec fn is_same_name(a: Str, b: Str) -> Bool { unicode.name_key(a) == unicode.name_key(b) }
 
-// Says whether this row of history.csv records `work`, on the tree that has this name and rules.
-spec fn records(row: Row, name: Str, rules: [Rule], work: Work) -> Bool {
-  opaque
-  row.get(:date) is some(date)
-    and row.get(:tree) is some(tree)
-    and row.get(:job) is some(job)
-    and days.parse_day(date) == work.day
-    and is_same_name(name, tree)
-    and rules.get(work.job) is some(rule)
-    and is_same_name(rule.name, job)
+// time.csv
+
+spec fn gives_minutes(row: Row, minutes: Minutes) -> Bool {
+  row.get(:minutes) is some(amount) and free_time.parse_minutes(amount) == minutes
 }
 
-spec fn is_believable(history: [Work], today: Day) -> Bool {
-  every work in history {
-    work.day <= today and days.date(work.day).year >= days.date(today).year - 100
-  }
+// Says whether this row of time.csv gives these minutes to these days.
+spec fn offers(row: Row, when: When, minutes: Minutes) -> Bool {
+  row.get(:when) is some(written) and When.parse(written) == when and gives_minutes(row, minutes)
 }
 
-spec fn is_keyed_by_name(trees: Map<Text, Tree>) -> Bool {
-  every key, tree in trees { key == unicode.name_key(tree.name) }
-}
-
-spec fn has_history(trees: Map<Text, Tree>, found: [Row]) -> Bool {
+// Says whether `free` has each row of time.csv, and no other time.
+spec fn has_free_time(free: FreeTime, found: [Row]) -> Bool {
   (every row in found {
-    row.get(:tree) is some(name)
-      and trees.get(unicode.name_key(name)) is some(tree)
-      and any work in tree.history { records(row, tree.name, tree.rules, work) }
+    (any weekday in 0..7 { offers(row, :weekday(weekday), free.weekdays[weekday]) })
+      or any other in free.overrides { offers(row, :dates(other.first, other.last), other.minutes) }
   })
-    and every _, tree in trees {
-      every work in tree.history {
-        any row in found { records(row, tree.name, tree.rules, work) }
-      }
+    and (every weekday in 0..7 {
+      free.weekdays[weekday] == 0
+        or any row in found { offers(row, :weekday(weekday), free.weekdays[weekday]) }
+    })
+    and every other in free.overrides {
+      any row in found { offers(row, :dates(other.first, other.last), other.minutes) }
     }
 }
+
+// rules.csv
 
 // Says whether a cell gives this period, or has the word that means there's none.
 spec fn gives(cell: Str?, period: Period?, word: Str) -> Bool {
@@ -54,10 +47,6 @@ spec fn states(row: Row, rule: Rule, has_time_csv: Bool) -> Bool {
     and gives(row.get(:interval), rule.interval, "as needed")
     and gives(row.get(:recovery), rule.recovery, "none")
     and if has_time_csv { gives_minutes(row, rule.minutes) } else { rule.minutes == 0 }
-}
-
-spec fn gives_minutes(row: Row, minutes: Minutes) -> Bool {
-  row.get(:minutes) is some(amount) and free_time.parse_minutes(amount) == minutes
 }
 
 // Says whether this row of rules.csv or trees.csv has the species.
@@ -83,6 +72,12 @@ spec fn has_distinct_jobs(rules: [Rule]) -> Bool {
   every i in 0..rules.size {
     every k in 0..i { not is_same_name(rules[k].name, rules[i].name) }
   }
+}
+
+// trees.csv
+
+spec fn is_keyed_by_name(trees: Map<Text, Tree>) -> Bool {
+  every key, tree in trees { key == unicode.name_key(tree.name) }
 }
 
 // Says whether this part of a skip cell, which is between semicolons, names the rule's job.
@@ -129,6 +124,48 @@ spec fn has_trees(trees: [Tree], found: [Row], by_species: Map<Text, List<Rule>>
     and every i, tree in trees { describes(found[i], tree.name, tree.rules, by_species) }
 }
 
+// history.csv
+
+// Says whether this row of history.csv records `work`, on the tree that has this name and rules.
+spec fn records(row: Row, name: Str, rules: [Rule], work: Work) -> Bool {
+  opaque
+  row.get(:date) is some(date)
+    and row.get(:tree) is some(tree)
+    and row.get(:job) is some(job)
+    and days.parse_day(date) == work.day
+    and is_same_name(name, tree)
+    and rules.get(work.job) is some(rule)
+    and is_same_name(rule.name, job)
+}
+
+spec fn is_believable(history: [Work], today: Day) -> Bool {
+  every work in history {
+    work.day <= today and days.date(work.day).year >= days.date(today).year - 100
+  }
+}
+
+spec fn has_history(trees: Map<Text, Tree>, found: [Row]) -> Bool {
+  (every row in found {
+    row.get(:tree) is some(name)
+      and trees.get(unicode.name_key(name)) is some(tree)
+      and any work in tree.history { records(row, tree.name, tree.rules, work) }
+  })
+    and every _, tree in trees {
+      every work in tree.history {
+        any row in found { records(row, tree.name, tree.rules, work) }
+      }
+    }
+}
+
+spec fn differ_only_in_history(a: Map<Text, Tree>, b: Map<Text, Tree>) -> Bool {
+  a.size == b.size and every i, entry in a.entry_list() {
+    entry.value.name == b.entry_list()[i].value.name
+      and entry.value.rules == b.entry_list()[i].value.rules
+  }
+}
+
+// Species that have no tree
+
 // Says whether a row of trees.csv has this species.
 spec fn has_tree(trees: [Row], species_key: Str) -> Bool {
   any row in trees { is_for(row, species_key) }
@@ -150,32 +187,5 @@ spec fn lists_treeless(listed: [Species], rules: [Row], trees: [Row]) -> Bool {
         and any row in rules {
           row.place.line == species.line and row.get(:species) == species.name
         }
-    }
-}
-
-spec fn differ_only_in_history(a: Map<Text, Tree>, b: Map<Text, Tree>) -> Bool {
-  a.size == b.size and every i, entry in a.entry_list() {
-    entry.value.name == b.entry_list()[i].value.name
-      and entry.value.rules == b.entry_list()[i].value.rules
-  }
-}
-
-// Says whether this row of time.csv gives these minutes to these days.
-spec fn offers(row: Row, when: When, minutes: Minutes) -> Bool {
-  row.get(:when) is some(written) and When.parse(written) == when and gives_minutes(row, minutes)
-}
-
-// Says whether `free` has each row of time.csv, and no other time.
-spec fn has_free_time(free: FreeTime, found: [Row]) -> Bool {
-  (every row in found {
-    (any weekday in 0..7 { offers(row, :weekday(weekday), free.weekdays[weekday]) })
-      or any other in free.overrides { offers(row, :dates(other.first, other.last), other.minutes) }
-  })
-    and (every weekday in 0..7 {
-      free.weekdays[weekday] == 0
-        or any row in found { offers(row, :weekday(weekday), free.weekdays[weekday]) }
-    })
-    and every other in free.overrides {
-      any row in found { offers(row, :dates(other.first, other.last), other.minutes) }
     }
 }
