@@ -15,6 +15,12 @@ pub table Column | heading: Str | is_optional: Bool {
   date           | "date"       | false
 }
 
+// The claims about reading trust this table, so this says it a second time.
+claim every column: Column {
+  column.heading == (if column is :interval { "every" } else { column.name })
+    and column.is_optional == (column is :skip)
+}
+
 // A file can have its columns in any order. If several are missing, the first here is reported.
 pub table Layout | file: Str     | columns: [Column] {
   frost          | "frost.csv"   | [:spring, :fall]
