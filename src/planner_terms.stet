@@ -35,7 +35,7 @@ spec fn clash(tree: Tree, job: Size, day: Day, other_job: Size, other_day: Day) 
 }
 
 // Says whether `day` is in the job's season, and clear of the history and of what's `planned`.
-spec fn is_free(tree: Tree, planned: [Entry], job: Size, day: Day) -> Bool {
+spec fn is_in_season_and_clear(tree: Tree, planned: [Entry], job: Size, day: Day) -> Bool {
   tree.rules.get(job) is some(rule)
     and rule.is_in_season(day)
     and (every work in tree.history { not clash(tree, job, day, work.job, work.day) })
@@ -142,7 +142,7 @@ spec fn can_have(
   day: Day,
 ) -> Bool {
   trees.get(tree) is some(own)
-    and is_free(own, entries_of(planned, tree), job, day)
+    and is_in_season_and_clear(own, entries_of(planned, tree), job, day)
     and has_time(trees, free, planned, tree, job, today, day)
 }
 
@@ -249,7 +249,7 @@ spec fn is_true_obstacle(
       is_real(tree, planned, other) and is_stressful(tree, job) and other.first <= day <= other.last
     :too_close_before(other) =>
       is_real(tree, planned, other) and is_weak(tree, job, day, other.first)
-    :not_enough_time => is_free(tree, planned, job, day) and not has_minutes
+    :not_enough_time => is_in_season_and_clear(tree, planned, job, day) and not has_minutes
   }
 }
 
