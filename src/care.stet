@@ -112,19 +112,6 @@ pub fn Rule.recovery_end(self, day: Day) -> Day? {
   if recovery.after(day) is some(ready) { ready - 1 } else { days.last_day }
 }
 
-// Says whether doing this job on some day of the delay would clash with the other recovery.
-pub fn Rule.clashes_during(self, delay: Delay, other: Recovery) -> Bool {
-  claim if other.first <= other.last {
-    result == any day in delay.first..=delay.last { not @is_clear_of(other, day) }
-  }
-
-  // A later day's recovery never ends sooner, so only the latest that could clash has to be tried.
-  latest = min(delay.last, other.last)
-  if latest < delay.first { return false }
-  end = @recovery_end(latest) else return false
-  other.first <= end
-}
-
 fn Rule.obstacle(self, day: Day, recoveries: [Recovery], diary: Diary) -> Obstacle? {
   claim (result is none) == @can_have(day, recoveries, diary)
   claim if result is some(obstacle) { @is_blocked_by(obstacle, day, recoveries, diary) }

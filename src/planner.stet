@@ -2,7 +2,9 @@
 //
 // Jobs get their days in the order that they fall due, and a job is never moved once it has one. So
 // a job that had to wait goes ahead of those that fall due meanwhile, and can't be crowded out.
-part planner_terms, planner_proofs
+//
+// planner_sooner.stet says when it's safe to do a job before the day that it was given.
+part planner_sooner, planner_terms, planner_proofs
 
 import ./care { Delay, Obstacle, Recovery, Rule, Tree, Work }
 import ./days { Day }
@@ -286,27 +288,4 @@ pub fn plan(trees: [Tree], today: Day, last: Day, free: FreeTime = FreeTime {}) 
   proof picks_fit(trees, free, entries, today, last)
   proof picks_take_turns(trees, free, entries, today, last)
   entries
-}
-
-pub fn planned_recoveries(tree: Tree, planned: [Entry]) -> List<Recovery> {
-  claim are_recoveries_of(result, tree, planned)
-
-  planned.filter_map(entry => recovery_from(tree.rules, entry.job, entry.day))
-}
-
-// Says whether the job would clash with one of its tree's `recoveries`, if it were done on a day
-// that only lacked time. That day was clear when the job picked, but others have picked since.
-pub fn may_clash_sooner(tree: Tree, entry: Entry, recoveries: [Recovery]) -> Bool {
-  claim every planned: List<Entry> {
-    if are_recoveries_of(recoveries, tree, planned) {
-      result == clashes_sooner(tree, planned, entry)
-    }
-  }
-
-  rule = tree.rules[entry.job]
-  entry.delays.any(delay => {
-    delay.obstacle is :not_enough_time and recoveries.any(other => {
-      (other.job, other.first) != (entry.job, entry.day) and rule.clashes_during(delay, other)
-    })
-  })
 }

@@ -410,27 +410,3 @@ proof fn picks_take_turns(trees: [Tree], free: FreeTime, planned: [Entry], today
     still_fair(trees, earlier, planned[planned.size - 1])
   }
 }
-
-// Unless `clashes_sooner` says so, which the job's note then warns of, doing a job on a day that
-// only lacked time clashes with nothing that was done, and with nothing else that's planned.
-pub proof fn sooner_is_safe(
-  trees: [Tree],
-  today: Day,
-  last: Day,
-  free: FreeTime,
-  i: Size,
-  day: Day,
-) {
-  claim if plan(trees, today, last, free) returns planned
-      and planned.get(i) is some(entry)
-      and trees.get(entry.tree) is some(tree)
-      and not clashes_sooner(tree, entries_of(planned, entry.tree), entry)
-      and (any delay in entry.delays {
-        delay.obstacle is :not_enough_time and delay.first <= day <= delay.last
-      }) {
-    (every work in tree.history { not clash(tree, entry.job, day, work.job, work.day) })
-      and every k, other in planned {
-        k == i or other.tree != entry.tree or not clash(tree, entry.job, day, other.job, other.day)
-      }
-  }
-}

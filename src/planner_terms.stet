@@ -277,24 +277,3 @@ spec fn is_explained(
     }
   }
 }
-
-// Says whether these are the recoveries from what's `planned`, and no others.
-pub spec fn are_recoveries_of(recoveries: [Recovery], tree: Tree, planned: [Entry]) -> Bool {
-  (every entry in planned { is_listed(tree, recoveries, entry.job, entry.day) })
-    and every recovery in recoveries {
-      any entry in planned { is_recovery_of(tree, recovery, entry.job, entry.day) }
-    }
-}
-
-// Says whether the entry's job would clash with another that's `planned`, on some day whose reason
-// is lack of time.
-pub spec fn clashes_sooner(tree: Tree, planned: [Entry], entry: Entry) -> Bool {
-  any delay in entry.delays {
-    delay.obstacle is :not_enough_time and any day in delay.first..=delay.last {
-      any other in planned {
-        (other.job, other.day) != (entry.job, entry.day)
-          and clash(tree, entry.job, day, other.job, other.day)
-      }
-    }
-  }
-}

@@ -6,7 +6,8 @@ import ./planner { Entry }
 
 pub data TreePlan { tree: Tree, entries: List<Entry> }
 
-type Row { tree: read Tree, entry: read Entry, may_clash_sooner: Bool }
+// The warning is that doing the job sooner may clash with a recovery. See planner_sooner.stet.
+type Row { tree: read Tree, entry: read Entry, has_warning: Bool }
 
 fn Row.job_name(self) -> Str { @tree.rules[@entry.job].name }
 
@@ -58,7 +59,7 @@ fn Row.timing(self, today: Day) -> Text {
 }
 
 fn Row.note(self, today: Day) -> Text {
-  @timing(today) + if @may_clash_sooner { "; sooner may clash with a recovery" } else { "" }
+  @timing(today) + if @has_warning { "; sooner may clash with a recovery" } else { "" }
 }
 
 fn Row.cells(self, today: Day) -> List<Text> {
@@ -68,7 +69,7 @@ fn Row.cells(self, today: Day) -> List<Text> {
     and tree == @tree.name
     and job == rule.name
     and days.parse_day(through) == rule.recovery_end(@entry.day)
-    and (not @may_clash_sooner or note.ends_with("; sooner may clash with a recovery"))
+    and (not @has_warning or note.ends_with("; sooner may clash with a recovery"))
 
   end = @tree.rules[@entry.job].recovery_end(@entry.day)
   recovery = if end is some(day) { "{date(day)}" } else { "" }
@@ -151,7 +152,7 @@ spec fn all_rows(plans: [TreePlan]) -> [Row] {
   plans.flat_map(plan => plan.entries.map(entry => Row {
     tree: plan.tree,
     entry,
-    may_clash_sooner: planner.clashes_sooner(plan.tree, plan.entries, entry),
+    has_warning: planner.needs_warning(plan.tree, plan.entries, entry),
   }))
 }
 
@@ -165,10 +166,9 @@ fn rows_by_date(plans: [TreePlan]) -> List<Row> {
 
   var rows = List<Row>()
   for plan in plans {
-    recoveries = planner.planned_recoveries(plan.tree, plan.entries)
-    for entry in plan.entries {
-      may_clash_sooner = planner.may_clash_sooner(plan.tree, entry, recoveries)
-      rows.push(Row { tree: plan.tree, entry, may_clash_sooner })
+    warnings = planner.warnings(plan.tree, plan.entries)
+    for i, entry in plan.entries {
+      rows.push(Row { tree: plan.tree, entry, has_warning: warnings[i] })
     }
   }
 
