@@ -1,3 +1,4 @@
+import ./garden { Garden }
 import ./helpers { day, north, period, repot, season }
 import ./sheet { Mistake }
 
@@ -133,28 +134,18 @@ test always_weakens {
   "report"                => false
 }
 
-fn collection(
-  trees: Str,
-  history: Str,
-  today: Str = "2027-01-06",
-  columns: Str = "tree,species",
-) -> List<Tree> {
-  contents = Contents {
-    frost: "spring,fall\nApril 15,October 20",
-    rules: rules_header + """
-      maple,wire,as needed,,none
-      maple,repot,2 years,spring - 4 weeks to spring + 1 week,6 weeks
-      pine,repot,2 years,spring - 4 weeks to spring + 1 week,6 weeks
-      """,
-    trees: "{columns}\n{trees}",
-    history: "date,tree,job\n{history}",
-  }
+const wire_and_repot = """
+  maple,wire,as needed,,none
+  maple,repot,2 years,spring - 4 weeks to spring + 1 week,6 weeks
+  pine,repot,2 years,spring - 4 weeks to spring + 1 week,6 weeks
+  """
 
-  read_collection(contents, day(today)).trees
+fn trees_in(tree_rows: Str, history_rows: Str = "", today: Str = "2027-01-06") -> List<Tree> {
+  Garden { rule_rows: wire_and_repot, tree_rows, history_rows, today }.collection().trees
 }
 
 test "each tree gets its species' rules and its own history" {
-  trees = collection(
+  trees = trees_in(
     "Érable,Maple\n\"Pine, old\",pine\nNew,pine",
     "2027-01-06,ÉRABLE,Repot\n2025-04-01,\"pine, old\",repot\n2020-06-01,érable,wire",
   )
@@ -174,7 +165,7 @@ table BadTree | row: Str    | message: Str {
 
 test "a mistake in a tree is reported with its line" {
   bad = each(BadTree.all)
-  expect collection("Ken,pine\n{bad.row}", "") fails Mistake {
+  expect trees_in("Ken,pine\n{bad.row}") fails Mistake {
     file: "trees.csv",
     line: 3,
     message: bad.message,
@@ -182,7 +173,13 @@ test "a mistake in a tree is reported with its line" {
 }
 
 fn skipping(cell: Str) -> List<Tree> {
-  collection("Ken,pine,{cell}\nTwin,pine,", "", columns: "tree,species,skip")
+  garden = Garden {
+    rule_rows: wire_and_repot,
+    tree_columns: "tree,species,skip",
+    tree_rows: "Ken,pine,{cell}\nTwin,pine,",
+  }
+
+  garden.collection().trees
 }
 
 test "a tree skips a job however its name is spaced, capitalized or repeated" {
@@ -193,7 +190,7 @@ test "a tree skips a job however its name is spaced, capitalized or repeated" {
 }
 
 test "a skip cell that has no names skips nothing" {
-  expect skipping(each("", " ", ";", " ; \u{a0};")) == collection("Ken,pine\nTwin,pine", "")
+  expect skipping(each("", " ", ";", " ; \u{a0};")) == trees_in("Ken,pine\nTwin,pine")
 }
 
 test "a name in skip that the species has no rule for is reported, wherever it is in the cell" {
@@ -219,7 +216,7 @@ table BadWork | row: Str                | message: Str {
 
 test "history that can't be used is reported, and not skipped" {
   bad = each(BadWork.all)
-  expect collection("Ken,pine", bad.row) fails Mistake {
+  expect trees_in("Ken,pine", bad.row) fails Mistake {
     file: "history.csv",
     line: 2,
     message: bad.message,
@@ -238,9 +235,9 @@ test "history is accepted from just today's year and the 100 before it" {
       // The row is checked even though a later one is the latest for its job.
       history = "{date},Ken,repot\n{today},Ken,repot"
       if first <= date <= last {
-        expect collection("Ken,pine", history, today)[0].history[0].day == day(date)
+        expect trees_in("Ken,pine", history, today)[0].history[0].day == day(date)
       } else {
-        expect collection("Ken,pine", history, today) fails Mistake {
+        expect trees_in("Ken,pine", history, today) fails Mistake {
           file: "history.csv",
           line: 2,
           ..,
@@ -252,23 +249,18 @@ test "history is accepted from just today's year and the 100 before it" {
 
 test "stray quotes don't hide a heavy prune, in a note with a comma or in a heading" {
   (heading, note, line) = each(("notes", `"pale, dry`, 2), (`"notes`, "", 1))
-  contents = Contents {
-    frost: "spring,fall\nApril 15,October 20",
-    rules: "{rules_header}elm,heavy prune,as needed,,6 months\nelm,wire,as needed,,none",
-    trees: "tree,species\nKen,elm",
-    history: """
-      date,tree,job,{heading}
+  garden = Garden {
+    rule_rows: "elm,heavy prune,as needed,,6 months\nelm,wire,as needed,,none",
+    tree_rows: "Ken,elm",
+    history_columns: "date,tree,job,{heading}",
+    history_rows: """
       2026-09-10,Ken,wire,{note}
       2026-11-08,Ken,heavy prune,
       2026-11-15,Ken,wire,trunk is now 2"
       """,
   }
 
-  expect read_collection(contents, day("2027-01-06")) fails Mistake {
-    file: "history.csv",
-    line,
-    message: open_quote,
-  }
+  expect garden.collection() fails Mistake { file: "history.csv", line, message: open_quote }
 }
 
 table Note     | cell: Str        | is_sound: Bool {
@@ -288,13 +280,8 @@ fn count_history(notes: [Note]) -> Int {
     history += "{ending}2026-09-10,{each("Ken", `"Elm, old"`)},wire,{note.cell}"
   }
 
-  contents = Contents {
-    frost: "spring,fall\nApril 15,October 20",
-    rules: "{rules_header}elm,wire,as needed,,none",
-    trees: "tree,species\nKen,elm\n\"Elm, old\",elm",
-    history,
-  }
-
+  garden = Garden { rule_rows: "elm,wire,as needed,,none", tree_rows: "Ken,elm\n\"Elm, old\",elm" }
+  contents = Contents { ..garden.contents(), history }
   read_collection(contents, day("2027-01-06")).trees.sum(tree => tree.history.size)
 }
 

@@ -1,5 +1,5 @@
 // Short ways for tests to write values.
-import ./care { Rule }
+import ./care { Rule, Tree, Work }
 import ./days { Day, Period }
 import ./seasons { Frosts, Season, YearlyDate }
 
@@ -28,4 +28,9 @@ pub fn rule(name: Str, interval: Str, windows: [Str], recovery: Str? = none) -> 
 // This is in season from March 18 to April 22.
 pub fn repot() -> Rule {
   rule("repot", "2 years", ["spring - 4 weeks to spring + 1 week"], "6 weeks")
+}
+
+// Each piece of history is a position in `rules` and a date.
+pub fn tree_with(rules: [Rule], history: [(Size, Str)] = [], name: Str = "Maple") -> Tree {
+  Tree { name, rules, history: history.map(((job, on)) => Work { job, day: day(on) }) }
 }

@@ -1,5 +1,6 @@
 // These tests run the real main on a simulated machine.
 import server/scenarios { CommandResult, move_clock, run_command, write_file }
+import ./garden { Garden }
 import ./helpers { day }
 import ./plain_reader
 import ./sheet { Mistake }
@@ -25,7 +26,19 @@ fn with_example(scene: fn(), time_zone: Str = "UTC0") {
   )
 }
 
-fn refusal(exit_code: u8, message: Str) -> CommandResult {
+// Runs the command on these files.
+pub fn expect_run(contents: files.Contents, options: Str, expected: CommandResult) {
+  with_example(() => {
+    write_file("example/frost.csv", contents.frost)
+    write_file("example/rules.csv", contents.rules)
+    write_file("example/trees.csv", contents.trees)
+    write_file("example/history.csv", contents.history)
+    if contents.time is some(text) { write_file("example/time.csv", text) }
+    expect run_command("example {options}") == expected
+  })
+}
+
+pub fn refusal(exit_code: u8, message: Str) -> CommandResult {
   CommandResult { exit_code, stderr: "bonsai: {message}\n" }
 }
 
@@ -80,31 +93,6 @@ test "a missing file or a wrong option exits with 2" with scenarios {
       == refusal(2, "the calendar would reach the year 10000")
   })
 }
-
-// The rows of a grower's files, whose frosts are April 15 and October 20.
-data Garden {
-  rule_rows: Text,
-  tree_columns: Text = "tree,species",
-  tree_rows: Text,
-  history_columns: Text = "date,tree,job",
-  history_rows: Text,
-  time_rows: Text? = none,  // With these, the rules have a minutes column.
-  options: Text = "--today 2027-01-06",
-}
-
-fn Garden.expect_result(self, expected: CommandResult) {
-  with_example(() => {
-    write_file("example/frost.csv", "spring,fall\nApril 15,October 20\n")
-    minutes = if @time_rows is none { "" } else { ",minutes" }
-    write_file("example/rules.csv", "species,job,every,season,recovery{minutes}\n{@rule_rows}\n")
-    if @time_rows is some(rows) { write_file("example/time.csv", "when,minutes\n{rows}\n") }
-    write_file("example/trees.csv", "{@tree_columns}\n{@tree_rows}\n")
-    write_file("example/history.csv", "{@history_columns}\n{@history_rows}\n")
-    expect run_command("example {@options}") == expected
-  })
-}
-
-fn Garden.expect_calendar(self, stdout: Str) { @expect_result(CommandResult { stdout }) }
 
 test "a yearly job that was done two days late is planned for the next year" with scenarios {
   garden = Garden {
@@ -173,7 +161,7 @@ test "an interval of 364 days or more can fall due early, whatever its unit" wit
       2026-10-31,A,spray
       2026-03-10,A,wire
       """,
-    options: "--today 2027-01-06 --months 16",
+    months: 16,
   }
 
   garden.expect_calendar("""
@@ -254,7 +242,8 @@ test "today plays no part in when a job falls due" with scenarios {
       2025-04-23,A,repot
       2026-05-25,A,wire
       """,
-    options: "--today 2027-04-10 --months 1",
+    today: "2027-04-10",
+    months: 1,
   }
 
   garden.expect_calendar("""
@@ -282,9 +271,7 @@ test "history from more than 100 years before today's year is refused" with scen
     history_rows,
   }
 
-  garden.expect_result(
-    refusal(1, "history.csv, {message} is more than 100 years before today, 2027-01-06")
-  )
+  garden.expect_refusal("history.csv, {message} is more than 100 years before today, 2027-01-06")
 }
 
 test "\"all year\" has every day, and \"spring to spring\" has one" with scenarios {
@@ -298,7 +285,7 @@ test "\"all year\" has every day, and \"spring to spring\" has one" with scenari
       2026-12-31,A,check wire
       1927-01-01,A,turn
       """,
-    options: "--today 2027-01-06 --months 4",
+    months: 4,
   }
 
   garden.expect_calendar("""
@@ -383,7 +370,8 @@ test "today's history uses today's minutes, and an interval counts from the day 
       2027-01-09,Fig,wire
       """,
     time_rows: "Saturday,160",
-    options: "--today 2027-01-09 --months 1",
+    today: "2027-01-09",
+    months: 1,
   }
 
   garden.expect_calendar("""
@@ -404,13 +392,13 @@ test "a job that time.csv leaves no day for is reported" with scenarios {
   garden = Garden {
     rule_rows: "Maple,wire,1 year,all year,none,60",
     tree_rows: "Amber,Maple\nBough,Maple",
-    history_rows: "",
     time_rows: "Saturday,60\n9999-01-03 to 9999-12-31,0",
-    options: "--today 9999-01-01 --months 1",
+    today: "9999-01-01",
+    months: 1,
   }
 
   message = "\"Bough\" has no clear day with enough free time for \"wire\" before the year 10000"
-  garden.expect_result(refusal(1, message))
+  garden.expect_refusal(message)
 }
 
 test "a job that loses a season for lack of time is explained" with scenarios {
@@ -543,25 +531,21 @@ test "a rule that's too long for every weekday is refused" with scenarios {
       Maple,wire,1 year,all year,none,121
       """,
     tree_rows: "Amber,Maple",
-    history_rows: "",
     time_rows: "Saturday,120\nSunday,120\n2027-02-06,480",
   }
 
   message = "\"wire\" takes 121 minutes, and time.csv has no weekday with that much time"
-  garden.expect_result(refusal(1, "rules.csv, line 3: {message}"))
+  garden.expect_refusal("rules.csv, line 3: {message}")
 }
 
 test "a backward range is refused" with scenarios {
   garden = Garden {
     rule_rows: "Maple,repot,2 years,spring - 4 weeks to spring + 1 week,8 weeks,60",
     tree_rows: "Amber,Maple",
-    history_rows: "",
     time_rows: "Saturday,120\n2027-04-11 to 2027-04-03,0",
   }
 
-  garden.expect_result(
-    refusal(1, "time.csv, line 3: \"2027-04-11 to 2027-04-03\" ends before it starts")
-  )
+  garden.expect_refusal("time.csv, line 3: \"2027-04-11 to 2027-04-03\" ends before it starts")
 }
 
 test "without time.csv, the minutes column is ignored" with scenarios {
@@ -747,7 +731,8 @@ test "a skipped job has no row in the second table either" with scenarios {
       2024-03-25,Twin,repot
       2026-11-02,Twin,wire
       """,
-    options: "--today 2027-06-01 --months 6",
+    today: "2027-06-01",
+    months: 6,
   }
 
   garden.expect_calendar("""
@@ -776,11 +761,10 @@ test "a skipped job that only another species has is refused" with scenarios {
       Cascade,juniper,wire
       Old Red,maple,heavy prune; wire
       """,
-    history_rows: "",
   }
 
-  garden.expect_result(
-    refusal(1, "trees.csv, line 3: skip has \"wire\", and rules.csv has no such rule for \"maple\"")
+  garden.expect_refusal(
+    "trees.csv, line 3: skip has \"wire\", and rules.csv has no such rule for \"maple\""
   )
 }
 
@@ -792,10 +776,9 @@ test "two skip columns are refused" with scenarios {
       """,
     tree_columns: "tree,species,skip,Skip",
     tree_rows: "Old Red,maple,repot,heavy prune",
-    history_rows: "",
   }
 
-  garden.expect_result(refusal(1, "trees.csv, line 1: two columns have the same name"))
+  garden.expect_refusal("trees.csv, line 1: two columns have the same name")
 }
 
 test "work that was done keeps its recovery and today's minutes, though it's now skipped"
@@ -810,7 +793,7 @@ test "work that was done keeps its recovery and today's minutes, though it's now
     tree_rows: "Old Red,maple,heavy prune",
     history_rows: "2027-01-09,Old Red,heavy prune",
     time_rows: "Saturday,90",
-    options: "--today 2027-01-09",
+    today: "2027-01-09",
   }
 
   garden.expect_calendar("""
@@ -834,12 +817,11 @@ test "a rule is checked even if every tree skips it" with scenarios {
     rule_rows: "maple,wire,1 year,all year,none,121",
     tree_columns: "tree,species,skip",
     tree_rows: "Old Red,maple,wire",
-    history_rows: "",
     time_rows: "Saturday,120",
   }
 
   message = "\"wire\" takes 121 minutes, and time.csv has no weekday with that much time"
-  garden.expect_result(refusal(1, "rules.csv, line 2: {message}"))
+  garden.expect_refusal("rules.csv, line 2: {message}")
 }
 
 test "a job with a semicolon in its name can't be skipped" with scenarios {
@@ -847,11 +829,10 @@ test "a job with a semicolon in its name can't be skipped" with scenarios {
     rule_rows: "maple,wire; bend,1 year,all year,none",
     tree_columns: "tree,species,skip",
     tree_rows: "Old Red,maple,wire; bend",
-    history_rows: "",
   }
 
   message = "skip has \"wire\", and rules.csv has no such rule for \"maple\""
-  garden.expect_result(refusal(1, "trees.csv, line 2: {message}"))
+  garden.expect_refusal("trees.csv, line 2: {message}")
 }
 
 const maple_rules = """
@@ -878,7 +859,7 @@ test "stray quotes don't hide a heavy prune after a name that has a comma" with 
       """,
   }
 
-  garden.expect_result(refusal(1, "history.csv, line 3: {open_quote}"))
+  garden.expect_refusal("history.csv, line 3: {open_quote}")
 }
 
 test "a note of two lines that isn't closed doesn't hide a heavy prune" with scenarios {
@@ -894,7 +875,7 @@ test "a note of two lines that isn't closed doesn't hide a heavy prune" with sce
       """,
   }
 
-  garden.expect_result(refusal(1, "history.csv, line 3: {open_quote}"))
+  garden.expect_refusal("history.csv, line 3: {open_quote}")
 }
 
 test "a note of two lines is refused, even if it's properly quoted" with scenarios {
@@ -906,10 +887,9 @@ test "a note of two lines is refused, even if it's properly quoted" with scenari
       Cascade,Juniper,"from the nursery
       keep in full sun"
       """,
-    history_rows: "",
   }
 
-  garden.expect_result(refusal(1, "trees.csv, line 3: {open_quote}"))
+  garden.expect_refusal("trees.csv, line 3: {open_quote}")
 }
 
 test "a quote that's left open is blamed on its own line, and not on the next quote"
@@ -925,7 +905,7 @@ test "a quote that's left open is blamed on its own line, and not on the next qu
       """,
   }
 
-  garden.expect_result(refusal(1, "history.csv, line 2: {open_quote}"))
+  garden.expect_refusal("history.csv, line 2: {open_quote}")
 }
 
 fn no_tree_warning(line: Int, species: Str) -> Text {
@@ -980,12 +960,7 @@ type SampleRules = List<(Spelling, Owned)> where it.size <= 6
 
 test "each species that has rules has either a tree or one warning" (samples: SampleRules)
     with scenarios {
-  var garden = Garden {
-    rule_rows: "",
-    tree_columns: "tree,species,skip",
-    tree_rows: "",
-    history_rows: "",
-  }
+  var garden = Garden { rule_rows: "", tree_columns: "tree,species,skip" }
 
   var stderr = ""
   for i, (spelling, owned) in samples {
@@ -1005,11 +980,7 @@ test "each species that has rules has either a tree or one warning" (samples: Sa
 }
 
 test "a warning can't send control characters to the terminal" with scenarios {
-  garden = Garden {
-    rule_rows: "elm\u{1b}[31m,wire,as needed,,none",
-    tree_rows: "",
-    history_rows: "",
-  }
+  garden = Garden { rule_rows: "elm\u{1b}[31m,wire,as needed,,none" }
 
   stdout = "Bonsai calendar, 2027-01-06 to 2028-01-05\n\nNothing to do.\n"
   garden.expect_result(CommandResult { stdout, stderr: no_tree_warning(2, `elm\x1b[31m`) })
@@ -1027,7 +998,7 @@ test "a refusal comes with no warnings, whether it's from reading or from planni
     history_rows,
   }
 
-  garden.expect_result(refusal(1, message))
+  garden.expect_refusal(message)
 }
 
 test "a note warns if the tree is recovering on a day that only lacked time" with scenarios {
@@ -1037,7 +1008,6 @@ test "a note warns if the tree is recovering on a day that only lacked time" wit
       maple,heavy prune,3 years,spring - 28 days to spring,4 weeks,30
       """,
     tree_rows: "Old Red,maple",
-    history_rows: "",
     time_rows: "Saturday,120\nSunday,30\n2027-03-18 to 2027-04-16,30",
   }
 

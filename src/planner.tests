@@ -1,14 +1,10 @@
 import ./days { Period }
 import ./free_time { Minutes, Override }
-import ./helpers { day, period, repot, rule, season }
+import ./helpers { day, period, repot, rule, season, tree_with }
 
 // This is in season from February 4 (5 in a leap year), and its recovery covers repot's season.
 fn prune() -> Rule {
   rule("prune", "1 year", ["spring - 10 weeks to spring - 6 weeks"], "12 weeks")
-}
-
-fn tree_with(rules: [Rule], history: [(Size, Str)] = []) -> Tree {
-  Tree { name: "Maple", rules, history: history.map(((job, on)) => Work { job, day: day(on) }) }
 }
 
 fn planned(tree: Tree, last: Str) -> Text {

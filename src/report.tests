@@ -1,10 +1,6 @@
-import ./care { Rule, Work }
+import ./care { Rule }
 import ./free_time { FreeTime, Override }
-import ./helpers { day, repot, rule }
-
-fn tree_with(name: Str, rules: [Rule], history: [(Size, Str)] = []) -> Tree {
-  Tree { name, rules, history: history.map(((job, on)) => Work { job, day: day(on) }) }
-}
+import ./helpers { day, repot, rule, tree_with }
 
 fn printed(trees: [Tree], today: Str, last: Str, free: FreeTime = FreeTime {}) -> Text {
   plans =
@@ -17,10 +13,10 @@ expect printed([], "2027-01-06", "2027-02-05")
 
 test "jobs are in date order, with a note unless they're on the day that they're due" {
   trees = [
-    tree_with("Next", [repot()], [(0, "2025-04-22")]),
-    tree_with("Late", [repot()], [(0, "2025-03-19")]),
-    tree_with("Fresh", [repot()]),
-    tree_with("Fed", [rule("feed", "1 year", ["spring to fall"])], [(0, "2026-04-01")]),
+    tree_with([repot()], [(0, "2025-04-22")], name: "Next"),
+    tree_with([repot()], [(0, "2025-03-19")], name: "Late"),
+    tree_with([repot()], name: "Fresh"),
+    tree_with([rule("feed", "1 year", ["spring to fall"])], [(0, "2026-04-01")], name: "Fed"),
   ]
 
   expect printed(trees, "2027-03-20", "2027-04-22") == """
@@ -37,8 +33,8 @@ test "jobs are in date order, with a note unless they're on the day that they're
 
 test "a job that moves past the calendar's end is still listed, and explained" {
   prune = rule("heavy prune", "2 years", ["spring to spring + 1 week"], "3 months")
-  tree = tree_with("Ken", [prune, repot()], [(0, "2026-12-19")])
-  other = tree_with("Mori", [prune, repot()])
+  tree = tree_with([prune, repot()], [(0, "2026-12-19")], name: "Ken")
+  other = tree_with([prune, repot()], name: "Mori")
   expect printed([tree, other], "2027-01-06", "2027-12-31") == """
     Bonsai calendar, 2027-01-06 to 2027-12-31
 
@@ -68,7 +64,7 @@ test "a job that moves past the calendar's end is still listed, and explained" {
 
 test "a job that a recovery held up has its lack of time among the same lines" {
   prune = Rule { name: "heavy prune", interval: none, seasons: [], recovery: :months(3) }
-  tree = tree_with("Ken", [prune, Rule { ..repot(), minutes: 60 }], [(0, "2027-01-18")])
+  tree = tree_with([prune, Rule { ..repot(), minutes: 60 }], [(0, "2027-01-18")], name: "Ken")
   saturdays = FreeTime { weekdays: [0, 0, 0, 0, 0, 60, 0] }
   expect printed([tree], "2027-04-01", "2028-03-31", saturdays) == """
     Bonsai calendar, 2027-04-01 to 2028-03-31
@@ -94,7 +90,7 @@ test "a note warns of a job in either table, and never of the job's own recovery
   away = Override { first: day("2027-01-01"), last: day(away_until), minutes: 0 }
   free = FreeTime { weekdays: [60; 7], overrides: [away] }
   last = each("2027-01-31", "2027-04-15", "2027-12-31")
-  expect printed([tree_with("Ken", [chop, prune])], "2027-01-06", last, free)
+  expect printed([tree_with([chop, prune], name: "Ken")], "2027-01-06", last, free)
     .contains("not done before, waits for free time{warning}\n")
 }
 
@@ -103,7 +99,7 @@ test "explanations print names as the table does, whatever invisible character t
     char = Char.of(u32(code)) else continue
     if not (char.is_unsafe_to_print() or unicode.is_default_ignorable(char)) { continue }
     job = Rule { ..repot(), name: "<{char}>" }
-    text = printed([tree_with("<{char}>", [job, job])], "2027-01-06", "2027-12-31")
+    text = printed([tree_with([job, job], name: "<{char}>")], "2027-01-06", "2027-12-31")
 
     // Two rows have a tree and a job, and the explanation has a tree and two jobs.
     shown = text.split('<').list()[1..].map(rest => Text(rest.cut('>').0))
@@ -113,6 +109,6 @@ test "explanations print names as the table does, whatever invisible character t
 }
 
 test "a name can't send control characters to the terminal" {
-  text = printed([tree_with("a\u{1b}[2J\nb", [repot(), repot()])], "2027-01-06", "2027-12-31")
+  text = printed([tree_with([repot(), repot()], name: "a\u{1b}[2J\nb")], "2027-01-06", "2027-12-31")
   expect text.count("a\u{fffd}[2J\u{fffd}b") == 3
 }
