@@ -3,12 +3,9 @@ import server/scenarios { CommandResult, move_clock, run_command, write_file }
 import ./garden { Garden }
 import ./helpers { day }
 import ./plain_reader
+import ./samples { Sample }
 import ./sheet { Mistake }
 
-const frost: [u8] = embed "../example/frost.csv"
-const rules: [u8] = embed "../example/rules.csv"
-const trees: [u8] = embed "../example/trees.csv"
-const history: [u8] = embed "../example/history.csv"
 const calendar: [u8] = embed "../example/calendar.txt"
 
 fn with_example(scene: fn(), time_zone: Str = "UTC0") {
@@ -17,23 +14,27 @@ fn with_example(scene: fn(), time_zone: Str = "UTC0") {
     autostart: false,
     settings: ["TZ={time_zone}"],
     files: [
-      ("example/frost.csv", frost),
-      ("example/rules.csv", rules),
-      ("example/trees.csv", trees),
-      ("example/history.csv", history),
+      ("example/frost.csv", Sample.frost.original),
+      ("example/rules.csv", Sample.rules.original),
+      ("example/trees.csv", Sample.trees.original),
+      ("example/history.csv", Sample.history.original),
     ],
     scene,
   )
 }
 
+fn write_contents(contents: files.Contents) {
+  write_file("example/frost.csv", contents.frost)
+  write_file("example/rules.csv", contents.rules)
+  write_file("example/trees.csv", contents.trees)
+  write_file("example/history.csv", contents.history)
+  if contents.time is some(text) { write_file("example/time.csv", text) }
+}
+
 // Runs the command on these files.
 pub fn expect_run(contents: files.Contents, options: Str, expected: CommandResult) {
   with_example(() => {
-    write_file("example/frost.csv", contents.frost)
-    write_file("example/rules.csv", contents.rules)
-    write_file("example/trees.csv", contents.trees)
-    write_file("example/history.csv", contents.history)
-    if contents.time is some(text) { write_file("example/time.csv", text) }
+    write_contents(contents)
     expect run_command("example {options}") == expected
   })
 }
@@ -1090,76 +1091,17 @@ test "a name that ends in a right-to-left mark isn't garbled in its explanation"
     """)
 }
 
-// The example's rules, for a grower who has this time.csv.
-const timed_rules: [u8] = """
-  species,job,every,season,recovery,minutes
-  Japanese maple,repot,2 years,spring - 4 weeks to spring + 1 week,8 weeks,120
-  Japanese maple,heavy prune,3 years,fall + 1 week to fall + 5 weeks,6 months,45
-  Japanese maple,feed,8 weeks,spring + 4 weeks to fall - 4 weeks,none,0
-  Juniper,repot,3 years,spring - 2 weeks to spring + 4 weeks,3 months,90
-  Juniper,heavy prune,2 years,spring - 6 weeks to spring or fall - 6 weeks to fall,4 months,60
-  Juniper,wire,1 year,fall to spring - 4 weeks,none,100
-  Juniper,trunk bend,as needed,,1 year,1440
-
-  """
-
-const weekends: [u8] = """
-  when,minutes
-  Saturday,120
-  Sunday,90
-  2027-04-02,480
-  2027-04-03 to 2027-04-11,0
-
-  """
-
-const skip_trees: [u8] = """
-  tree,species,skip
-  Old Red,Japanese maple,heavy prune; feed
-  Twin,Japanese maple,
-  Cascade,Juniper,Wire;trunk bend;
-
-  """
-
-table Part    | file: Str     | original: [u8] | has_time: Bool {
-  frost       | "frost.csv"   | frost          | false
-  rules       | "rules.csv"   | rules          | false
-  trees       | "trees.csv"   | trees          | false
-  history     | "history.csv" | history        | false
-  timed_rules | "rules.csv"   | timed_rules    | true
-  weekends    | "time.csv"    | weekends       | true
-  skip_trees  | "trees.csv"   | skip_trees     | false
-}
-
-// Replaces one byte, or with none, cuts the file off there.
-fn Part.damaged(self, index: Int, byte: u8?) -> List<u8> {
-  var bytes = copy @original
-  if byte is some(replacement) { bytes[index] = replacement } else { bytes.truncate(index) }
-  bytes
-}
-
-fn example_with(part: Part, text: Str) -> files.Contents {
-  texts =
-    Part.all.map(other => if other == part { Text(text) } else { other.original.utf8_lossy() })
-  plain = files.Contents { frost: texts[0], rules: texts[1], trees: texts[2], history: texts[3] }
-  if part is :skip_trees { return files.Contents { ..plain, trees: text } }
-  if part.has_time { files.Contents { ..plain, rules: texts[4], time: texts[5] } } else { plain }
-}
-
-test "a damaged file is planned from in full, or refused" (part: Part, position: u16, byte: u8?)
+test "a damaged file is planned from in full, or refused" (sample: Sample, position: u16, byte: u8?)
     with scenarios {
-  damaged = part.damaged(Int(position) % part.original.size, byte)
+  damaged = sample.damaged(Int(position) % sample.original.size, byte)
   (today, last) = (day("2027-01-06"), day("2028-01-05"))
   with_example(() => {
-    if part.has_time {
-      write_file("example/rules.csv", timed_rules)
-      write_file("example/time.csv", weekends)
-    }
-
-    write_file("example/{part.file}", damaged)
+    write_contents(sample.replaced_by(sample.text()))
+    write_file("example/{sample.file}", damaged)
     ran = run_command("example --today 2027-01-06")
     if damaged.utf8() is none {
       expect ran.exit_code == 2 and ran.stdout == ""
-    } else if plain_reader.read(example_with(part, damaged.utf8_lossy()), today) is some(all) {
+    } else if plain_reader.read(sample.replaced_by(damaged.utf8_lossy()), today) is some(all) {
       expect ran == CommandResult {
         stdout: report.calendar(plan_trees(all, today, last), today, last),
         stderr: all.treeless.map(species => no_tree_warning(species.line, species.name)).join(""),
@@ -1171,11 +1113,11 @@ test "a damaged file is planned from in full, or refused" (part: Part, position:
 }
 
 test "damage at any byte of any file is read as the plain reader reads it" {
-  part = each(Part.all)
+  sample = each(Sample.all)
   byte: u8? = each(none, ',', '\n', '\r', '"', ' ', '-', '1', '7', 'X')
   today = day("2027-01-06")
-  for index in 0..part.original.size {
-    contents = example_with(part, part.damaged(index, byte).utf8_lossy())
+  for index in 0..sample.original.size {
+    contents = sample.replaced_by(sample.damaged(index, byte).utf8_lossy())
     if plain_reader.read(contents, today) is some(all) {
       expect files.read_collection(contents, today) == all
     } else {
@@ -1184,51 +1126,28 @@ test "damage at any byte of any file is read as the plain reader reads it" {
   }
 }
 
-// Adds a column at `position`, which has these cells on these lines, and is blank on the others.
-fn Part.with_column(self, position: Size, notes: [(Int, Str)], comma: Str = ",") -> Text {
-  var text = ""
-  for i, line in @original.utf8_lossy().lines() {
-    var cells = line.split(',').map(cell => Text(cell))
-    note = notes.first_where(((at, _)) => at == i)?.1 else ""
-    cells.insert(position, note)
-
-    // A quote only opens a cell if there's no space before it.
-    text += "{cells.join(comma).replace(", \"", ",\"")}\n"
-  }
-
-  text
-}
-
-fn Part.line_count(self) -> Size { @original.utf8_lossy().lines().size }
-
-fn Part.column_count(self) -> Size { @original.utf8_lossy().lines()[0].count(",") + 1 }
-
-fn Part.expect_refused(self, text: Str, line: Int) {
+fn Sample.expect_refused(self, text: Str, line: Int) {
   file = @file
-  expect files.read_collection(example_with(self, text), day("2027-01-06")) fails Mistake {
-    file,
-    line,
-    ..,
-  }
+  expect @read_as(text) fails Mistake { file, line, .. }
 }
 
 test "stray quotes on any two lines of a file are refused, whatever the notes say" {
-  part = each(Part.all)
+  sample = each(Sample.all)
   opening = each(`"`, `"big`, `"pale, dry`, `"a,b,c,d,e,f`)
   closing = each(`"`, `12"`, `trunk, 12"`, `a,b,c,d,e,f"`)
   comma = each(",", ", ")
-  for position in 0..=part.column_count() {
-    for last in 1..part.line_count() {
+  for position in 0..=sample.column_count() {
+    for last in 1..sample.line_count() {
       for first in 0..last {
-        text = part.with_column(position, [(first, opening), (last, closing)], comma)
-        part.expect_refused(text, first + 1)
+        text = sample.with_column(position, [(first, opening), (last, closing)], comma)
+        sample.expect_refused(text, first + 1)
       }
     }
   }
 }
 
 test "a cell that has a line break is refused where it starts, in any column of any file" {
-  part = each(Part.all)
+  sample = each(Sample.all)
   note = each(
     "pale\ndry",
     "pale\rdry",
@@ -1236,95 +1155,77 @@ test "a cell that has a line break is refused where it starts, in any column of 
     "Juniper, from Kew\n2026-04-01, fine\n2 years",
   )
 
-  for position in 0..=part.column_count() {
-    for line in 0..part.line_count() {
-      part.expect_refused(part.with_column(position, [(line, "\"{note}\"")]), line + 1)
+  for position in 0..=sample.column_count() {
+    for line in 0..sample.line_count() {
+      sample.expect_refused(sample.with_column(position, [(line, "\"{note}\"")]), line + 1)
     }
   }
 }
 
 test "a line break is refused even where it would be trimmed off, or its row is otherwise blank" {
-  part = each(Part.all)
+  sample = each(Sample.all)
   line_break = each("\n", "\r\n", "\r")
   is_blank = each(false, true)
-  for at in 0..part.line_count() {
-    for position in 0..part.column_count() {
-      var lines = part.original.utf8_lossy().lines().map(line => Text(line))
+  for at in 0..sample.line_count() {
+    for position in 0..sample.column_count() {
+      var lines = sample.text().lines().map(line => Text(line))
       var cells = lines[at].split(',').map(cell => if is_blank { "" } else { Text(cell) })
       cells[position] = "\"{cells[position]}{line_break}\""
       lines[at] = cells.join(",")
-      part.expect_refused(lines.join("\n"), at + 1)
+      sample.expect_refused(lines.join("\n"), at + 1)
     }
   }
 }
 
 test "quoted commas, doubled quotes and Windows line endings change nothing, in any file" {
-  part = each(Part.all)
+  sample = each(Sample.all)
   note = each(`"pale, dry"`, `"cut back to 6"""`, `""""`, `""`)
   ending = each("\n", "\r\n")
-  today = day("2027-01-06")
-  plain = files.read_collection(example_with(part, part.original.utf8_lossy()), today)
-  for position in 0..=part.column_count() {
-    for line in 0..part.line_count() {
-      text = part.with_column(position, [(line, note)]).replace("\n", ending)
-      expect files.read_collection(example_with(part, text), today) == plain
+  plain = sample.read_as(sample.text())
+  for position in 0..=sample.column_count() {
+    for line in 0..sample.line_count() {
+      text = sample.with_column(position, [(line, note)]).replace("\n", ending)
+      expect sample.read_as(text) == plain
     }
   }
 }
 
 test "a skip column that skips nothing changes nothing, wherever it is" {
   cell = each("", " ; ")
-  text = Part.trees.with_column(each(0..=2), [(0, "Skip"), (1, cell), (2, cell)])
-  today = day("2027-01-06")
-  expect files.read_collection(example_with(:trees, text), today)
-    == files.read_collection(example_with(:trees, trees.utf8_lossy()), today)
+  text = Sample.trees.with_column(each(0..=2), [(0, "Skip"), (1, cell), (2, cell)])
+  expect Sample.trees.read_as(text) == Sample.trees.read_as(Sample.trees.text())
 }
 
 test "a ditto mark in the skip column doesn't hide a tree" {
-  text = Part.trees.with_column(each(0..=2), [(0, "skip"), (1, `"`), (2, `"`)])
-  expect files.read_collection(example_with(:trees, text), day("2027-01-06")) fails Mistake {
-    file: "trees.csv",
-    line: 2,
-    ..,
-  }
-}
-
-// Adds a column on each side, and some blank lines above the header.
-fn Part.between_columns(self, left: Str, right: Str, blank_lines: Size) -> Text {
-  lines = @original.utf8_lossy().lines()
-  "\n".repeat(blank_lines)
-    + "{left},{lines[0]},{right}\n"
-    + lines[1..].map(line => "x,{line},y\n").join("")
+  text = Sample.trees.with_column(each(0..=2), [(0, "skip"), (1, `"`), (2, `"`)])
+  expect Sample.trees.read_as(text) fails Mistake { file: "trees.csv", line: 2, .. }
 }
 
 test "other columns change nothing, whatever they're called" {
-  part = each(Part.all)
+  sample = each(Sample.all)
   left = each("", " ", "notes", "NOTES", "pot", "Juniper", "Cascade", "none")
   right = each("", " ", "notes", "Notes ", "Juniper", "Cascade", "none", "May 1")
-  today = day("2027-01-06")
-  expect files.read_collection(
-    example_with(part, part.between_columns(left, right, each(0, 2))),
-    today,
-  ) == files.read_collection(example_with(part, part.original.utf8_lossy()), today)
+  expect sample.read_as(sample.between_columns(left, right, each(0, 2)))
+    == sample.read_as(sample.text())
 }
 
 test "a needed column that's missing or repeated is refused on the header's line" {
-  part = each(Part.all)
+  sample = each(Sample.all)
   blank_lines = each(0..3)
-  for column in part.original.utf8_lossy().lines()[0].split(',') {
+  for column in sample.text().lines()[0].split(',') {
     for (text, message) in [
       (
-        part.between_columns("", column.upper_ascii(), blank_lines),
+        sample.between_columns("", column.upper_ascii(), blank_lines),
         "two columns have the same name",
       ),
       (
-        part.between_columns("", "", blank_lines).replace(",{column},", ",other,"),
+        sample.between_columns("", "", blank_lines).replace(",{column},", ",other,"),
         "there's no \"{column}\" column",
       ),
     ] {
       if column == "skip" and message.starts_with("there's no") { continue }  // It isn't needed.
-      expect files.read_collection(example_with(part, text), day("2027-01-06")) fails Mistake {
-        file: part.file,
+      expect sample.read_as(text) fails Mistake {
+        file: sample.file,
         line: blank_lines + 1,
         message,
       }
