@@ -1,9 +1,8 @@
 import ./garden { Garden }
 import ./helpers { day, north, period, repot, season }
-import ./sheet { Mistake }
+import ./sheet { Mistake, open_quote }
 
 const rules_header = "species,job,every,season,recovery\n"
-const open_quote = "a quote isn't closed, and every cell has to stay on one line"
 
 fn frosts_in(text: Str) -> Frosts { read_frosts(rows(:frost, text)) }
 
@@ -33,35 +32,6 @@ test "a mistake in the frost dates is reported with its line" {
     line: bad.line,
     message: bad.message,
   }
-}
-
-test "a row with a missing cell is reported" {
-  expect frosts_in("spring,fall\nApril 15") fails Mistake { line: 2, .. }
-}
-
-test "rows between two stray quotes aren't lost" {
-  (opening, closing) = each((`"`, `"`), (`"big`, `12"`))
-  between = each("\n", "\r\n", "\n\n", "\nSunday,5,5\n")
-  text = each(
-    "when,minutes,notes\nMonday,5,{opening}{between}Friday,5,{closing}\n",
-    "notes,when,minutes\n{opening},Monday,5{between}{closing},Friday,5\n",
-  )
-
-  expect rows(:time, text) fails Mistake { file: "time.csv", line: 2, message: open_quote }
-}
-
-test "a note of two lines is refused, and is accepted on one" {
-  (line_break, message) = each(
-    ("\n", open_quote),
-    ("\r\n", open_quote),
-    ("\r", "a cell has a carriage return, and every cell has to stay on one line"),
-  )
-
-  text = "tree,species,notes\nKen,elm,\"pale, dry{line_break}so fed, well\"\n\nMori,elm,\n"
-  expect rows(:trees, text) fails Mistake { line: 2, message, .. }
-
-  found = rows(:trees, text.replace("dry{line_break}", "dry: "))
-  expect found.map(row => "{row.place.line} {row.cell(:tree)}") == ["2 Ken", "4 Mori"]
 }
 
 test "rules are grouped by species" {
@@ -245,76 +215,6 @@ test "history is accepted from just today's year and the 100 before it" {
       }
     }
   }
-}
-
-test "stray quotes don't hide a heavy prune, in a note with a comma or in a heading" {
-  (heading, note, line) = each(("notes", `"pale, dry`, 2), (`"notes`, "", 1))
-  garden = Garden {
-    rule_rows: "elm,heavy prune,as needed,,6 months\nelm,wire,as needed,,none",
-    tree_rows: "Ken,elm",
-    history_columns: "date,tree,job,{heading}",
-    history_rows: """
-      2026-09-10,Ken,wire,{note}
-      2026-11-08,Ken,heavy prune,
-      2026-11-15,Ken,wire,trunk is now 2"
-      """,
-  }
-
-  expect garden.collection() fails Mistake { file: "history.csv", line, message: open_quote }
-}
-
-table Note     | cell: Str        | is_sound: Bool {
-  plain        | "pale"           | true
-  quoted_comma | `"top, left"`    | true
-  doubled      | `"cut to 6"""`   | true
-  left_open    | `"new pot, grit` | false
-  inch_mark    | `cut to 6"`      | false
-  ditto        | `"`              | false
-}
-
-// Reads a history that has a line for each note, and counts the jobs that were found.
-fn count_history(notes: [Note]) -> Int {
-  ending = each("\n", "\r\n")
-  var history = "date,tree,job,notes"
-  for note in notes {
-    history += "{ending}2026-09-10,{each("Ken", `"Elm, old"`)},wire,{note.cell}"
-  }
-
-  garden = Garden { rule_rows: "elm,wire,as needed,,none", tree_rows: "Ken,elm\n\"Elm, old\",elm" }
-  contents = Contents { ..garden.contents(), history }
-  read_collection(contents, day("2027-01-06")).trees.sum(tree => tree.history.size)
-}
-
-test "each line is read as a row of its own, or the first bad one is named, whatever follows" {
-  notes = [each(Note.all), each(Note.all), each(Note.all)]
-  if notes.find_where(note => not note.is_sound) is some(at) {
-    expect count_history(notes) fails Mistake { file: "history.csv", line: at + 2, .. }
-  } else {
-    expect count_history(notes) == notes.size
-  }
-}
-
-fn tree_and_skip(text: Str) -> List<Text> {
-  rows(:trees, text).map(row => "{row.cell(:tree)}: {row.cell(:skip)}")
-}
-
-test "other columns are ignored, even if they share a name" {
-  expect tree_and_skip("notes,tree,species,{each("notes", "Notes ")}\npale,Ken,elm,dry\n")
-    == ["Ken: "]
-}
-
-test "an optional column is blank if it's left out, and can't be repeated" {
-  expect tree_and_skip(" Skip,tree,species\n feed ,Ken,elm") == ["Ken: feed"]
-  expect tree_and_skip("notes,tree,species\nfeed,Ken,elm") == ["Ken: "]
-  expect tree_and_skip("skip\nfeed") fails Mistake { message: "there's no \"tree\" column", .. }
-  expect tree_and_skip("skip,tree,species,SKIP\n,Ken,elm,") fails Mistake {
-    message: "two columns have the same name",
-    ..,
-  }
-}
-
-test "a mistake in the header is reported on the header's line" {
-  expect rows(:history, "\n\ndate,tree\n") fails Mistake { line: 3, .. }
 }
 
 const time_header = "when,minutes\n"

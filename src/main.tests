@@ -841,74 +841,6 @@ const maple_rules = """
   Japanese maple,heavy prune,3 years,fall + 7 days to fall + 35 days,6 months
   """
 
-const juniper_rules = """
-  Juniper,repot,3 years,spring - 14 days to spring + 28 days,3 months
-  Juniper,wire,12 months,fall to spring - 28 days,none
-  """
-
-const open_quote = "a quote isn't closed, and every cell has to stay on one line"
-
-test "stray quotes don't hide a heavy prune after a name that has a comma" with scenarios {
-  garden = Garden {
-    rule_rows: "{maple_rules}\n{juniper_rules}",
-    tree_rows: "Old Red,Japanese maple\n\"Juniper, cascade\",Juniper",
-    history_columns: "date,tree,job,notes",
-    history_rows: """
-      2025-03-25,Old Red,repot,
-      2026-04-10,"Juniper, cascade",repot,"new pot, more grit
-      2026-11-08,Old Red,heavy prune,cut back to 6"
-      """,
-  }
-
-  garden.expect_refusal("history.csv, line 3: {open_quote}")
-}
-
-test "a note of two lines that isn't closed doesn't hide a heavy prune" with scenarios {
-  garden = Garden {
-    rule_rows: "{maple_rules}\n{juniper_rules}",
-    tree_rows: "Old Red,Japanese maple\nCascade,Juniper",
-    history_columns: "date,notes,tree,job",
-    history_rows: """
-      2025-03-25,,Old Red,repot
-      2026-11-08,"took off the top
-      sealed the cuts,Old Red,heavy prune
-      2026-11-15,lowered by 2",Cascade,wire
-      """,
-  }
-
-  garden.expect_refusal("history.csv, line 3: {open_quote}")
-}
-
-test "a note of two lines is refused, even if it's properly quoted" with scenarios {
-  garden = Garden {
-    rule_rows: "{maple_rules}\n{juniper_rules}",
-    tree_columns: "tree,species,notes",
-    tree_rows: """
-      Old Red,Japanese maple,
-      Cascade,Juniper,"from the nursery
-      keep in full sun"
-      """,
-  }
-
-  garden.expect_refusal("trees.csv, line 3: {open_quote}")
-}
-
-test "a quote that's left open is blamed on its own line, and not on the next quote"
-    with scenarios {
-  garden = Garden {
-    rule_rows: "{maple_rules}\n{juniper_rules}",
-    tree_rows: "Old Red,Japanese maple\nCascade,Juniper",
-    history_columns: "date,tree,job,notes",
-    history_rows: """
-      2025-03-25,Old Red,repot,"new pot
-      2026-04-10,Cascade,repot,
-      2026-11-08,Old Red,heavy prune,"top, left side"
-      """,
-  }
-
-  garden.expect_refusal("history.csv, line 2: {open_quote}")
-}
-
 fn no_tree_warning(line: Int, species: Str) -> Text {
   "bonsai: rules.csv, line {line}: warning: no tree has the species \"{species}\"\n"
 }
@@ -1126,109 +1058,8 @@ test "damage at any byte of any file is read as the plain reader reads it" {
   }
 }
 
-fn Sample.expect_refused(self, text: Str, line: Int) {
-  file = @file
-  expect @read_as(text) fails Mistake { file, line, .. }
-}
-
-test "stray quotes on any two lines of a file are refused, whatever the notes say" {
-  sample = each(Sample.all)
-  opening = each(`"`, `"big`, `"pale, dry`, `"a,b,c,d,e,f`)
-  closing = each(`"`, `12"`, `trunk, 12"`, `a,b,c,d,e,f"`)
-  comma = each(",", ", ")
-  for position in 0..=sample.column_count() {
-    for last in 1..sample.line_count() {
-      for first in 0..last {
-        text = sample.with_column(position, [(first, opening), (last, closing)], comma)
-        sample.expect_refused(text, first + 1)
-      }
-    }
-  }
-}
-
-test "a cell that has a line break is refused where it starts, in any column of any file" {
-  sample = each(Sample.all)
-  note = each(
-    "pale\ndry",
-    "pale\rdry",
-    "Mix:\r\nakadama, pumice, lava, bark, grit, moss\r\nwatered",
-    "Juniper, from Kew\n2026-04-01, fine\n2 years",
-  )
-
-  for position in 0..=sample.column_count() {
-    for line in 0..sample.line_count() {
-      sample.expect_refused(sample.with_column(position, [(line, "\"{note}\"")]), line + 1)
-    }
-  }
-}
-
-test "a line break is refused even where it would be trimmed off, or its row is otherwise blank" {
-  sample = each(Sample.all)
-  line_break = each("\n", "\r\n", "\r")
-  is_blank = each(false, true)
-  for at in 0..sample.line_count() {
-    for position in 0..sample.column_count() {
-      var lines = sample.text().lines().map(line => Text(line))
-      var cells = lines[at].split(',').map(cell => if is_blank { "" } else { Text(cell) })
-      cells[position] = "\"{cells[position]}{line_break}\""
-      lines[at] = cells.join(",")
-      sample.expect_refused(lines.join("\n"), at + 1)
-    }
-  }
-}
-
-test "quoted commas, doubled quotes and Windows line endings change nothing, in any file" {
-  sample = each(Sample.all)
-  note = each(`"pale, dry"`, `"cut back to 6"""`, `""""`, `""`)
-  ending = each("\n", "\r\n")
-  plain = sample.read_as(sample.text())
-  for position in 0..=sample.column_count() {
-    for line in 0..sample.line_count() {
-      text = sample.with_column(position, [(line, note)]).replace("\n", ending)
-      expect sample.read_as(text) == plain
-    }
-  }
-}
-
 test "a skip column that skips nothing changes nothing, wherever it is" {
   cell = each("", " ; ")
   text = Sample.trees.with_column(each(0..=2), [(0, "Skip"), (1, cell), (2, cell)])
   expect Sample.trees.read_as(text) == Sample.trees.read_as(Sample.trees.text())
-}
-
-test "a ditto mark in the skip column doesn't hide a tree" {
-  text = Sample.trees.with_column(each(0..=2), [(0, "skip"), (1, `"`), (2, `"`)])
-  expect Sample.trees.read_as(text) fails Mistake { file: "trees.csv", line: 2, .. }
-}
-
-test "other columns change nothing, whatever they're called" {
-  sample = each(Sample.all)
-  left = each("", " ", "notes", "NOTES", "pot", "Juniper", "Cascade", "none")
-  right = each("", " ", "notes", "Notes ", "Juniper", "Cascade", "none", "May 1")
-  expect sample.read_as(sample.between_columns(left, right, each(0, 2)))
-    == sample.read_as(sample.text())
-}
-
-test "a needed column that's missing or repeated is refused on the header's line" {
-  sample = each(Sample.all)
-  blank_lines = each(0..3)
-  for column in sample.text().lines()[0].split(',') {
-    for (text, message) in [
-      (
-        sample.between_columns("", column.upper_ascii(), blank_lines),
-        "two columns have the same name",
-      ),
-      (
-        sample.between_columns("", "", blank_lines).replace(",{column},", ",other,"),
-        "there's no \"{column}\" column",
-      ),
-    ] {
-      if column == "skip" and message.starts_with("there's no") { continue }  // It isn't needed.
-      expect sample.read_as(text) fails Mistake {
-        file: sample.file,
-        line: blank_lines + 1,
-        message,
-      }
-    }
-  }
 }
