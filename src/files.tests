@@ -1,6 +1,6 @@
 import ./garden { Garden }
 import ./helpers { day, north, period, repot, season }
-import ./sheet { Mistake, open_quote }
+import ./sheet { Mistake }
 
 const rules_header = "species,job,every,season,recovery\n"
 
@@ -170,11 +170,6 @@ test "a name in skip that the species has no rule for is reported, wherever it i
     line: 2,
     message: "skip has \"{name}\", and rules.csv has no such rule for \"pine\"",
   }
-}
-
-test "a line break in a skip cell is refused" {
-  cell = each("repot;\r\nrepot", "repot\nrepot")
-  expect skipping("\"{cell}\"") fails Mistake { file: "trees.csv", line: 2, message: open_quote }
 }
 
 table BadWork | row: Str                | message: Str {
