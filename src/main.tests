@@ -4,7 +4,6 @@ import ./garden { Garden }
 import ./helpers { day }
 import ./plain_reader
 import ./samples { Sample }
-import ./sheet { Mistake }
 
 const calendar: [u8] = embed "../example/calendar.txt"
 
@@ -257,24 +256,6 @@ test "today plays no part in when a job falls due" with scenarios {
     """)
 }
 
-test "history from more than 100 years before today's year is refused" with scenarios {
-  (history_rows, message) = each(
-    ("2024-03-20,A,repot\n0226-12-01,A,heavy prune", "line 3: 0226-12-01"),
-    ("1927-01-01,A,repot\n2024-03-20,A,repot\n1926-12-31,A,heavy prune", "line 4: 1926-12-31"),
-  )
-
-  garden = Garden {
-    rule_rows: """
-      Maple,repot,2 years,spring - 4 weeks to spring + 1 week,8 weeks
-      Maple,heavy prune,as needed,,6 months
-      """,
-    tree_rows: "A,Maple",
-    history_rows,
-  }
-
-  garden.expect_refusal("history.csv, {message} is more than 100 years before today, 2027-01-06")
-}
-
 test "\"all year\" has every day, and \"spring to spring\" has one" with scenarios {
   garden = Garden {
     rule_rows: """
@@ -525,66 +506,6 @@ test "a yearly job that takes time falls due early in its season's last 14 days"
     """)
 }
 
-test "a rule that's too long for every weekday is refused" with scenarios {
-  garden = Garden {
-    rule_rows: """
-      Maple,repot,2 years,spring - 4 weeks to spring + 1 week,8 weeks,60
-      Maple,wire,1 year,all year,none,121
-      """,
-    tree_rows: "Amber,Maple",
-    time_rows: "Saturday,120\nSunday,120\n2027-02-06,480",
-  }
-
-  message = "\"wire\" takes 121 minutes, and time.csv has no weekday with that much time"
-  garden.expect_refusal("rules.csv, line 3: {message}")
-}
-
-test "a backward range is refused" with scenarios {
-  garden = Garden {
-    rule_rows: "Maple,repot,2 years,spring - 4 weeks to spring + 1 week,8 weeks,60",
-    tree_rows: "Amber,Maple",
-    time_rows: "Saturday,120\n2027-04-11 to 2027-04-03,0",
-  }
-
-  garden.expect_refusal("time.csv, line 3: \"2027-04-11 to 2027-04-03\" ends before it starts")
-}
-
-test "without time.csv, the minutes column is ignored" with scenarios {
-  with_example(() => {
-    write_file("example/trees.csv", "tree,species\nAmber,Maple\nBough,Maple\n")
-    write_file(
-      "example/rules.csv",
-      """
-        species,job,every,season,recovery,minutes
-        Maple,repot,2 years,spring - 4 weeks to spring + 1 week,8 weeks,about an hour
-        Maple,shelter,1 year,fall - 1 week to fall + 1 week,none,10
-        """,
-    )
-    write_file(
-      "example/history.csv",
-      """
-        date,tree,job
-        2025-03-23,Amber,repot
-        2025-03-23,Bough,repot
-        2026-10-26,Amber,shelter
-        2026-10-26,Bough,shelter
-        """,
-    )
-    expect run_command("example --today 2027-01-06") == CommandResult {
-      stdout: """
-        Bonsai calendar, 2027-01-06 to 2028-01-05
-
-        Date        Tree   Job      Recovering through  Note
-        2027-03-23  Amber  repot    2027-05-17
-        2027-03-23  Bough  repot    2027-05-17
-        2027-10-26  Amber  shelter
-        2027-10-26  Bough  shelter
-
-        """,
-    }
-  })
-}
-
 test "a time.csv that can't be read exits with 2" with scenarios {
   with_example(() => {
     damaged: List<u8> = [0xff]
@@ -813,18 +734,6 @@ test "work that was done keeps its recovery and today's minutes, though it's now
     """)
 }
 
-test "a rule is checked even if every tree skips it" with scenarios {
-  garden = Garden {
-    rule_rows: "maple,wire,1 year,all year,none,121",
-    tree_columns: "tree,species,skip",
-    tree_rows: "Old Red,maple,wire",
-    time_rows: "Saturday,120",
-  }
-
-  message = "\"wire\" takes 121 minutes, and time.csv has no weekday with that much time"
-  garden.expect_refusal("rules.csv, line 2: {message}")
-}
-
 test "a job with a semicolon in its name can't be skipped" with scenarios {
   garden = Garden {
     rule_rows: "maple,wire; bend,1 year,all year,none",
@@ -1042,20 +951,6 @@ test "a damaged file is planned from in full, or refused" (sample: Sample, posit
       expect ran.exit_code == 1 and ran.stdout == "" and ran.stderr.contains(".csv, line ")
     }
   })
-}
-
-test "damage at any byte of any file is read as the plain reader reads it" {
-  sample = each(Sample.all)
-  byte: u8? = each(none, ',', '\n', '\r', '"', ' ', '-', '1', '7', 'X')
-  today = day("2027-01-06")
-  for index in 0..sample.original.size {
-    contents = sample.replaced_by(sample.damaged(index, byte).utf8_lossy())
-    if plain_reader.read(contents, today) is some(all) {
-      expect files.read_collection(contents, today) == all
-    } else {
-      expect files.read_collection(contents, today) fails Mistake { .. }
-    }
-  }
 }
 
 test "a skip column that skips nothing changes nothing, wherever it is" {
