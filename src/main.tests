@@ -42,6 +42,10 @@ pub fn refusal(exit_code: u8, message: Str) -> CommandResult {
   CommandResult { exit_code, stderr: "bonsai: {message}\n" }
 }
 
+pub fn no_tree_warning(line: Int, species: Str) -> Text {
+  "bonsai: rules.csv, line {line}: warning: no tree has the species \"{species}\"\n"
+}
+
 test "the example's calendar" with scenarios {
   with_example(() => {
     expect run_command("example --today 2027-01-06")
@@ -515,333 +519,10 @@ test "a time.csv that can't be read exits with 2" with scenarios {
   })
 }
 
-test "a skipped job doesn't hold up its tree's other jobs, and other trees keep it" with scenarios {
-  garden = Garden {
-    rule_rows: """
-      maple,repot,2 years,spring - 28 days to spring + 7 days,8 weeks
-      maple,heavy prune,3 years,spring - 42 days to spring,4 months
-      """,
-    tree_columns: "tree,species,skip",
-    tree_rows: """
-      Old Red,maple,heavy prune
-      Twin,maple,
-      """,
-    history_rows: """
-      2024-03-10,Old Red,heavy prune
-      2025-03-25,Old Red,repot
-      2024-03-10,Twin,heavy prune
-      2025-03-25,Twin,repot
-      """,
-  }
-
-  garden.expect_calendar("""
-    Bonsai calendar, 2027-01-06 to 2028-01-05
-
-    Date        Tree     Job          Recovering through  Note
-    2027-03-10  Twin     heavy prune  2027-07-09
-    2027-03-25  Old Red  repot        2027-05-19
-
-    Due by 2028-01-05, but has to wait until later
-
-    Date        Tree  Job    Recovering through  Note
-    2028-03-18  Twin  repot  2028-05-12          postponed, see below
-
-    Postponed for recovery
-
-    Twin: repot, due 2027-03-25, moves to 2028-03-18
-      2027-03-25 to 2027-04-22: recovering through 2027-07-09 from the heavy prune planned for 2027-03-10
-      2027-04-23 to 2028-03-17: out of season
-
-    """)
-}
-
-test "another tree can use the minutes that a skipped job frees" with scenarios {
-  garden = Garden {
-    rule_rows: """
-      maple,repot,2 years,spring - 28 days to spring + 7 days,8 weeks,60
-      maple,heavy prune,3 years,spring - 42 days to spring,4 months,90
-      """,
-    tree_columns: "tree,species,skip",
-    tree_rows: """
-      Old Red,maple,heavy prune
-      Twin,maple,
-      """,
-    history_rows: """
-      2025-04-10,Old Red,repot
-      2026-03-28,Twin,repot
-      """,
-    time_rows: "Saturday,90",
-  }
-
-  garden.expect_calendar("""
-    Bonsai calendar, 2027-01-06 to 2028-01-05
-
-    Date        Tree     Job          Recovering through  Note
-    2027-03-06  Twin     heavy prune  2027-07-05          not done before, waits for free time
-    2027-03-20  Old Red  repot        2027-05-14          due 2027-03-18, waits for free time
-
-    """)
-}
-
-test "spaces, capitals, repeats, spare semicolons and as-needed jobs are fine in skip"
-    with scenarios {
-  garden = Garden {
-    rule_rows: """
-      maple,repot,2 years,spring - 28 days to spring + 7 days,8 weeks
-      maple,heavy prune,3 years,spring - 42 days to spring,4 months
-      maple,wire,1 years,fall to spring - 28 days,none
-      maple,defoliate,as needed,,6 weeks
-      """,
-    tree_columns: "Skip,tree,species",
-    tree_rows: """
-      ;  Heavy Prune ;WIRE;;defoliate; wire;,Old Red,maple
-       ; ,Twin,maple
-      """,
-    history_rows: """
-      2024-03-10,Old Red,heavy prune
-      2025-03-25,Old Red,repot
-      2026-11-02,Old Red,wire
-      2026-03-28,Twin,repot
-      2025-03-10,Twin,heavy prune
-      2026-11-02,Twin,wire
-      """,
-  }
-
-  garden.expect_calendar("""
-    Bonsai calendar, 2027-01-06 to 2028-01-05
-
-    Date        Tree     Job    Recovering through  Note
-    2027-03-25  Old Red  repot  2027-05-19
-    2027-11-02  Twin     wire
-
-    """)
-}
-
-test "a tree can skip all its jobs" with scenarios {
-  garden = Garden {
-    rule_rows: """
-      maple,repot,2 years,spring - 28 days to spring + 7 days,8 weeks
-      maple,heavy prune,3 years,spring - 42 days to spring,4 months
-      """,
-    tree_columns: "tree,species,skip",
-    tree_rows: "Old Red,maple,repot; heavy prune",
-    history_rows: "2020-03-25,Old Red,repot",
-  }
-
-  garden.expect_calendar("""
-    Bonsai calendar, 2027-01-06 to 2028-01-05
-
-    Nothing to do.
-
-    """)
-}
-
-test "a skipped job has no row in the second table either" with scenarios {
-  garden = Garden {
-    rule_rows: """
-      maple,repot,2 years,spring - 28 days to spring + 7 days,8 weeks
-      maple,wire,1 years,fall to spring - 28 days,none
-      """,
-    tree_columns: "tree,species,skip",
-    tree_rows: """
-      Old Red,maple,repot
-      Twin,maple,wire
-      """,
-    history_rows: """
-      2024-03-25,Old Red,repot
-      2026-11-02,Old Red,wire
-      2024-03-25,Twin,repot
-      2026-11-02,Twin,wire
-      """,
-    today: "2027-06-01",
-    months: 6,
-  }
-
-  garden.expect_calendar("""
-    Bonsai calendar, 2027-06-01 to 2027-11-30
-
-    Date        Tree     Job   Recovering through  Note
-    2027-11-02  Old Red  wire
-
-    Due by 2027-11-30, but has to wait until later
-
-    Date        Tree  Job    Recovering through  Note
-    2028-03-18  Twin  repot  2028-05-12          overdue since 2026-03-25, waits for its season
-
-    """)
-}
-
-test "a skipped job that only another species has is refused" with scenarios {
-  garden = Garden {
-    rule_rows: """
-      maple,repot,2 years,spring - 28 days to spring + 7 days,8 weeks
-      maple,heavy prune,3 years,spring - 42 days to spring,4 months
-      juniper,wire,1 years,fall to spring - 28 days,none
-      """,
-    tree_columns: "tree,species,skip",
-    tree_rows: """
-      Cascade,juniper,wire
-      Old Red,maple,heavy prune; wire
-      """,
-  }
-
-  garden.expect_refusal(
-    "trees.csv, line 3: skip has \"wire\", and rules.csv has no such rule for \"maple\""
-  )
-}
-
-test "two skip columns are refused" with scenarios {
-  garden = Garden {
-    rule_rows: """
-      maple,repot,2 years,spring - 28 days to spring + 7 days,8 weeks
-      maple,heavy prune,3 years,spring - 42 days to spring,4 months
-      """,
-    tree_columns: "tree,species,skip,Skip",
-    tree_rows: "Old Red,maple,repot,heavy prune",
-  }
-
-  garden.expect_refusal("trees.csv, line 1: two columns have the same name")
-}
-
-test "work that was done keeps its recovery and today's minutes, though it's now skipped"
-    with scenarios {
-  garden = Garden {
-    rule_rows: """
-      maple,repot,2 years,all year,8 weeks,30
-      maple,heavy prune,3 years,all year,4 months,90
-      maple,wire,1 year,all year,none,30
-      """,
-    tree_columns: "tree,species,skip",
-    tree_rows: "Old Red,maple,heavy prune",
-    history_rows: "2027-01-09,Old Red,heavy prune",
-    time_rows: "Saturday,90",
-    today: "2027-01-09",
-  }
-
-  garden.expect_calendar("""
-    Bonsai calendar, 2027-01-09 to 2028-01-08
-
-    Date        Tree     Job    Recovering through  Note
-    2027-01-16  Old Red  wire                       not done before, waits for free time
-    2027-05-15  Old Red  repot  2027-07-09          postponed, see below
-
-    Postponed for recovery
-
-    Old Red: repot, not done before, moves to 2027-05-15
-      2027-01-09 to 2027-05-08: recovering through 2027-05-08 from the heavy prune done on 2027-01-09
-      2027-05-09 to 2027-05-14: not enough free time
-
-    """)
-}
-
-test "a job with a semicolon in its name can't be skipped" with scenarios {
-  garden = Garden {
-    rule_rows: "maple,wire; bend,1 year,all year,none",
-    tree_columns: "tree,species,skip",
-    tree_rows: "Old Red,maple,wire; bend",
-  }
-
-  message = "skip has \"wire\", and rules.csv has no such rule for \"maple\""
-  garden.expect_refusal("trees.csv, line 2: {message}")
-}
-
 const maple_rules = """
   Japanese maple,repot,2 years,spring - 28 days to spring + 7 days,8 weeks
   Japanese maple,heavy prune,3 years,fall + 7 days to fall + 35 days,6 months
   """
-
-fn no_tree_warning(line: Int, species: Str) -> Text {
-  "bonsai: rules.csv, line {line}: warning: no tree has the species \"{species}\"\n"
-}
-
-test "a mistyped species gets a warning, and the calendar is still printed" with scenarios {
-  garden = Garden {
-    rule_rows: """
-      {maple_rules}
-      Japanese mapel,shelter,12 months,fall - 7 days to fall + 7 days,none
-      """,
-    tree_rows: "Old Red,Japanese maple",
-    history_columns: "date,tree,job,notes\r",
-    history_rows: "2025-03-25,Old Red,repot,\"new pot, more grit\"\r\n"
-      + "2026-11-08,Old Red,heavy prune,\"cut back to 6\"\"\"\r",
-  }
-
-  stdout = """
-    Bonsai calendar, 2027-01-06 to 2028-01-05
-
-    Nothing to do.
-
-    Due by 2028-01-05, but has to wait until later
-
-    Date        Tree     Job    Recovering through  Note
-    2028-03-18  Old Red  repot  2028-05-12          postponed, see below
-
-    Postponed for recovery
-
-    Old Red: repot, due 2027-03-25, moves to 2028-03-18
-      2027-03-25 to 2027-04-22: recovering through 2027-05-07 from the heavy prune done on 2026-11-08
-      2027-04-23 to 2028-03-17: out of season
-
-    """
-
-  garden.expect_result(CommandResult { stdout, stderr: no_tree_warning(4, "Japanese mapel") })
-}
-
-// Spellings that have the same number are the same species.
-table Spelling | text: Str        | species: Int {
-  plain        | "Red maple"      | 1
-  capitals     | "RED MAPLE"      | 1
-  mistyped     | "Red mapel"      | 2
-  no_break     | "Red\u{a0}maple" | 3
-  accented     | "Érable"         | 4
-  decomposed   | "e\u{301}rable"  | 4
-}
-
-type Owned = no_tree | tree | tree_that_skips_all
-type SampleRules = List<(Spelling, Owned)> where it.size <= 6
-
-test "each species that has rules has either a tree or one warning" (samples: SampleRules)
-    with scenarios {
-  var garden = Garden { rule_rows: "", tree_columns: "tree,species,skip" }
-
-  var stderr = ""
-  for i, (spelling, owned) in samples {
-    // Blank lines count towards a row's line.
-    garden.rule_rows += " {spelling.text} ,job {i},as needed,,none\n\n"
-    same =
-      List.filled_by(samples.size, k => k).filter(k => samples[k].0.species == spelling.species)
-    skip = if owned is :tree_that_skips_all { same.map(k => "job {k}").join(";") } else { "" }
-    if owned is not :no_tree { garden.tree_rows += "tree {i},{spelling.text},{skip}\n" }
-    if same[0] == i and same.all(k => samples[k].1 is :no_tree) {
-      stderr += no_tree_warning(2 + 2 * i, spelling.text)
-    }
-  }
-
-  stdout = "Bonsai calendar, 2027-01-06 to 2028-01-05\n\nNothing to do.\n"
-  garden.expect_result(CommandResult { stdout, stderr })
-}
-
-test "a warning can't send control characters to the terminal" with scenarios {
-  garden = Garden { rule_rows: "elm\u{1b}[31m,wire,as needed,,none" }
-
-  stdout = "Bonsai calendar, 2027-01-06 to 2028-01-05\n\nNothing to do.\n"
-  garden.expect_result(CommandResult { stdout, stderr: no_tree_warning(2, `elm\x1b[31m`) })
-}
-
-test "a refusal comes with no warnings, whether it's from reading or from planning" with scenarios {
-  (history_rows, message) = each(
-    ("2026-04-01,Kenn,chop", "history.csv, line 2: trees.csv has no tree called \"Kenn\""),
-    ("2026-04-01,Ken,chop", "\"Ken\" has no clear day for \"chop\" before the year 10000"),
-  )
-
-  garden = Garden {
-    rule_rows: "fig,wire,as needed,,none\nelm,chop,1 year,spring to spring,9000 years",
-    tree_rows: "Ken,elm",
-    history_rows,
-  }
-
-  garden.expect_refusal(message)
-}
 
 test "a note warns if the tree is recovering on a day that only lacked time" with scenarios {
   garden = Garden {
@@ -951,10 +632,4 @@ test "a damaged file is planned from in full, or refused" (sample: Sample, posit
       expect ran.exit_code == 1 and ran.stdout == "" and ran.stderr.contains(".csv, line ")
     }
   })
-}
-
-test "a skip column that skips nothing changes nothing, wherever it is" {
-  cell = each("", " ; ")
-  text = Sample.trees.with_column(each(0..=2), [(0, "Skip"), (1, cell), (2, cell)])
-  expect Sample.trees.read_as(text) == Sample.trees.read_as(Sample.trees.text())
 }

@@ -1,3 +1,5 @@
+// The tests of the skip column are in skipping.tests.
+
 table BadTree | row: Str    | message: Str {
   no_name     | ",pine"     | "a tree needs a name"
   twice       | "KEN,maple" | "there's already a tree called \"KEN\""
