@@ -1,6 +1,7 @@
 // Short ways for tests to write values.
 import ./care { Rule, Tree, Work }
 import ./days { Day, Period }
+import ./free_time { Minutes }
 import ./seasons { Frosts, Season, YearlyDate }
 
 pub fn day(text: Str) -> Day { days.parse_day(text) else panic("not a date") }
@@ -34,3 +35,5 @@ pub fn repot() -> Rule {
 pub fn tree_with(rules: [Rule], history: [(Size, Str)] = [], name: Str = "Maple") -> Tree {
   Tree { name, rules, history: history.map(((job, on)) => Work { job, day: day(on) }) }
 }
+
+pub fn taking(minutes: Minutes, job_rule: Rule) -> Rule { Rule { ..job_rule, minutes } }

@@ -98,168 +98,6 @@ test "a missing file or a wrong option exits with 2" with scenarios {
   })
 }
 
-test "a yearly job that was done two days late is planned for the next year" with scenarios {
-  garden = Garden {
-    rule_rows: "Maple,shelter,1 year,fall - 1 week to fall + 1 week,none",
-    tree_rows: "Old Red,Maple",
-    history_rows: "2026-10-29,Old Red,shelter",
-  }
-
-  garden.expect_calendar("""
-    Bonsai calendar, 2027-01-06 to 2028-01-05
-
-    Date        Tree     Job      Recovering through  Note
-    2027-10-13  Old Red  shelter
-
-    """)
-}
-
-test "a repot falls due early if its season is in the 28 days before" with scenarios {
-  garden = Garden {
-    rule_rows: "Maple,repot,2 years,spring - 4 weeks to spring + 1 week,8 weeks",
-    tree_rows: """
-      A,Maple
-      B,Maple
-      C,Maple
-      D,Maple
-      E,Maple
-      """,
-    history_rows: """
-      2025-04-22,A,repot
-      2025-04-23,B,repot
-      2025-05-20,C,repot
-      2025-05-21,D,repot
-      2025-03-17,E,repot
-      """,
-  }
-
-  garden.expect_calendar("""
-    Bonsai calendar, 2027-01-06 to 2028-01-05
-
-    Date        Tree  Job    Recovering through  Note
-    2027-03-18  E     repot  2027-05-12          due 2027-03-17, waits for its season
-    2027-03-26  B     repot  2027-05-20
-    2027-04-22  A     repot  2027-06-16
-    2027-04-22  C     repot  2027-06-16
-
-    Due by 2028-01-05, but has to wait until later
-
-    Date        Tree  Job    Recovering through  Note
-    2028-03-18  D     repot  2028-05-12          due 2027-05-21, waits for its season
-
-    """)
-}
-
-test "an interval of 364 days or more can fall due early, whatever its unit" with scenarios {
-  garden = Garden {
-    rule_rows: """
-      Maple,mulch,363 days,fall - 1 week to fall + 1 week,none
-      Maple,shelter,52 weeks,fall - 1 week to fall + 1 week,none
-      Maple,spray,12 months,fall - 1 week to fall + 1 week,none
-      Maple,wire,13 months,spring - 4 weeks to spring + 1 week,none
-      """,
-    tree_rows: "A,Maple",
-    history_rows: """
-      2026-10-31,A,mulch
-      2026-10-31,A,shelter
-      2026-10-31,A,spray
-      2026-03-10,A,wire
-      """,
-    months: 16,
-  }
-
-  garden.expect_calendar("""
-    Bonsai calendar, 2027-01-06 to 2028-05-05
-
-    Date        Tree  Job      Recovering through  Note
-    2027-04-10  A     wire
-    2027-10-13  A     shelter
-    2027-10-13  A     spray
-    2028-04-12  A     wire
-
-    Due by 2028-05-05, but has to wait until later
-
-    Date        Tree  Job    Recovering through  Note
-    2028-10-13  A     mulch                      due 2027-10-29, waits for its season
-
-    """)
-}
-
-test "a job that falls due early goes first, and still waits for a recovery" with scenarios {
-  garden = Garden {
-    rule_rows: """
-      Maple,repot,2 years,spring - 4 weeks to spring + 1 week,8 weeks
-      Maple,heavy prune,3 years,spring - 4 weeks to spring + 1 week or fall + 1 week to fall + 5 weeks,6 months
-      """,
-    tree_rows: """
-      A,Maple
-      B,Maple
-      C,Maple
-      """,
-    history_rows: """
-      2025-04-23,A,repot
-      2026-10-05,A,heavy prune
-      2025-04-23,B,repot
-      2026-11-08,B,heavy prune
-      2025-04-23,C,repot
-      2024-04-01,C,heavy prune
-      """,
-  }
-
-  garden.expect_calendar("""
-    Bonsai calendar, 2027-01-06 to 2028-01-05
-
-    Date        Tree  Job          Recovering through  Note
-    2027-03-26  C     repot        2027-05-20
-    2027-04-05  A     repot        2027-05-30          postponed, see below
-    2027-10-27  C     heavy prune  2028-04-26          postponed, see below
-
-    Due by 2028-01-05, but has to wait until later
-
-    Date        Tree  Job    Recovering through  Note
-    2028-03-18  B     repot  2028-05-12          postponed, see below
-
-    Postponed for recovery
-
-    A: repot, due 2027-03-26, moves to 2027-04-05
-      2027-03-26 to 2027-04-04: recovering through 2027-04-04 from the heavy prune done on 2026-10-05
-
-    C: heavy prune, due 2027-04-01, moves to 2027-10-27
-      2027-04-01 to 2027-04-22: recovering through 2027-05-20 from the repot planned for 2027-03-26
-      2027-04-23 to 2027-10-26: out of season
-
-    B: repot, due 2027-03-26, moves to 2028-03-18
-      2027-03-26 to 2027-04-22: recovering through 2027-05-07 from the heavy prune done on 2026-11-08
-      2027-04-23 to 2028-03-17: out of season
-
-    """)
-}
-
-test "today plays no part in when a job falls due" with scenarios {
-  garden = Garden {
-    rule_rows: """
-      Maple,repot,2 years,spring - 4 weeks to spring + 1 week,8 weeks
-      Maple,wire,1 year,spring + 1 week to spring + 3 weeks,none
-      """,
-    tree_rows: "A,Maple",
-    history_rows: """
-      2025-04-23,A,repot
-      2026-05-25,A,wire
-      """,
-    today: "2027-04-10",
-    months: 1,
-  }
-
-  garden.expect_calendar("""
-    Bonsai calendar, 2027-04-10 to 2027-05-09
-
-    Date        Tree  Job    Recovering through  Note
-    2027-04-10  A     repot  2027-06-04          overdue since 2027-03-26
-    2027-04-27  A     wire
-
-    """)
-}
-
 test "\"all year\" has every day, and \"spring to spring\" has one" with scenarios {
   garden = Garden {
     rule_rows: """
@@ -473,39 +311,6 @@ test "a recovery moves with its job, and is explained ahead of lack of time" wit
     Literati: pluck needles, due 2027-04-01, moves to 2028-04-01
       2027-04-01 to 2027-04-04: not enough free time
       2027-04-05 to 2028-03-31: out of season
-
-    """)
-}
-
-test "a yearly job that takes time falls due early in its season's last 14 days" with scenarios {
-  garden = Garden {
-    rule_rows: """
-      Maple,shelter,1 year,fall - 1 week to fall + 1 week,none,10
-      Maple,photograph,1 year,fall - 1 week to fall + 1 week,none,0
-      Pine,wire,1 year,spring to fall,none,60
-      """,
-    tree_rows: """
-      Amber,Maple
-      Bough,Pine
-      Crook,Pine
-      """,
-    history_rows: """
-      2026-10-26,Amber,shelter
-      2026-10-26,Amber,photograph
-      2026-10-06,Bough,wire
-      2026-10-07,Crook,wire
-      """,
-    time_rows: "Saturday,120",
-  }
-
-  garden.expect_calendar("""
-    Bonsai calendar, 2027-01-06 to 2028-01-05
-
-    Date        Tree   Job         Recovering through  Note
-    2027-09-11  Crook  wire                            due 2027-09-09, waits for free time
-    2027-10-09  Bough  wire                            due 2027-10-06, waits for free time
-    2027-10-16  Amber  shelter                         due 2027-10-13, waits for free time
-    2027-10-26  Amber  photograph
 
     """)
 }

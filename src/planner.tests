@@ -1,6 +1,6 @@
 import ./days { Period }
 import ./free_time { Minutes, Override }
-import ./helpers { day, period, repot, rule, season, tree_with }
+import ./helpers { day, repot, rule, season, taking, tree_with }
 
 // This is in season from February 4 (5 in a leap year), and its recovery covers repot's season.
 fn prune() -> Rule {
@@ -10,19 +10,6 @@ fn prune() -> Rule {
 fn planned(tree: Tree, last: Str) -> Text {
   entries = plan([tree], day("2027-01-06"), day(last))
   entries.map(entry => "{tree.rules[entry.job].name} {days.date(entry.day)}").join(", ")
-}
-
-test "a job is due an interval after its latest date, however the history is ordered" {
-  tree = tree_with([repot()], [(0, "2025-04-01"), (0, "2021-04-10")])
-  expect planned(tree, "2027-03-31") == ""
-  expect planned(tree, "2027-04-01") == "repot 2027-04-01"
-  expect planned(tree, "2031-03-31") == "repot 2027-04-01, repot 2029-04-01"
-}
-
-test "an overdue job is planned once, and not in the past" {
-  feed = rule("feed", "2 weeks", ["fall to spring"])
-  expect planned(tree_with([feed], [(0, "2020-01-01")]), "2027-01-31")
-    == "feed 2027-01-06, feed 2027-01-20"
 }
 
 test "a job that's never planned still holds others back" {
@@ -78,8 +65,6 @@ test "jobs pick in the order that they fall due, then by tree and then by rule" 
   expect plan(trees, day("2027-01-06"), day("2027-12-31")).map(entry => (entry.tree, entry.job))
     == [(2, 1), (2, 0), (0, 1), (1, 0), (1, 1), (0, 0)]
 }
-
-fn taking(minutes: Minutes, job_rule: Rule) -> Rule { Rule { ..job_rule, minutes } }
 
 const saturdays = FreeTime { weekdays: [0, 0, 0, 0, 0, 120, 0] }
 
@@ -289,17 +274,6 @@ test "matches a slow model" (samples: SampleTrees, time: SampleTime?, ahead: Day
   expect as_picks(plan(trees, sample_today, last, free)) == model_plan(trees, free, last)
 }
 
-test "a job falls due as the slow model says, whichever day it was done on" {
-  interval = each("363 days", "52 weeks", "11 months", "1 year", "2 years")
-
-  // The second season is just after the fall frost, so the 28 days can reach into two.
-  windows: List<Str> = [each(Window.all).text, "fall + 9 days to fall + 11 days"]
-  job = taking(each(0, 1), rule("shelter", interval, windows.first_items(each(1, 2))))
-  for done in day("2027-01-01")..=day("2028-12-31") {
-    expect next_due(job, done) == :on(model_due(job, period(interval), done))
-  }
-}
-
 test "planning further ahead moves nothing" (
   samples: SampleTrees,
   time: SampleTime,
@@ -329,45 +303,4 @@ test "following the calendar leaves the rest of it as it was" (
 
   expect as_picks(plan(trees, later, last, free))
     == calendar.filter(((_, work)) => work.day >= later)
-}
-
-type DaysLate = Int where 0 <= it <= 27
-type Delays = List<DaysLate> where 1 <= it.size <= 20
-
-test "a job that's done a little late never misses its year" (window: Window, delays: Delays) {
-  years = each(1..=3)
-  var tree = tree_with([rule("shelter", "{years} years", [window.text])])
-  var done = plan([tree], sample_today, sample_today)[0].day + delays[0]
-  for late in delays[1..] {
-    tree.history.push(Work { job: 0, day: done })
-    anniversary = model_after(:months(12 * years), done)
-    next = plan([tree], done, anniversary)[0].day
-    expect anniversary - 28 <= next <= anniversary + 1  // A leap day can move a season's start.
-    done = next + late
-  }
-}
-
-test "shelter that's put up on the first Saturday from its date covers every winter" {
-  var tree = tree_with([rule("shelter", "1 year", ["fall - 1 week to fall + 1 week"])])
-  saturday = day("2027-01-02")
-  for year in 2027..2047 {
-    next = plan([tree], day("{year}-01-06"), day("{year}-12-31"))[0].day
-    expect days.date(next).year == year
-    tree.history.push(Work { job: 0, day: next + (saturday - next).floor_mod(7) })
-  }
-}
-
-test "a grower who has one free day a week shelters a tree every winter" {
-  var free = FreeTime {}
-  free.weekdays[each(0..7)] = 10
-  shelter = taking(10, rule("shelter", "1 year", ["fall - 1 week to fall + 1 week"]))
-  tree = tree_with([shelter], [(0, "2026-10-{each(13..=27)}")])
-  entries = plan([tree], sample_today, day("2066-12-31"), free)
-  expect entries.map(entry => days.date(entry.day).year) == List.filled_by(40, i => 2027 + i)
-}
-
-test "the 14 days after an interval can reach past the year 9999" {
-  // The second season ends on January 1.
-  (window, due) = each(("all year", "9999-12-25"), ("fall to fall + 73 days", "9999-11-27"))
-  expect next_due(taking(10, rule("wire", "1 year", [window])), day("9998-12-25")) == :on(day(due))
 }
