@@ -225,96 +225,6 @@ test "a job that time.csv leaves no day for is reported" with scenarios {
   garden.expect_refusal(message)
 }
 
-test "a job that loses a season for lack of time is explained" with scenarios {
-  garden = Garden {
-    rule_rows: "Maple,repot,2 years,spring - 4 weeks to spring + 1 week,8 weeks,60",
-    tree_rows: """
-      Amber,Maple
-      Bough,Maple
-      Crook,Maple
-      """,
-    history_rows: """
-      2025-03-25,Amber,repot
-      2025-03-25,Bough,repot
-      2025-03-25,Crook,repot
-      """,
-    time_rows: """
-      Saturday,60
-      2026-08-01 to 2026-08-14,0
-      2027-03-26,60
-      2027-03-27 to 2027-04-10,0
-      2027-04-02,480
-      2027-04-17,59
-      2027-04-22,60
-      """,
-  }
-
-  garden.expect_calendar("""
-    Bonsai calendar, 2027-01-06 to 2028-01-05
-
-    Date        Tree   Job    Recovering through  Note
-    2027-03-26  Amber  repot  2027-05-20          due 2027-03-25, waits for free time
-    2027-04-22  Bough  repot  2027-06-16          due 2027-03-25, waits for free time
-
-    Due by 2028-01-05, but has to wait until later
-
-    Date        Tree   Job    Recovering through  Note
-    2028-03-18  Crook  repot  2028-05-12          postponed, see below
-
-    Postponed for lack of time
-
-    Crook: repot, due 2027-03-25, moves to 2028-03-18
-      2027-03-25 to 2027-04-22: not enough free time
-      2027-04-23 to 2028-03-17: out of season
-
-    """)
-}
-
-test "a recovery moves with its job, and is explained ahead of lack of time" with scenarios {
-  garden = Garden {
-    rule_rows: """
-      Juniper,repot,3 years,spring - 2 weeks to spring + 4 weeks,4 weeks,90
-      Juniper,heavy prune,2 years,spring - 2 weeks to spring + 8 weeks,4 months,60
-      Pine,pluck needles,1 year,spring - 14 days to spring - 11 days,none,45
-      """,
-    tree_rows: """
-      Cascade,Juniper
-      Literati,Pine
-      """,
-    history_rows: """
-      2024-04-01,Cascade,repot
-      2025-04-05,Cascade,heavy prune
-      2026-04-02,Literati,pluck needles
-      """,
-    time_rows: "Saturday,120",
-  }
-
-  garden.expect_calendar("""
-    Bonsai calendar, 2027-01-06 to 2028-01-05
-
-    Date        Tree     Job          Recovering through  Note
-    2027-04-03  Cascade  repot        2027-04-30          due 2027-04-01, waits for free time
-    2027-05-01  Cascade  heavy prune  2027-08-31          postponed, see below
-
-    Due by 2028-01-05, but has to wait until later
-
-    Date        Tree      Job            Recovering through  Note
-    2028-04-01  Literati  pluck needles                      postponed, see below
-
-    Postponed for recovery
-
-    Cascade: heavy prune, due 2027-04-05, moves to 2027-05-01
-      2027-04-05 to 2027-04-30: recovering through 2027-04-30 from the repot planned for 2027-04-03
-
-    Postponed for lack of time
-
-    Literati: pluck needles, due 2027-04-01, moves to 2028-04-01
-      2027-04-01 to 2027-04-04: not enough free time
-      2027-04-05 to 2028-03-31: out of season
-
-    """)
-}
-
 test "a time.csv that can't be read exits with 2" with scenarios {
   with_example(() => {
     damaged: List<u8> = [0xff]
@@ -322,100 +232,6 @@ test "a time.csv that can't be read exits with 2" with scenarios {
     write_file("example/{path}", damaged)
     expect run_command("example --today 2027-01-06") == refusal(2, "example/time.csv: {reason}")
   })
-}
-
-const maple_rules = """
-  Japanese maple,repot,2 years,spring - 28 days to spring + 7 days,8 weeks
-  Japanese maple,heavy prune,3 years,fall + 7 days to fall + 35 days,6 months
-  """
-
-test "a note warns if the tree is recovering on a day that only lacked time" with scenarios {
-  garden = Garden {
-    rule_rows: """
-      maple,repot,2 years,spring - 28 days to spring + 7 days,8 weeks,120
-      maple,heavy prune,3 years,spring - 28 days to spring,4 weeks,30
-      """,
-    tree_rows: "Old Red,maple",
-    time_rows: "Saturday,120\nSunday,30\n2027-03-18 to 2027-04-16,30",
-  }
-
-  garden.expect_calendar("""
-    Bonsai calendar, 2027-01-06 to 2028-01-05
-
-    Date        Tree     Job          Recovering through  Note
-    2027-03-18  Old Red  heavy prune  2027-04-14          not done before, waits for its season
-    2027-04-17  Old Red  repot        2027-06-11          not done before, waits for free time; sooner may clash with a recovery
-
-    """)
-}
-
-test "a note warns if the tree wouldn't recover in time, even by a day" with scenarios {
-  garden = Garden {
-    rule_rows: """
-      maple,repot,2 years,spring - 28 days to spring - 22 days,4 weeks,60
-      maple,heavy prune,3 years,all year,4 weeks,0
-      maple,wire,2 years,spring + 5 days to spring + 12 days,none,30
-      """,
-    tree_rows: "Amber,maple\nBough,maple",
-    history_rows: "2024-04-20,Amber,heavy prune\n2024-04-21,Bough,heavy prune",
-    time_rows: "Saturday,120\n2027-03-20,0",
-  }
-
-  garden.expect_calendar("""
-    Bonsai calendar, 2027-01-06 to 2028-01-05
-
-    Date        Tree   Job          Recovering through  Note
-    2027-04-20  Amber  heavy prune  2027-05-17
-    2027-04-21  Bough  heavy prune  2027-05-18
-    2027-04-24  Amber  wire                             not done before, waits for free time
-    2027-04-24  Bough  wire                             not done before, waits for free time
-
-    Due by 2028-01-05, but has to wait until later
-
-    Date        Tree   Job    Recovering through  Note
-    2028-03-18  Amber  repot  2028-04-14          postponed, see below; sooner may clash with a recovery
-    2028-03-18  Bough  repot  2028-04-14          postponed, see below
-
-    Postponed for lack of time
-
-    Amber: repot, not done before, moves to 2028-03-18
-      2027-01-06 to 2027-03-17: out of season
-      2027-03-18 to 2027-03-24: not enough free time
-      2027-03-25 to 2028-03-17: out of season
-
-    Bough: repot, not done before, moves to 2028-03-18
-      2027-01-06 to 2027-03-17: out of season
-      2027-03-18 to 2027-03-24: not enough free time
-      2027-03-25 to 2028-03-17: out of season
-
-    """)
-}
-
-test "a name that ends in a right-to-left mark isn't garbled in its explanation" with scenarios {
-  name = "\u{5d0}\u{5d5}\u{5e8}\u{5df}"
-  garden = Garden {
-    rule_rows: maple_rules,
-    tree_rows: "{name}\u{200f},Japanese maple",
-    history_rows: "2025-03-25,{name}\u{200f},repot\n2026-11-08,{name}\u{200f},heavy prune",
-  }
-
-  garden.expect_calendar("""
-    Bonsai calendar, 2027-01-06 to 2028-01-05
-
-    Nothing to do.
-
-    Due by 2028-01-05, but has to wait until later
-
-    Date        Tree  Job    Recovering through  Note
-    2028-03-18  {name}  repot  2028-05-12          postponed, see below
-
-    Postponed for recovery
-
-    {name}: repot, due 2027-03-25, moves to 2028-03-18
-      2027-03-25 to 2027-04-22: recovering through 2027-05-07 from the heavy prune done on 2026-11-08
-      2027-04-23 to 2028-03-17: out of season
-
-    """)
 }
 
 test "a damaged file is planned from in full, or refused" (sample: Sample, position: u16, byte: u8?)

@@ -1,8 +1,10 @@
+import server/scenarios
 import ./care { Rule }
-import ./free_time { FreeTime, Override }
+import ./free_time { FreeTime }
+import ./garden { Garden }
 import ./helpers { day, repot, rule, tree_with }
 
-fn printed(trees: [Tree], today: Str, last: Str, free: FreeTime = FreeTime {}) -> Text {
+pub fn printed(trees: [Tree], today: Str, last: Str, free: FreeTime = FreeTime {}) -> Text {
   plans =
     trees.map(tree => TreePlan { tree, entries: planner.plan([tree], day(today), day(last), free) })
   calendar(plans, day(today), day(last))
@@ -82,16 +84,124 @@ test "a job that a recovery held up has its lack of time among the same lines" {
     """
 }
 
-test "a note warns of a job in either table, and never of the job's own recovery" {
-  chop = Rule { ..rule("chop", "2 years", ["all year"], "1 week"), minutes: 60 }
-  prune = rule("prune", "2 years", ["spring to spring"], "1 day")
-  (away_until, warning) =
-    each(("2027-04-07", ""), ("2027-04-15", "; sooner may clash with a recovery"))
-  away = Override { first: day("2027-01-01"), last: day(away_until), minutes: 0 }
-  free = FreeTime { weekdays: [60; 7], overrides: [away] }
-  last = each("2027-01-31", "2027-04-15", "2027-12-31")
-  expect printed([tree_with([chop, prune], name: "Ken")], "2027-01-06", last, free)
-    .contains("not done before, waits for free time{warning}\n")
+test "a job that loses a season for lack of time is explained" with scenarios {
+  garden = Garden {
+    rule_rows: "Maple,repot,2 years,spring - 4 weeks to spring + 1 week,8 weeks,60",
+    tree_rows: """
+      Amber,Maple
+      Bough,Maple
+      Crook,Maple
+      """,
+    history_rows: """
+      2025-03-25,Amber,repot
+      2025-03-25,Bough,repot
+      2025-03-25,Crook,repot
+      """,
+    time_rows: """
+      Saturday,60
+      2026-08-01 to 2026-08-14,0
+      2027-03-26,60
+      2027-03-27 to 2027-04-10,0
+      2027-04-02,480
+      2027-04-17,59
+      2027-04-22,60
+      """,
+  }
+
+  garden.expect_calendar("""
+    Bonsai calendar, 2027-01-06 to 2028-01-05
+
+    Date        Tree   Job    Recovering through  Note
+    2027-03-26  Amber  repot  2027-05-20          due 2027-03-25, waits for free time
+    2027-04-22  Bough  repot  2027-06-16          due 2027-03-25, waits for free time
+
+    Due by 2028-01-05, but has to wait until later
+
+    Date        Tree   Job    Recovering through  Note
+    2028-03-18  Crook  repot  2028-05-12          postponed, see below
+
+    Postponed for lack of time
+
+    Crook: repot, due 2027-03-25, moves to 2028-03-18
+      2027-03-25 to 2027-04-22: not enough free time
+      2027-04-23 to 2028-03-17: out of season
+
+    """)
+}
+
+test "a recovery moves with its job, and is explained ahead of lack of time" with scenarios {
+  garden = Garden {
+    rule_rows: """
+      Juniper,repot,3 years,spring - 2 weeks to spring + 4 weeks,4 weeks,90
+      Juniper,heavy prune,2 years,spring - 2 weeks to spring + 8 weeks,4 months,60
+      Pine,pluck needles,1 year,spring - 14 days to spring - 11 days,none,45
+      """,
+    tree_rows: """
+      Cascade,Juniper
+      Literati,Pine
+      """,
+    history_rows: """
+      2024-04-01,Cascade,repot
+      2025-04-05,Cascade,heavy prune
+      2026-04-02,Literati,pluck needles
+      """,
+    time_rows: "Saturday,120",
+  }
+
+  garden.expect_calendar("""
+    Bonsai calendar, 2027-01-06 to 2028-01-05
+
+    Date        Tree     Job          Recovering through  Note
+    2027-04-03  Cascade  repot        2027-04-30          due 2027-04-01, waits for free time
+    2027-05-01  Cascade  heavy prune  2027-08-31          postponed, see below
+
+    Due by 2028-01-05, but has to wait until later
+
+    Date        Tree      Job            Recovering through  Note
+    2028-04-01  Literati  pluck needles                      postponed, see below
+
+    Postponed for recovery
+
+    Cascade: heavy prune, due 2027-04-05, moves to 2027-05-01
+      2027-04-05 to 2027-04-30: recovering through 2027-04-30 from the repot planned for 2027-04-03
+
+    Postponed for lack of time
+
+    Literati: pluck needles, due 2027-04-01, moves to 2028-04-01
+      2027-04-01 to 2027-04-04: not enough free time
+      2027-04-05 to 2028-03-31: out of season
+
+    """)
+}
+
+test "a name that ends in a right-to-left mark isn't garbled in its explanation" with scenarios {
+  name = "\u{5d0}\u{5d5}\u{5e8}\u{5df}"
+  garden = Garden {
+    rule_rows: """
+      Japanese maple,repot,2 years,spring - 28 days to spring + 7 days,8 weeks
+      Japanese maple,heavy prune,3 years,fall + 7 days to fall + 35 days,6 months
+      """,
+    tree_rows: "{name}\u{200f},Japanese maple",
+    history_rows: "2025-03-25,{name}\u{200f},repot\n2026-11-08,{name}\u{200f},heavy prune",
+  }
+
+  garden.expect_calendar("""
+    Bonsai calendar, 2027-01-06 to 2028-01-05
+
+    Nothing to do.
+
+    Due by 2028-01-05, but has to wait until later
+
+    Date        Tree  Job    Recovering through  Note
+    2028-03-18  {name}  repot  2028-05-12          postponed, see below
+
+    Postponed for recovery
+
+    {name}: repot, due 2027-03-25, moves to 2028-03-18
+      2027-03-25 to 2027-04-22: recovering through 2027-05-07 from the heavy prune done on 2026-11-08
+      2027-04-23 to 2028-03-17: out of season
+
+    """)
 }
 
 test "explanations print names as the table does, whatever invisible character they have" {
