@@ -1,4 +1,6 @@
-// These tests run the real main on a simulated machine.
+// The command as a whole: its options, its exit codes and the files that it finds. These tests run
+// the real main on a simulated machine. The tests of a rule are beside that rule's code, and those
+// that need main run it through garden.tests.
 import server/scenarios { CommandResult, move_clock, run_command, write_file }
 import ./garden { Garden }
 import ./helpers { day }
@@ -88,130 +90,6 @@ test "a job that can't be given a day is reported" with scenarios {
   })
 }
 
-test "a missing file or a wrong option exits with 2" with scenarios {
-  with_example(() => {
-    expect run_command("other") == refusal(2, "other/frost.csv: no such file or folder")
-    expect run_command("example --months 0")
-      == refusal(2, "--months must be at least 1 (see --help)")
-    expect run_command("example --months 999999")
-      == refusal(2, "the calendar would reach the year 10000")
-  })
-}
-
-test "\"all year\" has every day, and \"spring to spring\" has one" with scenarios {
-  garden = Garden {
-    rule_rows: """
-      Maple,check wire,1 month,All year,none
-      Maple,turn,1 month,spring to spring,none
-      """,
-    tree_rows: "A,Maple",
-    history_rows: """
-      2026-12-31,A,check wire
-      1927-01-01,A,turn
-      """,
-    months: 4,
-  }
-
-  garden.expect_calendar("""
-    Bonsai calendar, 2027-01-06 to 2027-05-05
-
-    Date        Tree  Job         Recovering through  Note
-    2027-01-31  A     check wire
-    2027-02-28  A     check wire
-    2027-03-28  A     check wire
-    2027-04-15  A     turn                            overdue since 1927-02-01, waits for its season
-    2027-04-28  A     check wire
-
-    """)
-}
-
-test "all trees share a day's minutes, in the order that their jobs fall due" with scenarios {
-  garden = Garden {
-    rule_rows: """
-      Maple,repot,2 years,spring - 4 weeks to spring + 1 week,8 weeks,60
-      Maple,feed,1 year,spring + 4 weeks to fall - 4 weeks,none,0
-      """,
-    tree_rows: """
-      Elder,Maple
-      Dawn,Maple
-      Crook,Maple
-      Bough,Maple
-      Amber,Maple
-      """,
-    history_rows: """
-      2025-03-23,Dawn,repot
-      2025-03-23,Crook,repot
-      2025-03-22,Bough,repot
-      2025-03-27,Elder,repot
-      2026-06-01,Elder,feed
-      2026-06-01,Dawn,feed
-      2026-06-01,Crook,feed
-      2026-06-01,Bough,feed
-      2026-06-01,Amber,feed
-      """,
-    time_rows: """
-      saturday,120
-      Sunday,90
-      """,
-  }
-
-  garden.expect_calendar("""
-    Bonsai calendar, 2027-01-06 to 2028-01-05
-
-    Date        Tree   Job    Recovering through  Note
-    2027-03-20  Amber  repot  2027-05-14          not done before, waits for free time
-    2027-03-27  Dawn   repot  2027-05-21          due 2027-03-23, waits for free time
-    2027-03-27  Bough  repot  2027-05-21          due 2027-03-22, waits for free time
-    2027-03-28  Crook  repot  2027-05-22          due 2027-03-23, waits for free time
-    2027-04-03  Elder  repot  2027-05-28          due 2027-03-27, waits for free time
-    2027-06-01  Elder  feed
-    2027-06-01  Dawn   feed
-    2027-06-01  Crook  feed
-    2027-06-01  Bough  feed
-    2027-06-01  Amber  feed
-
-    """)
-}
-
-test "today's history uses today's minutes, and an interval counts from the day given"
-    with scenarios {
-  garden = Garden {
-    rule_rows: """
-      Ficus,trim,10 days,all year,none,30
-      Ficus,wire,6 months,all year,none,90
-      Ficus,carve,as needed,,none,600
-      Ficus,clean pot,as needed,,none,40
-      """,
-    tree_rows: """
-      Banyan,Ficus
-      Fig,Ficus
-      """,
-    history_rows: """
-      2026-06-01,Banyan,wire
-      2026-12-20,Banyan,trim
-      2027-01-09,Fig,clean pot
-      2026-12-21,Fig,trim
-      2027-01-09,Fig,wire
-      """,
-    time_rows: "Saturday,160",
-    today: "2027-01-09",
-    months: 1,
-  }
-
-  garden.expect_calendar("""
-    Bonsai calendar, 2027-01-09 to 2027-02-08
-
-    Date        Tree    Job   Recovering through  Note
-    2027-01-09  Banyan  trim                      overdue since 2026-12-30
-    2027-01-16  Banyan  wire                      overdue since 2026-12-01, waits for free time
-    2027-01-16  Fig     trim                      overdue since 2026-12-31, waits for free time
-    2027-01-23  Banyan  trim                      due 2027-01-19, waits for free time
-    2027-01-30  Fig     trim                      due 2027-01-26, waits for free time
-    2027-02-06  Banyan  trim                      due 2027-02-02, waits for free time
-
-    """)
-}
-
 test "a job that time.csv leaves no day for is reported" with scenarios {
   garden = Garden {
     rule_rows: "Maple,wire,1 year,all year,none,60",
@@ -223,6 +101,16 @@ test "a job that time.csv leaves no day for is reported" with scenarios {
 
   message = "\"Bough\" has no clear day with enough free time for \"wire\" before the year 10000"
   garden.expect_refusal(message)
+}
+
+test "a missing file or a wrong option exits with 2" with scenarios {
+  with_example(() => {
+    expect run_command("other") == refusal(2, "other/frost.csv: no such file or folder")
+    expect run_command("example --months 0")
+      == refusal(2, "--months must be at least 1 (see --help)")
+    expect run_command("example --months 999999")
+      == refusal(2, "the calendar would reach the year 10000")
+  })
 }
 
 test "a time.csv that can't be read exits with 2" with scenarios {

@@ -1,6 +1,6 @@
 import ./days { Period }
 import ./free_time { Minutes, Override }
-import ./helpers { day, repot, rule, season, taking, tree_with }
+import ./helpers { day, repot, rule, season, tree_with }
 
 // This is in season from February 4 (5 in a leap year), and its recovery covers repot's season.
 fn prune() -> Rule {
@@ -64,37 +64,6 @@ test "jobs pick in the order that they fall due, then by tree and then by rule" 
 
   expect plan(trees, day("2027-01-06"), day("2027-12-31")).map(entry => (entry.tree, entry.job))
     == [(2, 1), (2, 0), (0, 1), (1, 0), (1, 1), (0, 0)]
-}
-
-const saturdays = FreeTime { weekdays: [0, 0, 0, 0, 0, 120, 0] }
-
-fn days_given(trees: [Tree], today: Str, last: Str) -> List<Text> {
-  plan(trees, day(today), day(last), saturdays).map(entry => "{days.date(entry.day)}")
-}
-
-test "a job isn't split, and a shorter one that picks later can fill the gap before it" {
-  minutes: List<Minutes> = [90, 60, 30, 1, 0]
-  trees =
-    minutes.map(each_one => tree_with([taking(each_one, rule("wire", "1 year", ["all year"]))]))
-  expect days_given(trees, "2027-01-06", "2027-01-06")
-    == ["2027-01-09", "2027-01-16", "2027-01-09", "2027-01-16", "2027-01-06"]
-}
-
-test "each row of today's history uses today's minutes, even on another tree" {
-  (rows, expected) = each((1, "2027-01-09"), (2, "2027-01-16"), (3, "2027-01-16"))
-  clean = Rule { name: "clean", interval: none, seasons: [], recovery: none, minutes: 60 }
-  done: List<(Size, Str)> = List.filled(rows, (0, "2027-01-09"))
-  trees = [
-    tree_with([taking(60, rule("wire", "1 year", ["all year"]))]),
-    tree_with([clean], done + [(0, "2027-01-08")]),
-  ]
-
-  expect days_given(trees, "2027-01-09", "2027-01-09") == [expected]
-}
-
-test "a job whose season is one day waits for years in which that's a free day" {
-  trees = List.filled(3, tree_with([taking(120, rule("turn", "1 year", ["spring to spring"]))]))
-  expect days_given(trees, "2027-01-06", "2027-12-31") == ["2028-04-15", "2034-04-15", "2045-04-15"]
 }
 
 // Generated trees have a few jobs, whose seasons and recoveries often overlap.

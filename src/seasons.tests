@@ -1,3 +1,5 @@
+import server/scenarios
+import ./garden { Garden }
 import ./helpers { day, north, season }
 
 test "a frost date names its month" {
@@ -48,6 +50,33 @@ test "\"all year\" has every day, whatever its capitals and the frosts" (
   for edge in ["0000-01-01", "2027-12-31", "2028-01-01", "2028-02-29", "9999-12-31"] {
     expect whole.contains(day(edge))
   }
+}
+
+test "\"all year\" has every day, and \"spring to spring\" has one" with scenarios {
+  garden = Garden {
+    rule_rows: """
+      Maple,check wire,1 month,All year,none
+      Maple,turn,1 month,spring to spring,none
+      """,
+    tree_rows: "A,Maple",
+    history_rows: """
+      2026-12-31,A,check wire
+      1927-01-01,A,turn
+      """,
+    months: 4,
+  }
+
+  garden.expect_calendar("""
+    Bonsai calendar, 2027-01-06 to 2027-05-05
+
+    Date        Tree  Job         Recovering through  Note
+    2027-01-31  A     check wire
+    2027-02-28  A     check wire
+    2027-03-28  A     check wire
+    2027-04-15  A     turn                            overdue since 1927-02-01, waits for its season
+    2027-04-28  A     check wire
+
+    """)
 }
 
 test "a season that makes no sense is refused" {
