@@ -1,5 +1,6 @@
+// Reading all the files together. Each file's own tests are in files/.
 import ./garden { Garden }
-import ./helpers { day, north, period, repot, season }
+import ./helpers { day, repot }
 import ./plain_reader
 import ./samples { Sample }
 import ./sheet { Mistake }

@@ -1,6 +1,5 @@
 // The command as a whole: its options, its exit codes and the files that it finds. These tests run
-// the real main on a simulated machine. The tests of a rule are beside that rule's code, and those
-// that need main run it through garden.tests.
+// the real main on a simulated machine, as other files' tests can through garden.tests.
 import server/scenarios { CommandResult, move_clock, run_command, write_file }
 import ./garden { Garden }
 import ./helpers { day }

@@ -1,4 +1,5 @@
 import ../helpers { north }
+import ../sheet { Mistake }
 
 fn frosts_in(text: Str) -> Frosts { read_frosts(rows(:frost, text)) }
 
@@ -17,7 +18,7 @@ table BadFrosts | text: Str                  | line: Int | message: Str {
 
 test "a mistake in the frost dates is reported with its line" {
   bad = each(BadFrosts.all)
-  expect frosts_in(bad.text) fails sheet.Mistake {
+  expect frosts_in(bad.text) fails Mistake {
     file: "frost.csv",
     line: bad.line,
     message: bad.message,

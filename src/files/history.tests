@@ -1,6 +1,7 @@
 import server/scenarios
 import ../garden { Garden }
 import ../helpers { day }
+import ../sheet { Mistake }
 
 table BadWork | row: Str                | message: Str {
   no_date     | "2026-02-30,Ken,repot"  | "\"2026-02-30\" isn't a date like 2026-03-28"
@@ -11,7 +12,7 @@ table BadWork | row: Str                | message: Str {
 
 test "history that can't be used is reported, and not skipped" {
   bad = each(BadWork.all)
-  expect trees_in("Ken,pine", bad.row) fails sheet.Mistake {
+  expect trees_in("Ken,pine", bad.row) fails Mistake {
     file: "history.csv",
     line: 2,
     message: bad.message,
@@ -32,7 +33,7 @@ test "history is accepted from just today's year and the 100 before it" {
       if first <= date <= last {
         expect trees_in("Ken,pine", history, today)[0].history[0].day == day(date)
       } else {
-        expect trees_in("Ken,pine", history, today) fails sheet.Mistake {
+        expect trees_in("Ken,pine", history, today) fails Mistake {
           file: "history.csv",
           line: 2,
           ..,

@@ -2,6 +2,7 @@ import server/scenarios { CommandResult }
 import ../garden { Garden }
 import ../helpers { north, period, repot, season }
 import ../main { expect_run }
+import ../sheet { Mistake }
 
 const rules_header = "species,job,every,season,recovery\n"
 const timed_rules_header = "species,job,every,season,recovery,minutes\n"
@@ -51,7 +52,7 @@ table BadRule | row: Str                                   | message: Str {
 
 test "a mistake in a rule is reported with its line" {
   bad = each(BadRule.all)
-  expect rules_in("{rules_header}elm,wire,as needed,,none\n{bad.row}") fails sheet.Mistake {
+  expect rules_in("{rules_header}elm,wire,as needed,,none\n{bad.row}") fails Mistake {
     file: "rules.csv",
     line: 3,
     message: bad.message,
@@ -62,7 +63,7 @@ test "repotting and heavy pruning have to have a recovery time" {
   name = each("repot", "Repotting", "re-pot", "heavy prune", "Heavy_Pruning", "prune (heavy)")
   job = each("", "spring ", "full ", "2nd-") + name + each("", " in fall")
   message = "\"{job}\" weakens a tree, so it needs a recovery time"
-  expect rules_in("{rules_header}elm,{job},1 year,spring to fall,none") fails sheet.Mistake {
+  expect rules_in("{rules_header}elm,{job},1 year,spring to fall,none") fails Mistake {
     file: "rules.csv",
     line: 2,
     message,
@@ -91,7 +92,7 @@ test "a rule's minutes are needed with time.csv, and ignored without it" {
   )
 
   free = FreeTime { weekdays: [1440; 7] }
-  expect rules_in(text, free) fails sheet.Mistake { file: "rules.csv", line, .. }
+  expect rules_in(text, free) fails Mistake { file: "rules.csv", line, .. }
   expect rules_in(text)["elm"][0].minutes == 0
 }
 
@@ -132,7 +133,7 @@ test "a rule that's planned has to fit some weekday, whatever the dates offer" {
   free = read_free_time(rows(:time, "when,minutes\nMonday,30\nSunday,120\n2027-02-06,480"))
   text = "{timed_rules_header}elm,wire,1 year,all year,none,120\nelm,carve,as needed,,none,600\n"
   expect rules_in(text, free)["elm"].map(rule => rule.minutes) == [120, 600]
-  expect rules_in("{text}fig,trim,1 year,all year,none,121", free) fails sheet.Mistake {
+  expect rules_in("{text}fig,trim,1 year,all year,none,121", free) fails Mistake {
     file: "rules.csv",
     line: 4,
     message: "\"trim\" takes 121 minutes, and time.csv has no weekday with that much time",

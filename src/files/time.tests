@@ -1,6 +1,7 @@
 import server/scenarios
 import ../garden { Garden }
 import ../helpers { day }
+import ../sheet { Mistake }
 
 const time_header = "when,minutes\n"
 
@@ -26,7 +27,7 @@ table BadTime | row: Str                     | message: Str {
 
 test "a mistake in the free time is reported with its line" {
   bad = each(BadTime.all)
-  expect free_time_in("{time_header}Saturday,{each(0, 60)}\n{bad.row}") fails sheet.Mistake {
+  expect free_time_in("{time_header}Saturday,{each(0, 60)}\n{bad.row}") fails Mistake {
     file: "time.csv",
     line: 3,
     message: bad.message,

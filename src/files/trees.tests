@@ -1,4 +1,5 @@
 // The tests of the skip column are in skipping.tests.
+import ../sheet { Mistake }
 
 table BadTree | row: Str    | message: Str {
   no_name     | ",pine"     | "a tree needs a name"
@@ -8,7 +9,7 @@ table BadTree | row: Str    | message: Str {
 
 test "a mistake in a tree is reported with its line" {
   bad = each(BadTree.all)
-  expect trees_in("Ken,pine\n{bad.row}") fails sheet.Mistake {
+  expect trees_in("Ken,pine\n{bad.row}") fails Mistake {
     file: "trees.csv",
     line: 3,
     message: bad.message,
