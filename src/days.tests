@@ -1,3 +1,5 @@
+import server/scenarios
+import ./garden { Garden }
 import ./helpers { day, period }
 
 expect last_day == day("9999-12-31")
@@ -24,6 +26,28 @@ test "months and years follow the calendar" {
   expect period("1 month").after(day("2027-01-31")) == day("2027-02-28")
   expect period("1 year").after(day("2027-03-18")) == day("2028-03-18")
   expect period("1 year").after(day("2028-02-29")) == day("2029-02-28")
+}
+
+test "a year's recovery from February 29 is over on February 28" with scenarios {
+  garden = Garden {
+    rule_rows: "ficus,repot,2 years,all year,4 weeks\nficus,trunk chop,as needed,,1 years",
+    tree_rows: "Banyan,ficus",
+    history_rows: "2026-06-01,Banyan,repot\n2028-02-29,Banyan,trunk chop",
+    today: "2028-03-01",
+  }
+
+  garden.expect_calendar("""
+    Bonsai calendar, 2028-03-01 to 2029-02-28
+
+    Date        Tree    Job    Recovering through  Note
+    2029-02-28  Banyan  repot  2029-03-27          postponed, see below
+
+    Postponed for recovery
+
+    Banyan: repot, due 2028-06-01, moves to 2029-02-28
+      2028-06-01 to 2029-02-27: recovering through 2029-02-27 from the trunk chop done on 2028-02-29
+
+    """)
 }
 
 test "nothing comes after the year 9999" {

@@ -112,6 +112,17 @@ test "a missing file or a wrong option exits with 2" with scenarios {
   })
 }
 
+test "a missing history.csv isn't taken for no history" with scenarios {
+  with_example(() => {
+    for sample in [Sample.frost, :rules, :trees] {
+      write_file("example/new/{sample.file}", sample.original)
+    }
+
+    expect run_command("example/new --today 2027-01-06")
+      == refusal(2, "example/new/history.csv: no such file or folder")
+  })
+}
+
 test "a time.csv that can't be read exits with 2" with scenarios {
   with_example(() => {
     damaged: List<u8> = [0xff]

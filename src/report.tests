@@ -64,6 +64,39 @@ test "a job that moves past the calendar's end is still listed, and explained" {
     """
 }
 
+test "a job goes before another if the tree recovers in time, and says so if it can't"
+    with scenarios {
+  garden = Garden {
+    rule_rows: """
+      maple,heavy prune,2 years,spring + 28 days to spring + 42 days,3 months
+      maple,repot,2 years,spring - 28 days to spring + 7 days,8 weeks
+      """,
+    tree_rows: "Amber,maple\nBough,maple",
+    history_rows: "2025-03-18,Amber,repot\n2025-03-19,Bough,repot",
+  }
+
+  garden.expect_calendar("""
+    Bonsai calendar, 2027-01-06 to 2028-01-05
+
+    Date        Tree   Job          Recovering through  Note
+    2027-03-18  Amber  repot        2027-05-12
+    2027-05-13  Amber  heavy prune  2027-08-12          not done before, waits for its season
+    2027-05-13  Bough  heavy prune  2027-08-12          not done before, waits for its season
+
+    Due by 2028-01-05, but has to wait until later
+
+    Date        Tree   Job    Recovering through  Note
+    2028-03-18  Bough  repot  2028-05-12          postponed, see below
+
+    Postponed for recovery
+
+    Bough: repot, due 2027-03-19, moves to 2028-03-18
+      2027-03-19 to 2027-04-22: wouldn't recover in time for the heavy prune planned for 2027-05-13
+      2027-04-23 to 2028-03-17: out of season
+
+    """)
+}
+
 test "a job that a recovery held up has its lack of time among the same lines" {
   prune = Rule { name: "heavy prune", interval: none, seasons: [], recovery: :months(3) }
   tree = tree_with([prune, Rule { ..repot(), minutes: 60 }], [(0, "2027-01-18")], name: "Ken")

@@ -124,3 +124,22 @@ test "today's history uses today's minutes, and an interval counts from the day 
 
     """)
 }
+
+test "two identical rows of today's history both use today's minutes" with scenarios {
+  garden = Garden {
+    rule_rows: "ficus,wire,6 months,all year,none,60\nficus,trim,as needed,,none,40",
+    tree_rows: "Banyan,ficus",
+    history_rows: "2026-07-09,Banyan,wire\n2027-01-09,Banyan,trim\n2027-01-09,Banyan,trim",
+    time_rows: "Saturday,120",
+    today: "2027-01-09",
+    months: 1,
+  }
+
+  garden.expect_calendar("""
+    Bonsai calendar, 2027-01-09 to 2027-02-08
+
+    Date        Tree    Job   Recovering through  Note
+    2027-01-16  Banyan  wire                      due 2027-01-09, waits for free time
+
+    """)
+}

@@ -60,3 +60,13 @@ test "history from more than 100 years before today's year is refused" with scen
 
   garden.expect_refusal("history.csv, {message} is more than 100 years before today, 2027-01-06")
 }
+
+test "history can be from today, but not from tomorrow" with scenarios {
+  garden = Garden {
+    rule_rows: "maple,repot,2 years,spring - 28 days to spring + 7 days,8 weeks",
+    tree_rows: "Amber,maple",
+    history_rows: "2027-01-06,Amber,repot\n2027-01-07,Amber,repot",
+  }
+
+  garden.expect_refusal("history.csv, line 3: 2027-01-07 is after today, 2027-01-06")
+}

@@ -70,6 +70,22 @@ test "repotting and heavy pruning have to have a recovery time" {
   }
 }
 
+test "a repot that's only done as needed has to have a recovery time too" with scenarios {
+  garden = Garden {
+    rule_rows: """
+      maple,repot,2 years,spring - 28 days to spring + 7 days,8 weeks
+      maple,prepare pots,1 year,all year,none
+      maple,spring re-pot,as needed,,none
+      """,
+    tree_rows: "Amber,maple",
+    history_rows: "2025-03-25,Amber,repot",
+  }
+
+  garden.expect_refusal(
+    "rules.csv, line 4: \"spring re-pot\" weakens a tree, so it needs a recovery time"
+  )
+}
+
 test always_weakens {
   "SpringRepot"           => true
   "spring re pot"         => true

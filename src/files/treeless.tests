@@ -36,6 +36,32 @@ test "a mistyped species gets a warning, and the calendar is still printed" with
   garden.expect_result(CommandResult { stdout, stderr: no_tree_warning(4, "Japanese mapel") })
 }
 
+test "warnings are in the file's order, each with its species' first line and spelling"
+    with scenarios {
+  garden = Garden {
+    rule_rows: """
+      Pine,wire,1 year,all year,none
+      maple,repot,2 years,spring - 4 weeks to spring + 1 week,8 weeks
+
+      PINE,feed,4 weeks,spring to fall,none
+      Elm,wire,1 year,all year,none
+      """,
+    tree_rows: "Amber,maple",
+    history_rows: "2025-03-25,Amber,repot",
+  }
+
+  stdout = """
+    Bonsai calendar, 2027-01-06 to 2028-01-05
+
+    Date        Tree   Job    Recovering through  Note
+    2027-03-25  Amber  repot  2027-05-19
+
+    """
+
+  stderr = no_tree_warning(2, "Pine") + no_tree_warning(6, "Elm")
+  garden.expect_result(CommandResult { stdout, stderr })
+}
+
 // Spellings that have the same number are the same species.
 table Spelling | text: Str        | species: Int {
   plain        | "Red maple"      | 1
