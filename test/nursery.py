@@ -16,6 +16,10 @@ JOBS = ["repot", "heavy prune", "defoliate", "feed", "trunk chop"]
 UNITS = {"days": 1, "weeks": 7, "months": 30, "years": 365}  # roughly, for drawing a period
 WEEKDAYS = ["Monday", "Tuesday", "Wednesday", "Thursday", "Friday", "Saturday", "Sunday"]
 RECOVERY, LACK_OF_TIME = "Postponed for recovery", "Postponed for lack of time"
+
+# The reasons that a job passes over a day. The first that applies is the day's reason.
+OUT_OF_SEASON, CLASHES, NO_TIME = "out of season", "clashes with a recovery", "not enough free time"
+
 rng = random.Random(1)
 seen = Counter()
 
@@ -174,7 +178,7 @@ def read_calendar(headings):
 
 def match_up(postponed, blocks):
     assert len(blocks) == len(postponed), "exactly the postponed jobs have to be explained"
-    return dict(zip(postponed, blocks))
+    return zip(postponed, blocks)
 
 
 def when_due(due):
@@ -189,15 +193,15 @@ def clashes(rule, day, recoveries):
 
 
 def check_reason(reason, days, row, jobs, work):
-    """Returns the reason's letter. Only `replay` can tell whether lack of time is true."""
+    """Checks a line's reason, and returns which kind it is. Only `replay` can tell whether lack of time is true."""
     rule = jobs[row.job]
-    if reason == "not enough free time":
+    if reason == NO_TIME:
         assert rule.minutes, (row, reason)
-        return "t"
-    if reason == "out of season":
+        return NO_TIME
+    if reason == OUT_OF_SEASON:
         assert rule.suitable.isdisjoint(days), (row, reason)
         seen[reason] += 1
-        return "s"
+        return OUT_OF_SEASON
 
     cause, other, status, other_day = re.fullmatch(
         r"(.+) the (.+) (done on|planned for) (\S+)", reason).groups()
@@ -213,21 +217,21 @@ def check_reason(reason, days, row, jobs, work):
         assert other_day <= days[0] and days[-1] <= through, (row, reason)
         seen[status] += 1
         seen["done, and now skipped"] += other != "trunk chop" and not jobs[other].every
-    return "r"
+    return CLASHES
 
 
 def check_delays(lines, start, row, jobs, work):
-    """Checks that the lines give a true reason for each day from `start` up to the row's."""
-    letters = ""
+    """Checks that the lines give a true reason for each day from `start` up to the row's, and returns them."""
+    reasons = []
     for line in lines:
         first, last, reason = re.fullmatch(r"  (\S+)(?: to (\S+))?: (.+)", line).groups()
         days = days_from(date.fromisoformat(first), date.fromisoformat(last or first))
         assert days[:1] == [start], f"{row} has a gap or an overlap at {line}"
-        letters += check_reason(reason, days, row, jobs, work) * len(days)
+        reasons += [check_reason(reason, days, row, jobs, work)] * len(days)
         seen["several days" if last else "one day"] += 1
         start = days[-1] + DAY
     assert start == row.day, f"{row} isn't explained up to its day"
-    return letters
+    return reasons
 
 
 def check_job(job, jobs, history, rows, explanations):
@@ -266,7 +270,8 @@ def check_job(job, jobs, history, rows, explanations):
 def check_nursery(size, frosts, has_skips=False):
     rules, history = write_nursery(size, frosts, has_skips)
     rows, blocks = read_calendar([RECOVERY])
-    explanations = match_up([row for row in rows if row.note == "postponed, see below"], blocks[RECOVERY])
+    postponed = [row for row in rows if row.note == "postponed, see below"]
+    explanations = dict(match_up(postponed, blocks[RECOVERY]))
     by_tree = defaultdict(list)
     for row in rows:
         assert row.job in rules[row.tree], row
@@ -275,6 +280,14 @@ def check_nursery(size, frosts, has_skips=False):
         for job in jobs:
             check_job(job, jobs, history[tree], by_tree[tree], explanations)
     print(f"{len(rows)} jobs, of which {len(explanations)} were postponed")
+
+
+def reason_to_wait(rule, day, recoveries, minutes_left):
+    if day not in rule.suitable:
+        return OUT_OF_SEASON
+    if clashes(rule, day, recoveries):
+        return CLASHES
+    return NO_TIME if rule.minutes > max(minutes_left[day], 0) else None
 
 
 def replay(rules, history, minutes_left):
@@ -293,19 +306,19 @@ def replay(rules, history, minutes_left):
 
     while queue[0][0] <= LAST:
         due, number, position, tree, job = heapq.heappop(queue)
-        rule, day, reasons = rules[tree][job], max(due, TODAY), ""
-        while reason := ("s" if day not in rule.suitable
-                         else "r" if clashes(rule, day, recoveries[tree])
-                         else "t" if rule.minutes > max(minutes_left[day], 0) else ""):
-            day, reasons = day + DAY, reasons + reason
+        rule, day, reasons = rules[tree][job], max(due, TODAY), []
+        while reason := reason_to_wait(rule, day, recoveries[tree], minutes_left):
+            reasons.append(reason)
+            day += DAY
         minutes_left[day] -= rule.minutes
         if rule.recovery:
             recoveries[tree].append((day, after(day, rule.recovery)))
         heapq.heappush(queue, (due_after(day, rule), number, position, tree, job))
 
-        heading = RECOVERY if "r" in reasons else LACK_OF_TIME if "ts" in reasons else None
+        lost_season = (NO_TIME, OUT_OF_SEASON) in zip(reasons, reasons[1:])
+        heading = RECOVERY if CLASHES in reasons else LACK_OF_TIME if lost_season else None
         note = ("postponed, see below" if heading
-                else f"{when_due(due)}, waits for free time" if "t" in reasons
+                else f"{when_due(due)}, waits for free time" if NO_TIME in reasons
                 else f"{when_due(due)}, waits for its season" if reasons
                 else "" if day == due else when_due(due))
         through = str(after(day, rule.recovery) - DAY) if rule.recovery else ""
@@ -321,7 +334,7 @@ def with_warnings(picks, rules, history):
         jobs, others = rules[row.tree], list(work[row.tree])
         others.remove((row.day, row.job))
         recoveries = [(day, after(day, jobs[job].recovery)) for day, job in others if jobs[job].recovery]
-        sooner = [day for day, reason in zip(days_from(max(due, TODAY), row.day), reasons) if reason == "t"]
+        sooner = [day for day, reason in zip(days_from(max(due, TODAY), row.day), reasons) if reason == NO_TIME]
         if any(clashes(jobs[row.job], day, recoveries) for day in sooner):
             row = row._replace(note=f"{row.note}; sooner may clash with a recovery")
             seen["warned", heading] += 1
@@ -329,7 +342,7 @@ def with_warnings(picks, rules, history):
 
 
 def check_weekend_nursery(size, frosts, has_skips=False):
-    """Checks a nursery that has a time.csv, where s, r and t stand for season, recovery and time."""
+    """Checks a nursery that has a time.csv, against a replay of all its picks."""
     rules, history = write_nursery(size, frosts, has_skips, minutes=[0, 5, 15, 30, 45, 60, 120])
     dated, weekdays = write_time()
     free = {day: dated.get(day, weekdays[day.weekday()])
@@ -348,7 +361,7 @@ def check_weekend_nursery(size, frosts, has_skips=False):
 
     for heading in blocks:
         postponed = [pick for pick in picks if pick[1] == heading]
-        for (row, _, due, reasons), (title, *lines) in match_up(postponed, blocks[heading]).items():
+        for (row, _, due, reasons), (title, *lines) in match_up(postponed, blocks[heading]):
             assert title == f"{row.tree}: {row.job}, {when_due(due)}, moves to {row.day}", (row, title)
             work = {"done on": history[row.tree], "planned for": planned[row.tree]}
             assert check_delays(lines, max(due, TODAY), row, rules[row.tree], work) == reasons, row
