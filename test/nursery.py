@@ -1,5 +1,9 @@
 #!/usr/bin/env python3
-"""Runs the built program on large nurseries, and checks each line with Python's own dates."""
+"""Runs the built program on large nurseries, and checks each line with Python's own dates.
+
+Each check draws a nursery, writes it to a folder of its own, runs the program there and checks what
+it prints. The checks are listed in `main`, at the end.
+"""
 import heapq
 import os
 import random
@@ -9,6 +13,7 @@ from calendar import monthrange
 from collections import Counter, defaultdict, namedtuple
 from datetime import date, timedelta
 from functools import lru_cache
+from pathlib import Path
 
 TODAY, LAST = date(2027, 1, 6), date(2032, 1, 5)
 DAY = timedelta(1)
@@ -20,17 +25,24 @@ RECOVERY, LACK_OF_TIME = "Postponed for recovery", "Postponed for lack of time"
 # The reasons that a job passes over a day. The first that applies is the day's reason.
 OUT_OF_SEASON, CLASHES, NO_TIME = "out of season", "clashes with a recovery", "not enough free time"
 
-rng = random.Random(1)
-seen = Counter()
+NORTH = {"spring": (4, 15), "fall": (10, 20)}
+SOUTH = {"spring": (9, 25), "fall": (2, 28)}  # and beside the leap day
+
+rng = random.Random()  # `draw_nursery` seeds this, so that no nursery depends on another.
+seen = Counter()  # This counts the kinds of case that came up, to show that none was missed.
 
 Rule = namedtuple("Rule", "every recovery season suitable minutes", defaults=[0])
 Row = namedtuple("Row", "day tree job through note")
 
+# `species` is a list of each one's rules by job, and the next three are by tree. `skips` is None if
+# trees.csv has no such column, and `time` is None if there's no time.csv.
+Nursery = namedtuple("Nursery", "frosts species species_of history skips time")
 
-def random_period(shortest, longest):
-    unit = rng.choice([unit for unit in UNITS if UNITS[unit] <= longest])
-    return max(rng.randint(shortest, longest) // UNITS[unit], 1), unit
+# Each weekday's minutes, and a list of (first day, last day, minutes) that replace them.
+FreeTime = namedtuple("FreeTime", "weekdays overrides")
 
+
+# Dates.
 
 @lru_cache(maxsize=None)
 def after(day, period):
@@ -55,6 +67,13 @@ def due_after(done, rule):
 
 def days_from(first, last):
     return list(map(date.fromordinal, range(first.toordinal(), last.toordinal() + 1)))
+
+
+# Drawing a nursery.
+
+def random_period(shortest, longest):
+    unit = rng.choice([unit for unit in UNITS if UNITS[unit] <= longest])
+    return max(rng.randint(shortest, longest) // UNITS[unit], 1), unit
 
 
 def edge_text(frost, offset):
@@ -88,10 +107,49 @@ def random_rule(job, frosts):
     return Rule(every, recovery, " or ".join(texts), set().union(*days))
 
 
-def write(name, lines):
-    with open(name, "w") as file:
-        file.writelines(line + "\n" for line in lines)
+def random_time():
+    overrides = [(TODAY, TODAY, 300)]
+    for _ in range(60):
+        first = TODAY + DAY * rng.randint(-100, 2000)
+        overrides.append((first, first + DAY * rng.choice([0, 0, 8, 30]), rng.choice([0, 59, 60, 1440])))
+    return FreeTime([0, 45, 0, 0, 120, 600, 480], overrides)
 
+
+def draw_nursery(seed, size, frosts, has_skips=False, has_time=False):
+    rng.seed(seed)
+    species = [{job: random_rule(job, frosts) for job in JOBS} for _ in range(50)]
+    species_of = {f"tree {n}": n % len(species) for n in range(size)}
+    history = {tree: [(TODAY - DAY * rng.randint(0, 1500), rng.choice(JOBS)) for _ in range(8)]
+               for tree in species_of}
+    skips = time = None
+    if has_skips:
+        skips = {tree: rng.choices(JOBS, k=rng.choice([0, 0, 1, 2, 12])) for tree in species_of}
+    if has_time:
+        time = random_time()
+        species = [{job: rule._replace(minutes=rng.choice([0, 5, 15, 30, 45, 60, 120]))
+                    for job, rule in jobs.items()} for jobs in species]
+        for tree in rng.sample(list(history), 3):
+            history[tree].append((TODAY, rng.choice(JOBS)))
+    return Nursery(frosts, species, species_of, history, skips, time)
+
+
+def rules_by_tree(nursery):
+    """Returns each tree's rules, where a skipped job is never due."""
+    return {tree: {job: rule._replace(every=None) if nursery.skips and job in nursery.skips[tree] else rule
+                   for job, rule in nursery.species[number].items()}
+            for tree, number in nursery.species_of.items()}
+
+
+def minutes_by_day(time):
+    dated = {}
+    for first, last, minutes in time.overrides:
+        for day in days_from(first, last):
+            dated[day] = min(dated.get(day, minutes), minutes)
+    return {day: dated.get(day, time.weekdays[day.weekday()])
+            for day in days_from(date(TODAY.year - 7, 1, 1), date(LAST.year + 20, 1, 1))}
+
+
+# Writing its files.
 
 def rule_line(number, job, rule):
     every = "%d %s" % rule.every if rule.every else "as needed"
@@ -99,54 +157,42 @@ def rule_line(number, job, rule):
     return f"species {number},{job},{every},{rule.season},{recovery},{rule.minutes}"
 
 
-def write_skips(rules):
-    """Adds a skip column to trees.csv. Returns each tree's rules, where a skipped job is never due."""
-    skips = {tree: rng.choices(JOBS, k=rng.choice([0, 0, 1, 2, 12])) for tree in rules}
-    with open("trees.csv") as file:
-        header, *lines = file.read().splitlines()
-    write("trees.csv", [f"{header},skip"]
-          + [f"{line},{'; '.join(skips[tree]).title()}" for line, tree in zip(lines, rules)])
-    return {tree: {job: rule._replace(every=None) if job in skips[tree] else rule for job, rule in jobs.items()}
-            for tree, jobs in rules.items()}
+def tree_line(tree, nursery):
+    line = f"{tree},species {nursery.species_of[tree]}"
+    return f"{line},{'; '.join(nursery.skips[tree]).title()}" if nursery.skips else line
 
 
-def write_nursery(size, frosts, has_skips, minutes=None):
-    """Returns each tree's rules, and each tree's history."""
-    species = [{job: random_rule(job, frosts) for job in JOBS} for _ in range(50)]
-    if minutes:
-        species = [{job: rule._replace(minutes=rng.choice(minutes)) for job, rule in jobs.items()}
-                   for jobs in species]
-    rules = {f"tree {n}": species[n % len(species)] for n in range(size)}
-    history = {
-        tree: [(TODAY - DAY * rng.randint(0, 1500), rng.choice(JOBS)) for _ in range(8)]
-        for tree in rules
-    }
-    if minutes:
-        for tree in rng.sample(list(history), 3):
-            history[tree].append((TODAY, rng.choice(JOBS)))
-    write("frost.csv", [",".join(frosts), ",".join(f"{date(2001, *on):%B %d}" for on in frosts.values())])
-    write("rules.csv", ["species,job,every,season,recovery,minutes"]
-          + [rule_line(n, job, jobs[job]) for n, jobs in enumerate(species) for job in JOBS])
-    write("trees.csv", ["tree,species"] + [f"tree {n},species {n % len(species)}" for n in range(size)])
-    write("history.csv", ["date,tree,job"]
-          + [f"{day},{tree},{job}" for tree in history for day, job in history[tree]])
-    return write_skips(rules) if has_skips else rules, history
+def time_lines(time):
+    lines = [f"{name},{minutes}" for name, minutes in zip(WEEKDAYS, time.weekdays) if minutes]
+    lines += [f"{first} to {last},{minutes}" if first < last else f"{first},{minutes}"
+              for first, last, minutes in time.overrides]
+    random.Random(0).shuffle(lines)
+    return lines
 
 
-def write_time():
-    """Returns the minutes of each day that has a date's row, and those of each weekday."""
-    weekdays = [0, 45, 0, 0, 120, 600, 480]
-    lines = [f"{name},{minutes}" for name, minutes in zip(WEEKDAYS, weekdays) if minutes]
-    lines.append(f"{TODAY},300")
-    dated = {TODAY: 300}
-    for _ in range(60):
-        first = TODAY + DAY * rng.randint(-100, 2000)
-        last, minutes = first + DAY * rng.choice([0, 0, 8, 30]), rng.choice([0, 59, 60, 1440])
-        lines.append(f"{first} to {last},{minutes}" if first < last else f"{first},{minutes}")
-        for day in days_from(first, last):
-            dated[day] = min(dated.get(day, minutes), minutes)
-    write("time.csv", ["when,minutes"] + rng.sample(lines, len(lines)))
-    return dated, weekdays
+def write_nursery(folder, nursery):
+    """Makes the folder, which mustn't be there yet, and writes the nursery's files in it."""
+    def write(name, header, lines):
+        Path(folder, name).write_text("".join(f"{line}\n" for line in [header, *lines]))
+
+    os.mkdir(folder)
+    write("frost.csv", ",".join(nursery.frosts),
+          [",".join(f"{date(2001, *on):%B %d}" for on in nursery.frosts.values())])
+    write("rules.csv", "species,job,every,season,recovery,minutes",
+          [rule_line(n, job, jobs[job]) for n, jobs in enumerate(nursery.species) for job in JOBS])
+    write("trees.csv", "tree,species,skip" if nursery.skips else "tree,species",
+          [tree_line(tree, nursery) for tree in nursery.species_of])
+    write("history.csv", "date,tree,job",
+          [f"{day},{tree},{job}" for tree, done in nursery.history.items() for day, job in done])
+    if nursery.time:
+        write("time.csv", "when,minutes", time_lines(nursery.time))
+
+
+# Running the program, and reading what it prints.
+
+def run_program(folder):
+    return subprocess.run([os.environ["PROGRAM"], folder, "--today", str(TODAY), "--months", "60"],
+                          capture_output=True, text=True)
 
 
 def read_table(text):
@@ -156,13 +202,11 @@ def read_table(text):
     return [Row(date.fromisoformat(day), *rest) for day, *rest in cells]
 
 
-def read_calendar(headings):
+def read_calendar(folder, headings):
     """Runs the program. Returns the rows of both tables, and the explanations under each heading."""
-    output = subprocess.run(
-        [os.environ["PROGRAM"], ".", "--today", str(TODAY), "--months", "60"],
-        check=True, stdout=subprocess.PIPE, text=True,
-    ).stdout
-    title, within, later_title, later, *blocks = output.split("\n\n")
+    ran = run_program(folder)
+    assert ran.returncode == 0, ran.stderr
+    title, within, later_title, later, *blocks = ran.stdout.split("\n\n")
     assert title == f"Bonsai calendar, {TODAY} to {LAST}"
     assert later_title == f"Due by {LAST}, but has to wait until later"
     assert [block for block in blocks if block in (RECOVERY, LACK_OF_TIME)] == headings
@@ -175,6 +219,8 @@ def read_calendar(headings):
     return rows, {heading: [block.splitlines() for block in blocks[start + 1:end]]
                   for heading, start, end in zip(headings, starts, starts[1:] + [None])}
 
+
+# Checking notes and explanations, with or without a time.csv.
 
 def match_up(postponed, blocks):
     assert len(blocks) == len(postponed), "exactly the postponed jobs have to be explained"
@@ -234,6 +280,8 @@ def check_delays(lines, start, row, jobs, work):
     return reasons
 
 
+# Checking a nursery that has no time.csv, one job at a time.
+
 def check_job(job, jobs, history, rows, explanations):
     """Checks each date that one tree is given for one job."""
     rule = jobs[job]
@@ -267,9 +315,10 @@ def check_job(job, jobs, history, rows, explanations):
     assert due > LAST, f"the {job} that's due {due} has disappeared from {rows}"
 
 
-def check_nursery(size, frosts, has_skips=False):
-    rules, history = write_nursery(size, frosts, has_skips)
-    rows, blocks = read_calendar([RECOVERY])
+def check_nursery(folder, nursery):
+    write_nursery(folder, nursery)
+    rows, blocks = read_calendar(folder, [RECOVERY])
+    rules, history = rules_by_tree(nursery), nursery.history
     postponed = [row for row in rows if row.note == "postponed, see below"]
     explanations = dict(match_up(postponed, blocks[RECOVERY]))
     by_tree = defaultdict(list)
@@ -279,8 +328,10 @@ def check_nursery(size, frosts, has_skips=False):
     for tree, jobs in rules.items():
         for job in jobs:
             check_job(job, jobs, history[tree], by_tree[tree], explanations)
-    print(f"{len(rows)} jobs, of which {len(explanations)} were postponed")
+    print(f"{folder}: {len(rows)} jobs, of which {len(explanations)} were postponed")
 
+
+# Checking a nursery that has a time.csv, against a replay of all its picks.
 
 def reason_to_wait(rule, day, recoveries, minutes_left):
     if day not in rule.suitable:
@@ -341,13 +392,10 @@ def with_warnings(picks, rules, history):
         yield row, heading, due, reasons
 
 
-def check_weekend_nursery(size, frosts, has_skips=False):
-    """Checks a nursery that has a time.csv, against a replay of all its picks."""
-    rules, history = write_nursery(size, frosts, has_skips, minutes=[0, 5, 15, 30, 45, 60, 120])
-    dated, weekdays = write_time()
-    free = {day: dated.get(day, weekdays[day.weekday()])
-            for day in days_from(date(TODAY.year - 7, 1, 1), date(LAST.year + 20, 1, 1))}
-    rows, blocks = read_calendar([RECOVERY, LACK_OF_TIME])
+def check_weekend_nursery(folder, nursery):
+    write_nursery(folder, nursery)
+    rows, blocks = read_calendar(folder, [RECOVERY, LACK_OF_TIME])
+    rules, history, free = rules_by_tree(nursery), nursery.history, minutes_by_day(nursery.time)
     picks = sorted(replay(rules, history, dict(free)),
                    key=lambda pick: (pick[0].day, int(pick[0].tree.split()[1])))
     picks = list(with_warnings(picks, rules, history))
@@ -365,27 +413,43 @@ def check_weekend_nursery(size, frosts, has_skips=False):
             assert title == f"{row.tree}: {row.job}, {when_due(due)}, moves to {row.day}", (row, title)
             work = {"done on": history[row.tree], "planned for": planned[row.tree]}
             assert check_delays(lines, max(due, TODAY), row, rules[row.tree], work) == reasons, row
-    print(f"{len(rows)} jobs, of which {len(blocks[LACK_OF_TIME])} were postponed for lack of time")
+    print(f"{folder}: {len(rows)} jobs, of which {len(blocks[LACK_OF_TIME])} were postponed for lack of time")
 
 
-check_nursery(300, {"spring": (9, 25), "fall": (2, 28)})  # in the south, and beside the leap day
-check_nursery(2000, {"spring": (4, 15), "fall": (10, 20)})
-check_weekend_nursery(300, {"spring": (4, 15), "fall": (10, 20)})
-os.remove("time.csv")
-check_nursery(300, {"spring": (4, 15), "fall": (10, 20)}, has_skips=True)
-check_weekend_nursery(300, {"spring": (4, 15), "fall": (10, 20)}, has_skips=True)
-for kind in ["out of season", "too close", "done on", "done, and now skipped", "planned for", "one day",
-             "several days"]:
-    assert seen[kind], f"no explanation had a line of this kind: {kind}"
-for heading in [RECOVERY, LACK_OF_TIME, None]:
-    assert seen["warned", heading], f"no note had a warning, among jobs with this heading: {heading}"
-assert seen["due early"], "no job fell due early"
-assert seen["due early, in season"], "no job fell due early to find free time"
+# The other checks.
 
-# A time.csv that links to nothing, or leads out of the folder, isn't taken for no limit on time.
-for target in ["missing.csv", os.path.abspath(__file__)]:
-    os.remove("time.csv")
-    os.symlink(target, "time.csv")
-    ran = subprocess.run([os.environ["PROGRAM"], ".", "--today", str(TODAY)], capture_output=True, text=True)
+def check_every_kind_was_seen():
+    for kind in [OUT_OF_SEASON, "too close", "done on", "done, and now skipped", "planned for", "one day",
+                 "several days"]:
+        assert seen[kind], f"no explanation had a line of this kind: {kind}"
+    for heading in [RECOVERY, LACK_OF_TIME, None]:
+        assert seen["warned", heading], f"no note had a warning, among jobs with this heading: {heading}"
+    assert seen["due early"], "no job fell due early"
+    assert seen["due early, in season"], "no job fell due early to find free time"
+
+
+def check_linked_time(folder, target):
+    """Checks that a time.csv that links to this target isn't taken for no limit on time."""
+    write_nursery(folder, draw_nursery(seed=1, size=50, frosts=NORTH))
+    assert run_program(folder).returncode == 0, "only the link should stop this nursery being planned"
+    os.symlink(target, Path(folder, "time.csv"))
+    ran = run_program(folder)
     assert (ran.returncode, ran.stdout) == (2, "") and "time.csv" in ran.stderr, ran
-os.remove("time.csv")
+
+
+def main():
+    check_nursery("south", draw_nursery(seed=1, size=300, frosts=SOUTH))
+    check_nursery("large", draw_nursery(seed=2, size=2000, frosts=NORTH))
+    check_nursery("skips", draw_nursery(seed=3, size=300, frosts=NORTH, has_skips=True))
+
+    # A warning on a job that isn't postponed is rare, and these two seeds each draw one.
+    check_weekend_nursery("weekends", draw_nursery(seed=6, size=300, frosts=NORTH, has_time=True))
+    check_weekend_nursery("weekends-and-skips",
+                          draw_nursery(seed=14, size=300, frosts=NORTH, has_skips=True, has_time=True))
+    check_every_kind_was_seen()
+
+    check_linked_time("link-to-nothing", "missing.csv")
+    check_linked_time("link-out-of-the-folder", os.path.abspath(__file__))
+
+
+main()
